@@ -1,0 +1,15 @@
+# Notes
+
+## Open questions about the spec
+- **What makes a pixel a label's?** The spec doesn't say. Here it's a pixel that clearly differs from the paper and is black, gray, white or blue, like ink and label stock, or any pixel in a rectangle given by `--label`. Sepia ink and red stamps look like plant, so they need `--label`.
+- **How much is "clearly differs"?** Here it's more than 20 of 255 in red, green or blue. `--tolerance` changes that.
+- **What do the scans come as?** Here they're binary PPM with 8 bits a channel. TIFF has to be converted first, and a 16-bit scan is refused, not rounded.
+- **Who does the downloading?** The command reads only the byte ranges that a window needs, from a local or mounted file. It doesn't use the network.
+
+## Rules that must always hold
+1. At full zoom, no pixel is further from my scan than the limit for its class.
+2. A tile with even one pixel that clearly differs from the paper is never treated as blank.
+3. A window that I extract alone is exactly that part of the whole sheet, at every zoom.
+4. Looking at a window doesn't read the whole sheet, and no command holds a whole scan in memory.
+5. A damaged sheet is refused. It's never shown as if it were the specimen.
+6. A run that fails never harms my scan, and never leaves half a file under the output's name.

@@ -1,0 +1,81 @@
+// The shape of a pyramid: its levels, their tiles, and the pixels that a window depends on.
+//
+// Level 0 is the scan. Each level above is half as wide and high, rounded up, and the top one is
+// the first that fits in a single tile.
+
+pub const tile_side = 64
+
+// The largest power of two at which a picture's size in bytes still fits a file offset.
+pub const max_side = 1 << 30
+
+pub type Side = Int where 1 <= it <= max_side
+pub type Coordinate = Int where 0 <= it < max_side
+
+// The size of a picture, in pixels.
+pub data Extent { width: Side, height: Side }
+
+pub data Rect { x: Coordinate, y: Coordinate, width: Side, height: Side }
+
+pub fn Extent.halved(self) -> Extent {
+  Extent { width: (@width + 1) / 2, height: (@height + 1) / 2 }
+}
+
+pub fn Extent.whole(self) -> Rect { Rect { x: 0, y: 0, width: @width, height: @height } }
+pub fn Extent.columns(self) -> Size { @width.ceil_div(tile_side) }
+pub fn Extent.rows(self) -> Size { @height.ceil_div(tile_side) }
+
+// Returns the size of each level, starting with this one.
+pub fn Extent.levels(self) -> List<Extent> {
+  var level = self, levels: List<Extent> = [self]
+  while max(level.width, level.height) > tile_side {
+    level = level.halved()
+    levels.push(level)
+  }
+
+  levels
+}
+
+// Returns a tile's pixels. Tiles at the right and bottom edges may be cut short.
+pub fn Extent.tile(self, column: Int, row: Int) -> Rect {
+  require 0 <= column < @columns(), 0 <= row < @rows()
+
+  (x, y) = (column * tile_side, row * tile_side)
+  Rect { x, y, width: min(tile_side, @width - x), height: min(tile_side, @height - y) }
+}
+
+pub fn Rect.right(self) -> Int { @x + @width }
+pub fn Rect.bottom(self) -> Int { @y + @height }
+
+// These give the tiles that a rectangle touches.
+pub fn Rect.first_column(self) -> Size { @x / tile_side }
+pub fn Rect.columns(self) -> Size { @right().ceil_div(tile_side) - @first_column() }
+pub fn Rect.first_row(self) -> Size { @y / tile_side }
+pub fn Rect.last_row(self) -> Size { (@bottom() - 1) / tile_side }
+
+pub fn Rect.has(self, x: Int, y: Int) -> Bool { @x <= x < @right() and @y <= y < @bottom() }
+
+pub fn Rect.contains(self, other: Rect) -> Bool {
+  @has(other.x, other.y) and @has(other.right() - 1, other.bottom() - 1)
+}
+
+pub fn Rect.overlaps(self, other: Rect) -> Bool {
+  @x < other.right() and other.x < @right() and @y < other.bottom() and other.y < @bottom()
+}
+
+// Returns the pixels of the next level up that these are averaged into.
+pub fn Rect.halved(self) -> Rect {
+  (x, y) = (@x / 2, @y / 2)
+  Rect { x, y, width: (@right() + 1) / 2 - x, height: (@bottom() + 1) / 2 - y }
+}
+
+// Returns the pixels of the level above that it takes to predict these: each one's parent, and the
+// parent's eight neighbors.
+pub fn Rect.sources(self, above: Extent) -> Rect {
+  require above.whole().contains(@halved())
+
+  parents = @halved()
+  (x, y) = (max(parents.x - 1, 0), max(parents.y - 1, 0))
+  width = min(parents.right() + 1, above.width) - x
+  height = min(parents.bottom() + 1, above.height) - y
+  Rect { x, y, width, height }
+}

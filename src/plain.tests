@@ -1,0 +1,43 @@
+// A slow, obvious model that works on whole pictures, and shares no code with the program.
+
+pub data Picture { width: Int, height: Int, rgb: List<u8> }
+
+pub fn Picture.drawn(width: Int, height: Int, sample: fn(Int, Int, Int) -> Int) -> Picture {
+  rgb = List.filled_by(width * height * 3, at => u8(sample(at / 3 % width, at / 3 / width, at % 3)))
+  Picture { width, height, rgb }
+}
+
+// Beyond an edge, the nearest pixel repeats.
+pub fn Picture.at(self, x: Int, y: Int, channel: Int) -> Int {
+  @rgb[(y.clamp(0, @height - 1) * @width + x.clamp(0, @width - 1)) * 3 + channel]
+}
+
+pub fn Picture.halved(self) -> Picture {
+  Picture.drawn((@width + 1) / 2, (@height + 1) / 2, (x, y, channel) => {
+    upper = @at(2 * x, 2 * y, channel) + @at(2 * x + 1, 2 * y, channel)
+    lower = @at(2 * x, 2 * y + 1, channel) + @at(2 * x + 1, 2 * y + 1, channel)
+    (upper + lower + 2) / 4
+  })
+}
+
+pub fn Picture.enlarged(self, width: Int, height: Int) -> Picture {
+  Picture.drawn(width, height, (x, y, channel) => {
+    var total = 0
+    for dy in -1..=1 {
+      for dx in -1..=1 {
+        total += weight(x, dx) * weight(y, dy) * @at(x / 2 + dx, y / 2 + dy, channel)
+      }
+    }
+
+    (total + 32).floor_div(64).clamp(0, 255)
+  })
+}
+
+// A child takes 8 eighths of its parent, 1 of the nearer neighbor and -1 of the farther one.
+fn weight(child: Int, offset: Int) -> Int {
+  if offset == 0 { 8 } else if child % 2 == 0 { -offset } else { offset }
+}
+
+pub fn Picture.cropped(self, left: Int, top: Int, width: Int, height: Int) -> Picture {
+  Picture.drawn(width, height, (x, y, channel) => @at(left + x, top + y, channel))
+}

@@ -1,0 +1,74 @@
+// Moves between levels: halving by the average of four pixels, and enlarging as a prediction.
+import ./geometry { tile_side }
+import ./tile { Plane, channels }
+
+pub const half_side = tile_side / 2
+
+// A tile's parents, with a border of one pixel.
+pub const patch_side = half_side + 2
+pub type Patch = [[u8; patch_side]; patch_side]
+
+// Halves rows of `width` RGB pixels. A last row or column with no partner is paired with itself.
+pub fn halve(rows: [u8], width: geometry.Side) -> List<u8> {
+  (row_size, half_size) = (width * channels, (width + 1) / 2 * channels)
+  height = rows.size / row_size
+  var halved = List.filled((height + 1) / 2 * half_size, u8(0))
+  for y in 0..height by 2 {
+    (upper, lower) = (rows.chunk(y, row_size), rows.chunk(min(y + 1, height - 1), row_size))
+    halve_pair(upper, lower, edit halved.chunk(y / 2, half_size))
+  }
+
+  halved
+}
+
+simd fn halve_pair(upper: [u8], lower: [u8], edit out: [u8]) {
+  require lower.size == upper.size, 2 * out.size >= upper.size
+
+  pairs = upper.size / 6
+  for x in 0..pairs {
+    out[3 * x] = average(upper, lower, 6 * x, 6 * x + 3)
+    out[3 * x + 1] = average(upper, lower, 6 * x + 1, 6 * x + 4)
+    out[3 * x + 2] = average(upper, lower, 6 * x + 2, 6 * x + 5)
+  }
+
+  for at in 6 * pairs..upper.size { out[at - 3 * pairs] = average(upper, lower, at, at) }
+}
+
+inline fn average(upper: [u8], lower: [u8], left: Size, right: Size) -> u8 {
+  require left <= right < upper.size, lower.size == upper.size
+
+  u8((u16(upper[left]) + u16(upper[right]) + u16(lower[left]) + u16(lower[right]) + 2) >> 2)
+}
+
+// Doubles a patch. Along each axis, a parent's two children lie an eighth of the difference between
+// its neighbors to either side of it. Unlike bilinear enlargement, that keeps the parent's average,
+// so it leaves less to correct.
+pub simd fn enlarge(patch: Patch, edit plane: Plane) {
+  var wide = [[Eighths(0); tile_side]; patch_side]
+  for y in 0..patch_side {
+    for x in 0..half_side {
+      center = 8 * i16(patch[y][x + 1])
+      slope = i16(patch[y][x + 2]) - i16(patch[y][x])
+      wide[y][2 * x] = center - slope
+      wide[y][2 * x + 1] = center + slope
+    }
+  }
+
+  for y in 0..half_side {
+    for x in 0..tile_side {
+      center = 8 * wide[y + 1][x]
+      slope = wide[y + 2][x] - wide[y][x]
+      plane[2 * y * tile_side + x] = from_sixty_fourths(center - slope)
+      plane[(2 * y + 1) * tile_side + x] = from_sixty_fourths(center + slope)
+    }
+  }
+}
+
+type Eighths = i16 where -255 <= it <= 9 * 255
+
+// A sharp edge overshoots, so the result is clamped.
+inline fn from_sixty_fourths(value: i16) -> u8 {
+  require value < 32_000
+
+  u8(((value + 32) >> 6).clamp(0, 255))
+}

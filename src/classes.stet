@@ -1,0 +1,99 @@
+// Tells paper, plant and label apart, and chooses each tile's error limit.
+import ./geometry { Rect, tile_side }
+import ./quantize { Limit, distance }
+import ./tile { Color, Tile }
+
+pub type Class = paper | plant | label
+
+// The classes that a tile's pixels have.
+pub data Contents { paper: Bool = false, plant: Bool = false, label: Bool = false }
+
+pub data Limits { paper: Limit, plant: Limit, label: Limit }
+
+pub data Classifier {
+  paper: Color,
+  // A pixel clearly differs from the paper if some channel is off by more than this.
+  tolerance: u8,
+  labels: List<Rect> = [],  // Every pixel in these is a label's, whatever its color.
+}
+
+// Dried plants are green, yellow, red or brown. Ink and label stock are neutral or blue, which
+// means that neither red nor green is more than this above blue.
+const max_label_warmth = 10
+
+// Zoomed out, a limit isn't tightened below this.
+const tightest_zoomed_limit = 3
+
+inline fn differs(color: Color, paper: Color, tolerance: u8) -> Bool {
+  red = distance(color[0], paper[0])
+  max(red, max(distance(color[1], paper[1]), distance(color[2], paper[2]))) > tolerance
+}
+
+inline fn is_warm(color: Color) -> Bool {
+  max(color[0], color[1]).saturating_sub(color[2]) > max_label_warmth
+}
+
+pub fn Classifier.class_of(self, color: Color, x: Int, y: Int) -> Class {
+  if @labels.any(label => label.has(x, y)) { return :label }
+  if not differs(color, @paper, @tolerance) { return :paper }
+  if is_warm(color) { :plant } else { :label }
+}
+
+// Returns the classes in a tile whose pixels are at `place`.
+pub fn Classifier.contents(self, pixels: Tile, place: Rect) -> Contents {
+  if @labels.any(label => label.contains(place)) { return Contents { label: true } }
+  by_color = contents_by_color(pixels, @paper, @tolerance)
+  Contents { ..by_color, label: by_color.label or @labels.any(label => label.overlaps(place)) }
+}
+
+simd fn contents_by_color(pixels: Tile, paper: Color, tolerance: u8) -> Contents {
+  var seen = u8(0)
+  for y in 0..pixels.height {
+    for x in 0..pixels.width {
+      color = pixels.pixel(x, y)
+      if_different = if is_warm(color) { u8(2) } else { u8(4) }
+      seen |= if differs(color, paper, tolerance) { if_different } else { 1 }
+    }
+  }
+
+  Contents { paper: (seen & 1) != 0, plant: (seen & 2) != 0, label: (seen & 4) != 0 }
+}
+
+// Returns the classifier for a level, whose pixels are larger than the scan's.
+pub fn Classifier.at_level(self, level: Size) -> Classifier {
+  var labels = copy @labels
+  for _ in 0..level { labels = labels.map(label => label.halved()) }
+  Classifier { ..self, labels }
+}
+
+pub fn Contents.has(self, class: Class) -> Bool {
+  match class {
+    :paper => @paper
+    :plant => @plant
+    :label => @label
+  }
+}
+
+pub fn Contents.is_blank(self) -> Bool { not @plant and not @label }
+
+pub fn Limits.of_class(self, class: Class) -> Limit {
+  match class {
+    :paper => @paper
+    :plant => @plant
+    :label => @label
+  }
+}
+
+// A tile takes the strictest limit of any class in it. That's halved at each level up, because an
+// error there is inherited below, where it would push the paper's grain over its limit.
+pub fn Limits.of_tile(self, contents: Contents, level: Size) -> Limit {
+  claim if contents.paper { result <= @paper }
+  claim if contents.plant { result <= @plant }
+  claim if contents.label { result <= @label }
+
+  var limit = u8.max_value()
+  if contents.paper { limit = min(limit, @paper) }
+  if contents.plant { limit = min(limit, @plant) }
+  if contents.label { limit = min(limit, @label) }
+  min(limit, max(limit >> min(level, 7), tightest_zoomed_limit))
+}

@@ -41,3 +41,5 @@ fn weight(child: Int, offset: Int) -> Int {
 pub fn Picture.cropped(self, left: Int, top: Int, width: Int, height: Int) -> Picture {
   Picture.drawn(width, height, (x, y, channel) => @at(left + x, top + y, channel))
 }
+
+pub fn Picture.ppm(self) -> List<u8> { concat(["P6\n{@width} {@height}\n255\n", @rgb]) }

@@ -1,0 +1,64 @@
+// Binary PPM (P6), which is a short text header and then raw RGB rows.
+import io
+import ./geometry { Extent, Side }
+import ./raster { Raster }
+
+pub table Problem | message: LogLine {
+  not_ppm         | "the scan isn't a binary PPM (P6) file"
+  bad_size        | "the scan's width and height must be from 1 to 1,073,741,824"
+  not_8_bit       | "the scan must have 8 bits a channel (a maximum value of 255)"
+  cut_short       | "the scan is cut short"
+  extra_bytes     | "the scan has more bytes than its width and height call for"
+}
+
+pub type Scan { pub readonly file: io.File, pub readonly raster: Raster }
+
+pub fn Scan.open(path: Path) -> Scan {
+  file = io.open(path)
+  var reader = file.reader()
+  extent = read_header(edit reader)
+  pixels = Raster { start: reader.position(), extent }
+  size = file.size()
+  if size < pixels.end() { fail Problem.cut_short }
+  if size > pixels.end() { fail Problem.extra_bytes }
+  Scan { file, raster: pixels }
+}
+
+pub fn header(width: Side, height: Side) -> Text { "P6\n{width} {height}\n255\n" }
+
+fn read_header(edit reader: io.Reader) -> Extent {
+  if reader.fill(2) < 2 or not reader.buffered().starts_with("P6") { fail Problem.not_ppm }
+  reader.skip(2)
+  width = Side.of(read_number(edit reader)) else fail Problem.bad_size
+  height = Side.of(read_number(edit reader)) else fail Problem.bad_size
+  if read_number(edit reader) != 255 { fail Problem.not_8_bit }
+  Extent { width, height }
+}
+
+// Reads any spaces, a number, and exactly one space after it, since the pixels may come next.
+fn read_number(edit reader: io.Reader) -> Int {
+  var byte = read_byte(edit reader), number = 0
+  while is_space(byte) { byte = read_byte(edit reader) }
+  while not is_space(byte) {
+    digit = byte.to_digit(10) else fail Problem.not_ppm
+    number = 10 * number + digit
+    if number > geometry.max_side { fail Problem.bad_size }
+    byte = read_byte(edit reader)
+  }
+
+  number
+}
+
+fn is_space(byte: u8) -> Bool { byte is ' ' | '\t'..='\r' }
+
+// A comment reads as the line break that ends it.
+fn read_byte(edit reader: io.Reader) -> u8 {
+  var in_comment = false
+  loop {
+    if reader.fill(1) == 0 { fail Problem.cut_short }
+    byte = reader.buffered()[0]
+    reader.skip(1)
+    if byte == '#' { in_comment = true }
+    if not in_comment or byte is '\n' | '\r' { return byte }
+  }
+}

@@ -1,0 +1,34 @@
+import system { FakeDisk }
+import ./geometry { Rect }
+
+with Fs, Disk, FileInfo, FileControl = FakeDisk.new()
+
+fn opened(contents: [u8]) -> Scan {
+  io.save("scan", contents)
+  Scan.open("scan")
+}
+
+fn pixels(scan: Scan, area: Rect) -> List<u8> {
+  var rgb = List.filled(7, u8(9))
+  scan.raster.read(scan.file, area, edit rgb)
+  rgb
+}
+
+test "any area of a scan can be read" {
+  scan = opened(header(2, 3) + "aaabbbcccdddeeefff")
+  expect pixels(scan, Rect { x: 0, y: 1, width: 2, height: 2 }) == "cccdddeeefff".bytes
+  expect pixels(scan, Rect { x: 1, y: 1, width: 1, height: 2 }) == "dddfff".bytes
+}
+
+test "a header may have comments, and pixels may look like spaces or comments" {
+  scan = opened("P6 # Bogotá 600 dpi\r\n1\t#\n 1\n255\n\n# ")
+  expect pixels(scan, scan.raster.extent.whole()) == "\n# ".bytes
+}
+
+test "what isn't a whole 8-bit PPM is refused" {
+  expect opened(each("", "II*", "P5 1 1 255 a", "P6 1 x 255 abc")) fails Problem.not_ppm
+  expect opened(each("P6 0 1 255 ", "P6 1 99999999999999999999 255 ")) fails Problem.bad_size
+  expect opened("P6 1 1 65535 aabbcc") fails Problem.not_8_bit
+  expect opened(each("P6 1 1 #", "P6 1073741824 1073741824 255 ab")) fails Problem.cut_short
+  expect opened("P6 1 1 255\r\nabc") fails Problem.extra_bytes
+}

@@ -1,0 +1,206 @@
+// The file that a pyramid is stored in. Numbers are little-endian.
+//
+//   header  "HERBPYR", a version byte, width and height (4 bytes each), the paper's red, green and
+//           blue, the tolerance, the limits for paper, plant and label (1 each), a count of marked
+//           labels (4), and each one's x, y, width and height (4 each)
+//   tiles   each strip's tiles from left to right, as tile_codec writes them. Strips may be in any
+//           order, and a tile that needs no correction is left out
+//   index   a record for each strip, from level 0 up and from the top row down: its first tile's
+//           offset (8), and for each tile its classes (1) and its size (2)
+//
+// The index comes last so that a sheet can be written as a stream. Its size follows from the
+// header, so a reader can go straight to any record.
+//
+// The header, each stored tile and each record end with a CRC-32 (4). It starts from their offset,
+// so that sound bytes in the wrong place are caught too.
+import crc
+import cursor
+import io
+import ./classes { Classifier, Contents, Limits }
+import ./geometry { Coordinate, Extent, Rect, Side }
+import ./pyramid { Strip }
+
+const magic = "HERBPYR"
+const version = 1
+const fixed_header_size = 27
+const label_size = 16
+const checksum_size = 4
+
+pub table Problem | message: LogLine {
+  not_a_sheet     | "this isn't a packed sheet"
+  unknown_version | "the sheet's format is a version that this program doesn't know"
+  damaged         | "the sheet is damaged or cut short"
+}
+
+pub data Header { extent: Extent, classifier: Classifier, limits: Limits }
+
+pub data CodedTile { contents: Contents, stream: List<u8> }
+
+// What the index says of a tile. `size` includes the checksum.
+pub data Entry { contents: Contents, offset: Int, size: u16 }
+
+// Pass it each strip once, and write out all that its methods return, in order.
+pub type Writer { levels: List<Extent>, position: Int, index: List<u8> }
+
+// Also returns the file's first bytes.
+pub fn Writer.start(header: Header) -> (Writer, List<u8>) {
+  bytes = encode_header(header)
+  levels = header.extent.levels()
+  index = List.filled(index_size(levels), u8(0))
+  (Writer { levels, position: bytes.size, index }, bytes)
+}
+
+pub fn Writer.add_strip(edit self, strip: Strip, tiles: [CodedTile]) -> List<u8> {
+  var bytes = List<u8>(), record = List<u8>()
+  record.put_le64(u64(@position))
+  for coded in tiles {
+    start = bytes.size
+    if not coded.stream.is_empty() {
+      bytes.extend(coded.stream)
+      bytes.put_le32(checksum(coded.stream, @position + start))
+    }
+
+    record.push(encode_contents(coded.contents))
+    record.put_le16(u16(bytes.size - start))
+  }
+
+  @index[record_offset(@levels, strip.level, strip.row)..][..record.size].copy_from(record)
+  @position += bytes.size
+  bytes
+}
+
+// Returns the index, whose checksums had to wait until its offset was known.
+pub fn Writer.finish(take self) -> List<u8> {
+  for level, extent in @levels {
+    for row in 0..extent.rows() {
+      start = record_offset(@levels, level, row)
+      end = start + record_size(extent) - checksum_size
+      sum = checksum(@index[start..end], @position + start)
+      @index.store_le32(end, sum)
+    }
+  }
+
+  @index
+}
+
+// An open sheet, which reads only what it's asked for.
+pub type Sheet {
+  pub readonly header: Header,
+  pub readonly levels: List<Extent>,
+  pub readonly size: Size,
+  pub readonly bytes_read: Int,
+  file: io.File,
+  index_start: Int,
+}
+
+pub fn Sheet.open(path: Path) -> Sheet {
+  file = io.open(path)
+  size = file.size()
+  fixed = file.read_exact(0, min(size, fixed_header_size)) else fail Problem.damaged
+  if not fixed.starts_with(magic) { fail Problem.not_a_sheet }
+  if fixed.get(magic.size) is some(found) and found != version { fail Problem.unknown_version }
+
+  label_count = fixed.le32(fixed_header_size - 4) else fail Problem.damaged
+  header_size = fixed_header_size + Int(label_count) * label_size + checksum_size
+  if header_size > size { fail Problem.damaged }
+  bytes = file.read_exact(0, header_size) else fail Problem.damaged
+  header = decode_header(checked(bytes, 0)) catch cursor.Error(_) { fail Problem.damaged }
+
+  levels = header.extent.levels()
+  index_start = size - index_size(levels)
+  if index_start < header_size { fail Problem.damaged }
+  Sheet { header, levels, size, bytes_read: fixed.size + header_size, file, index_start }
+}
+
+// Returns what the index says of a whole row of tiles.
+pub fn Sheet.entries(edit self, level: Size, row: Size) -> List<Entry> {
+  at = @index_start + record_offset(@levels, level, row)
+  bytes = @read(at, record_size(@levels[level]))
+  record = checked(bytes, at)
+  var offset: Int = Size.of(record.load_le64(0)) else fail Problem.damaged
+  var entries = List<Entry>()
+  for field in record[8..].chunks(3) {
+    entry = Entry { contents: decode_contents(field[0]), offset, size: field.load_le16(1) }
+    entries.push(entry)
+    offset += entry.size
+  }
+
+  if offset > @index_start { fail Problem.damaged }
+  entries
+}
+
+pub fn Sheet.tiles(edit self, strip: Strip) -> List<CodedTile> {
+  row = @entries(strip.level, strip.row)
+  wanted = row[strip.first_column..][..strip.columns]
+  start = wanted[0].offset
+  bytes = @read(start, wanted.sum(entry => Int(entry.size)))
+  wanted.map(entry => {
+    stored = bytes[entry.offset - start..][..entry.size]
+    stream = if stored.is_empty() { stored } else { checked(stored, entry.offset) }
+    CodedTile { contents: entry.contents, stream }
+  })
+}
+
+fn Sheet.read(edit self, at: Int, size: Int) -> List<u8> {
+  @bytes_read += size
+  @file.read_exact(at, size) else fail Problem.damaged
+}
+
+fn record_size(level: Extent) -> Int { 8 + 3 * level.columns() + checksum_size }
+fn index_size(levels: [Extent]) -> Int { levels.sum(level => level.rows() * record_size(level)) }
+
+fn record_offset(levels: [Extent], level: Size, row: Size) -> Int {
+  index_size(levels[..level]) + row * record_size(levels[level])
+}
+
+fn checksum(bytes: [u8], offset: Int) -> u32 { crc.crc32(u32.wrap(offset), bytes) }
+
+// Returns the bytes without their checksum, if it's right.
+fn checked(bytes: [u8], offset: Int) -> [u8] {
+  body = bytes.slice(0, bytes.size - checksum_size) else fail Problem.damaged
+  if bytes.le32(body.size) != checksum(body, offset) { fail Problem.damaged }
+  body
+}
+
+fn encode_contents(contents: Contents) -> u8 {
+  u8(Int(contents.paper) + 2 * Int(contents.plant) + 4 * Int(contents.label))
+}
+
+fn decode_contents(byte: u8) -> Contents {
+  if byte is not 1..=7 { fail Problem.damaged }
+  Contents { paper: (byte & 1) != 0, plant: (byte & 2) != 0, label: (byte & 4) != 0 }
+}
+
+fn encode_header(header: Header) -> List<u8> {
+  Header { extent, classifier, limits } = header
+  var bytes = copy magic.bytes
+  bytes.push(version)
+  for side in [extent.width, extent.height] { bytes.put_le32(u32(side)) }
+  bytes.extend(classifier.paper)
+  bytes.extend([classifier.tolerance, limits.paper, limits.plant, limits.label])
+  bytes.put_le32(u32(classifier.labels.size))
+  for label in classifier.labels {
+    for number in [Int(label.x), label.y, label.width, label.height] { bytes.put_le32(u32(number)) }
+  }
+
+  bytes.put_le32(checksum(bytes, 0))
+  bytes
+}
+
+fn decode_header(bytes: [u8]) -> Header {
+  var input = cursor.new(bytes[magic.size + 1..])
+  extent = Extent { width: to_side(input.le32()), height: to_side(input.le32()) }
+  paper = [input.u8(), input.u8(), input.u8()]
+  tolerance = input.u8()
+  limits = Limits { paper: input.u8(), plant: input.u8(), label: input.u8() }
+  var labels = List<Rect>()
+  for _ in 0..input.le32() {
+    x = Coordinate.of(input.le32()) else fail Problem.damaged
+    y = Coordinate.of(input.le32()) else fail Problem.damaged
+    labels.push(Rect { x, y, width: to_side(input.le32()), height: to_side(input.le32()) })
+  }
+
+  Header { extent, classifier: Classifier { paper, tolerance, labels }, limits }
+}
+
+fn to_side(number: u32) -> Side { Side.of(number) else fail Problem.damaged }

@@ -1,0 +1,73 @@
+import system { FakeDisk }
+
+with Fs, Disk, FileInfo, FileControl = FakeDisk.new()
+
+const header = Header {
+  extent: Extent { width: 100, height: 10 },
+  classifier: Classifier {
+    paper: [1, 2, 3],
+    tolerance: 4,
+    labels: [Rect { x: 5, y: 6, width: 7, height: 3 }],
+  },
+  limits: Limits { paper: 12, plant: 8, label: 0 },
+}
+
+const top = Strip { level: 1, row: 0, first_column: 0, columns: 1 }
+const bottom = Strip { level: 0, row: 0, first_column: 0, columns: 2 }
+
+const tiles: List<CodedTile> = [
+  CodedTile { contents: Contents { paper: true, plant: true }, stream: [1, 2, 3] },
+  CodedTile { contents: Contents { paper: true }, stream: [] },
+  CodedTile { contents: Contents { label: true }, stream: [4] },
+]
+
+fn written() -> List<u8> {
+  var (writer, bytes) = Writer.start(header)
+  bytes += writer.add_strip(top, tiles[..1])
+  bytes += writer.add_strip(bottom, tiles[1..])
+  bytes + writer.finish()
+}
+
+fn opened(bytes: [u8]) -> Sheet {
+  io.save("sheet", bytes)
+  Sheet.open("sheet")
+}
+
+fn all_tiles(bytes: [u8]) -> List<CodedTile> {
+  var sheet = opened(bytes)
+  [top, bottom].flat_map(strip => sheet.tiles(strip))
+}
+
+test "a sheet gives back its header and its tiles, together or alone" {
+  var sheet = opened(written())
+  expect sheet.header == header
+  expect sheet.tiles(Strip { ..bottom, first_column: 1, columns: 1 }) == tiles[2..]
+  expect all_tiles(written()) == tiles
+}
+
+test "a flipped bit anywhere is caught" {
+  for at in 0..written().size {
+    expected: Problem = if at < 7 {
+      :not_a_sheet
+    } else if at == 7 {
+      :unknown_version
+    } else {
+      :damaged
+    }
+
+    for bit in 0..8 {
+      var bytes = written()
+      bytes[at] ^= u8(1) << bit
+      expect all_tiles(bytes) fails Problem(problem) and problem == expected
+    }
+  }
+}
+
+test "a sheet that's cut short anywhere, or has lost or gained a byte, is refused" {
+  bytes = written()
+  for at in 8..bytes.size {
+    expect all_tiles(bytes[..at]) fails Problem.damaged
+    expect all_tiles(bytes[..at] + bytes[at + 1..]) fails Problem.damaged
+    expect all_tiles(bytes[..at + 1] + bytes[at..]) fails Problem.damaged
+  }
+}

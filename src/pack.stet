@@ -1,0 +1,59 @@
+// Packs a scan in two passes. The first goes up, and halves the scan into a scratch file until it
+// fits one tile. The second comes down, and stores what each level's prediction gets wrong.
+import cores
+import file_changes
+import io
+import ./classes { Classifier, Limits }
+import ./ppm { Scan }
+import ./pyramid { Descent }
+import ./raster { Raster }
+import ./resample
+import ./sheet { CodedTile, Header }
+import ./tile { Tile }
+import ./tile_codec
+
+pub fn pack(scan: Scan, classifier: Classifier, limits: Limits, write: fn([u8]) fails io.Error) {
+  scratch = file_changes.create_unnamed(io.temp_folder())
+  levels = build_levels(scan, scratch)
+
+  extent = scan.raster.extent
+  var (writer, header) = sheet.Writer.start(Header { extent, classifier, limits })
+  write(header)
+
+  var descent = Descent.new(extent, classifier.paper, 0, extent.whole()), rgb = List<u8>()
+  for strip in descent.plan() {
+    level = levels[strip.level]
+    level.read_strip(if strip.level == 0 { scan.file } else { scratch }, strip.row, edit rgb)
+    at_level = classifier.at_level(strip.level)
+    tiles = descent.rebuild(strip, (column, edit predicted) => {
+      actual = Tile.from_strip(rgb, level.extent.width, column)
+      place = level.extent.tile(column, strip.row)
+      contents = at_level.contents(actual, place)
+      limit = limits.of_tile(contents, strip.level)
+      CodedTile { contents, stream: tile_codec.encode(actual, limit, edit predicted) }
+    })
+
+    write(writer.add_strip(strip, tiles))
+  }
+
+  write(writer.finish())
+}
+
+// Returns where each level is: the first in the scan's file, and the others in the scratch file.
+fn build_levels(scan: Scan, scratch: io.File) -> List<Raster> {
+  var levels: List<Raster> = [scan.raster], start = 0
+  for below, extent in scan.raster.extent.levels()[1..] {
+    (source, target) = (levels[below], Raster { start, extent })
+    _ = cores.map(List.filled_by(source.extent.rows(), row => row), row => {
+      var rgb = List<u8>()
+      source.read_strip(if below == 0 { scan.file } else { scratch }, row, edit rgb)
+      halved = resample.halve(rgb, source.extent.width)
+      scratch.write_at(target.offset(0, row * resample.half_side), halved)
+    })
+
+    levels.push(target)
+    start = target.end()
+  }
+
+  levels
+}

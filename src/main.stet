@@ -3,11 +3,13 @@ import cli
 import io
 import system
 import ./classes { Classifier }
+import ./extract
 import ./geometry { Extent, Rect }
 import ./margins
-import ./options { Area, Command, Pack }
+import ./options { Area, Command, Extract, Pack }
 import ./pack
 import ./ppm { Scan }
+import ./sheet { Sheet }
 
 // A command line that's well formed, but doesn't suit the files that it names.
 type Misuse { message: Text }
@@ -18,6 +20,7 @@ fn main() -> u8 {
     return match e {
       Misuse(misuse) => io.report(2, "herbarium: {system.unquoted_line(misuse.message)}")
       ppm.Problem(problem) => io.report(1, "herbarium: {problem.message}")
+      sheet.Problem(problem) => io.report(1, "herbarium: {problem.message}")
       io.Error(error) => io.report(1, "herbarium: {error}")
     }
   }
@@ -28,6 +31,7 @@ fn main() -> u8 {
 fn run(command: Command) {
   match command {
     :pack(scan, output, settings) => run_pack(scan.path(), output.path(), settings)
+    :extract(packed, output, view) => run_extract(packed.path(), output.path(), view)
   }
 }
 
@@ -39,6 +43,19 @@ fn run_pack(input: Path, output: Path?, settings: Pack) {
   classifier = Classifier { paper, tolerance: settings.tolerance, labels }
   io.save_or_print(output, write => {
     scan.file.fail_if_changed(() => pack.pack(scan, classifier, settings.limits(), write))
+  })
+}
+
+fn run_extract(input: Path, output: Path?, view: Extract) {
+  refuse_to_overwrite(input, output)
+  var packed = Sheet.open(input)
+  level = packed.levels.get(view.zoom)
+    else fail Misuse { message: "--zoom must be from 0 to {packed.levels.size - 1} for this sheet" }
+
+  window = if view.window is some(area) { inside(level, area, "--window") } else { level.whole() }
+  io.save_or_print(output, write => {
+    write(ppm.header(window.width, window.height))
+    extract.extract(edit packed, view.zoom, window, write)
   })
 }
 

@@ -45,3 +45,122 @@ test "whatever fails, the sheet is the old one or the new one" with scenarios {
     check_all_or_nothing("pack scan sheet")
   })
 }
+
+type Small = Int where 1 <= it <= 150
+
+fn extracted(options: Str, width: Int, height: Int) -> Picture {
+  expect run_command("extract sheet out {options}") == CommandResult {}
+  ppm = contents_of("out")
+  rgb = ppm.strip_prefix("P6\n{width} {height}\n255\n") else panic("the header is wrong")
+  expect rgb.size == width * height * 3
+  Picture { width, height, rgb }
+}
+
+// A pixel's class by the words of README.md, as a position among paper, plant and label.
+fn plain_class(picture: Picture, x: Int, y: Int, tolerance: Int) -> Int {
+  (red, green, blue) = (picture.at(x, y, 0), picture.at(x, y, 1), picture.at(x, y, 2))
+  if [red - 230, green - 220, blue - 195].all(off => off.abs() <= tolerance) { return 0 }
+  if red > blue + 10 or green > blue + 10 { 1 } else { 2 }
+}
+
+test "at every zoom, every pixel meets the limit for its class" (
+  width: Small,
+  height: Small,
+  limits: [u8; 3],
+  tolerance: u8,
+  is_noise: Bool,
+) with scenarios {
+  var picture = specimen(width, height, 1)
+  if is_noise { picture.rgb = samples.noise(width * height * 3, 2) }
+  options = "--paper-limit {limits[0]} --plant-limit {limits[1]} --label-limit {limits[2]}"
+  with_scan(picture, () => {
+    expect run_command(
+      "pack scan sheet {options} --tolerance {tolerance} --paper-color 230,220,195"
+    ) == CommandResult {}
+    expect_within(picture, 0, limits, tolerance)
+  })
+}
+
+// Checks this zoom, and all that are further out.
+fn expect_within(picture: Picture, zoom: Int, limits: [u8; 3], tolerance: Int) {
+  decoded = extracted("--zoom {zoom}", picture.width, picture.height)
+  for at, sample in decoded.rgb {
+    class = plain_class(picture, at / 3 % picture.width, at / 3 / picture.width, tolerance)
+    expect (Int(sample) - picture.rgb[at]).abs() <= limits[class]
+  }
+
+  if max(picture.width, picture.height) > 64 {
+    expect_within(picture.halved(), zoom + 1, limits, tolerance)
+  }
+}
+
+test "with no options, a specimen meets the default limits in a fraction of the size"
+    with scenarios {
+  picture = specimen(270, 259, 3)
+  with_scan(picture, () => {
+    expect run_command("pack scan sheet") == CommandResult {}
+    expect_within(picture, 0, [12, 3, 2], 20)
+    expect contents_of("sheet").size < picture.rgb.size / 5
+  })
+}
+
+test "a marked label keeps even its grain" with scenarios {
+  picture = specimen(200, 70, 4)
+  with_scan(picture, () => {
+    expect run_command("pack scan sheet --label-limit 0 --label 120,2,9,5") == CommandResult {}
+    expect extracted("-w 120,2,9,5", 9, 5) == picture.cropped(120, 2, 9, 5)
+  })
+}
+
+test "a window alone is exactly that part of the whole sheet" (
+  size: (Small, Small),
+  windows: [(u8, u16, u16, u16, u16); 4],
+) with scenarios {
+  (width, height) = (128 + size.0, size.1)
+  with_scan(specimen(width, height, 5), () => {
+    expect run_command("pack scan sheet") == CommandResult {}
+    for (choice, a, b, c, d) in windows {
+      zoom = Int(choice % 3)
+      whole = extracted("-z {zoom}", width.ceil_div(1 << zoom), height.ceil_div(1 << zoom))
+      (x, y) = (Int(a) % whole.width, Int(b) % whole.height)
+      (w, h) = (1 + Int(c) % (whole.width - x), 1 + Int(d) % (whole.height - y))
+      expect extracted("-z {zoom} -w {x},{y},{w},{h}", w, h) == whole.cropped(x, y, w, h)
+    }
+  })
+}
+
+test "damage stops the windows that depend on it, and no others" with scenarios {
+  with_scan(specimen(400, 40, 6), () => {
+    expect run_command("pack scan sheet") == CommandResult {}
+    left = extracted("-w 0,0,300,40", 300, 40)
+
+    // The index takes 90 bytes, and the rightmost tile of level 0 comes just before it.
+    var bytes = contents_of("sheet")
+    bytes[bytes.size - 100] ^= 1
+    write_file("sheet", bytes)
+    expect extracted("-w 0,0,300,40", 300, 40) == left
+    expect run_command("extract sheet all") == refusal(1, "the sheet is damaged or cut short")
+    expect read_file_bytes("all") is none
+  })
+}
+
+test "an extract that can't be done says why" with scenarios {
+  with_scan(specimen(100, 10, 1), () => {
+    expect run_command("pack scan sheet") == CommandResult {}
+    expect run_command("extract scan out") == refusal(1, "this isn't a packed sheet")
+    expect run_command("extract sheet sheet") == refusal(2, "the output would overwrite the input")
+    expect run_command("extract sheet out -z 2")
+      == refusal(2, "--zoom must be from 0 to 1 for this sheet")
+    expect run_command("extract sheet out -z 1 -w 0,0,51,5")
+      == refusal(2, "--window 0,0,51,5 doesn't fit in 50 x 5 pixels")
+  })
+}
+
+test "a sheet can be extracted while it's being packed again" (is_pack_first: Bool) with scenarios {
+  (repack, view) = ("pack scan sheet --plant-limit 0", "extract sheet out")
+  with_scan(specimen(66, 2, 1), () => {
+    expect run_command("pack scan sheet") == CommandResult {}
+    (first, second) = if is_pack_first { (repack, view) } else { (view, repack) }
+    scenarios.check_concurrent(first, second)
+  })
+}

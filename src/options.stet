@@ -7,7 +7,8 @@ import ./tile { Color }
 
 // Stores giant scans of pressed plants so that any window can be read at any zoom.
 pub type Command =
-  | pack(scan: cli.File, sheet: cli.FileOrDash, Pack)  // pack a PPM scan into a sheet
+  | pack(scan: cli.File, sheet: cli.FileOrDash, Pack)       // pack a PPM scan into a sheet
+  | extract(sheet: cli.File, out: cli.FileOrDash, Extract)  // write a sheet, or part of it, as PPM
 
 pub data Pack {
   paper_limit: Limit = 12,  // the most that a channel of blank paper may be off by
@@ -18,7 +19,13 @@ pub data Pack {
   labels: List<Area>,       // treat this area as a label, whatever its colors
 }
 
+pub data Extract {
+  zoom: Size = 0,  // how many times to halve the sheet; 0 is full zoom
+  window: Area?,   // the part to write, in the pixels of that zoom
+}
+
 pub Command is cli.Cli
+pub Extract is cli.Cli { zoom as "-z --zoom", window as "-w --window X,Y,W,H" }
 
 pub Pack is cli.Cli {
   paper_color as "--paper-color R,G,B", labels as "--label X,Y,W,H"

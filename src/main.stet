@@ -10,15 +10,23 @@ import ./options { Area, Command, Extract, Pack }
 import ./pack
 import ./ppm { Scan }
 import ./sheet { Sheet }
+import ./verify
 
 // A command line that's well formed, but doesn't suit the files that it names.
 type Misuse { message: Text }
+
+// A sheet that fails `verify`.
+table Mismatch | message: LogLine {
+  size         | "the sheet and the scan are different sizes"
+  pixels       | "some pixels are outside their limits"
+}
 
 fn main() -> u8 {
   command = cli.read<Command>("herbarium") catch e { return cli.report(e) }
   run(command) catch e {
     return match e {
       Misuse(misuse) => io.report(2, "herbarium: {system.unquoted_line(misuse.message)}")
+      Mismatch(mismatch) => io.report(1, "herbarium: {mismatch.message}")
       ppm.Problem(problem) => io.report(1, "herbarium: {problem.message}")
       sheet.Problem(problem) => io.report(1, "herbarium: {problem.message}")
       io.Error(error) => io.report(1, "herbarium: {error}")
@@ -32,6 +40,7 @@ fn run(command: Command) {
   match command {
     :pack(scan, output, settings) => run_pack(scan.path(), output.path(), settings)
     :extract(packed, output, view) => run_extract(packed.path(), output.path(), view)
+    :verify(packed, scan) => run_verify(Sheet.open(packed.path()), Scan.open(scan.path()))
   }
 }
 
@@ -57,6 +66,13 @@ fn run_extract(input: Path, output: Path?, view: Extract) {
     write(ppm.header(window.width, window.height))
     extract.extract(edit packed, view.zoom, window, write)
   })
+}
+
+fn run_verify(take packed: Sheet, scan: Scan) {
+  if packed.header.extent != scan.raster.extent { fail Mismatch.size }
+  findings = verify.compare(edit packed, scan)
+  io.write_stdout(findings.report(packed.header.limits))
+  if not findings.meet(packed.header.limits) { fail Mismatch.pixels }
 }
 
 fn refuse_to_overwrite(input: Path, output: Path?) {

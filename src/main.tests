@@ -164,3 +164,31 @@ test "a sheet can be extracted while it's being packed again" (is_pack_first: Bo
     scenarios.check_concurrent(first, second)
   })
 }
+
+test "verify reports each class, and fails on one pixel that's off by one too many" with scenarios {
+  var picture = Picture.drawn(3, 70, (_, _, _) => 200)
+  picture.rgb.last_items(6).copy_from([90, 100, 50, 0, 0, 0])
+  with_scan(picture, () => {
+    expect run_command("pack scan sheet --plant-limit 0 --label-limit 0 --label 0,65,2,1")
+      == CommandResult {}
+    report = """
+      paper: 206 pixels, worst error 0, limit 12
+      plant: 1 pixel, worst error 0, limit 0
+      label: 3 pixels, worst error 0, limit 0
+
+      """
+    expect run_command("verify sheet scan") == CommandResult { stdout: report }
+
+    var changed = copy picture
+    changed.rgb[3 * 70 * 3 - 1] = 1
+    write_file("other", changed.ppm())
+    expect run_command("verify sheet other") == CommandResult {
+      ..refusal(1, "some pixels are outside their limits"),
+      stdout: report.replace("3 pixels, worst error 0", "3 pixels, worst error 1"),
+    }
+
+    write_file("other", specimen(70, 3, 1).ppm())
+    expect run_command("verify sheet other")
+      == refusal(1, "the sheet and the scan are different sizes")
+  })
+}

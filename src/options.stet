@@ -7,8 +7,9 @@ import ./tile { Color }
 
 // Stores giant scans of pressed plants so that any window can be read at any zoom.
 pub type Command =
-  | pack(scan: cli.File, sheet: cli.FileOrDash, Pack)       // pack a PPM scan into a sheet
+  | pack(scan: cli.File, sheet: cli.FileOrDash, Pack)  // pack a PPM scan into a sheet
   | extract(sheet: cli.File, out: cli.FileOrDash, Extract)  // write a sheet, or part of it, as PPM
+  | verify(sheet: cli.File, scan: cli.File)  // check each pixel of a sheet against its scan
 
 pub data Pack {
   paper_limit: Limit = 12,  // the most that a channel of blank paper may be off by

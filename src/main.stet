@@ -5,6 +5,7 @@ import system
 import ./classes { Classifier }
 import ./extract
 import ./geometry { Extent, Rect }
+import ./info
 import ./margins
 import ./options { Area, Command, Extract, Pack }
 import ./pack
@@ -41,6 +42,7 @@ fn run(command: Command) {
     :pack(scan, output, settings) => run_pack(scan.path(), output.path(), settings)
     :extract(packed, output, view) => run_extract(packed.path(), output.path(), view)
     :verify(packed, scan) => run_verify(Sheet.open(packed.path()), Scan.open(scan.path()))
+    :info(packed) => io.write_stdout(info.describe(Sheet.open(packed.path())))
   }
 }
 
@@ -66,6 +68,10 @@ fn run_extract(input: Path, output: Path?, view: Extract) {
     write(ppm.header(window.width, window.height))
     extract.extract(edit packed, view.zoom, window, write)
   })
+
+  if view.stats {
+    io.print_error("read {packed.bytes_read.with_commas()} of {packed.size.with_commas()} bytes")
+  }
 }
 
 fn run_verify(take packed: Sheet, scan: Scan) {

@@ -192,3 +192,36 @@ test "verify reports each class, and fails on one pixel that's off by one too ma
       == refusal(1, "the sheet and the scan are different sizes")
   })
 }
+
+test "one speck that clearly differs from the paper keeps its tile from being blank"
+    with scenarios {
+  // Both specks are in tiles of their own, and only the second is past the tolerance.
+  picture = Picture.drawn(130, 70, (x, y, channel) => {
+    darker = if (x, y) == (70, 9) { 20 } else if (x, y) == (129, 69) { 21 } else { 0 }
+    [230, 220, 195 - darker][channel]
+  })
+
+  with_scan(picture, () => {
+    expect run_command("pack scan sheet --label 0,0,5,5") == CommandResult {}
+    expect run_command("info sheet").stdout == """
+      130 x 70 pixels in 185 bytes
+      paper color 230,220,195, tolerance 20
+      limits: paper 12, plant 3, label 2
+      marked label 0,0,5,5
+      zoom       width       height  blank tiles  plant tiles  label tiles        bytes
+         0         130           70            4            1            1           33
+         1          65           35            1            0            1           15
+         2          33           18            0            0            1           15
+
+      """
+  })
+}
+
+test "a small window reads a small part of the sheet" with scenarios {
+  with_scan(Picture { width: 2000, height: 8, rgb: samples.noise(48_000, 1) }, () => {
+    expect run_command("pack scan sheet") == CommandResult {}
+    stats = run_command("extract sheet out -w 80,0,9,8 --stats").stderr.replace(",", "")
+    [bytes_read, size] = stats.words().filter_map(word => word.to_int()) else panic("no counts")
+    expect size == contents_of("sheet").size and 0 < bytes_read < size / 8
+  })
+}

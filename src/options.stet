@@ -10,6 +10,7 @@ pub type Command =
   | pack(scan: cli.File, sheet: cli.FileOrDash, Pack)  // pack a PPM scan into a sheet
   | extract(sheet: cli.File, out: cli.FileOrDash, Extract)  // write a sheet, or part of it, as PPM
   | verify(sheet: cli.File, scan: cli.File)  // check each pixel of a sheet against its scan
+  | info(sheet: cli.File)  // print a sheet's paper color, limits and zooms
 
 pub data Pack {
   paper_limit: Limit = 12,  // the most that a channel of blank paper may be off by
@@ -23,6 +24,7 @@ pub data Pack {
 pub data Extract {
   zoom: Size = 0,  // how many times to halve the sheet; 0 is full zoom
   window: Area?,   // the part to write, in the pixels of that zoom
+  stats: Bool,     // say how much of the sheet was read
 }
 
 pub Command is cli.Cli

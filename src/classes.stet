@@ -21,8 +21,16 @@ pub data Classifier {
 // means that neither red nor green is more than this above blue.
 const max_label_warmth = 10
 
-// Zoomed out, a limit isn't tightened below this.
-const tightest_zoomed_limit = 3
+// An error in one level is inherited by those below, where it would stain wide patches of paper,
+// and push their grain over the limit. The upper levels are small, so it costs little to keep them
+// closer. A reader works out each tile's limit from this too, so it's part of the file format.
+table loosest_limit(level: Size) -> Limit {
+  0    => 255
+  1    => 6
+  2    => 3
+  3    => 1
+  else => 0
+}
 
 inline fn differs(color: Color, paper: Color, tolerance: u8) -> Bool {
   red = distance(color[0], paper[0])
@@ -84,16 +92,15 @@ pub fn Limits.of_class(self, class: Class) -> Limit {
   }
 }
 
-// A tile takes the strictest limit of any class in it. That's halved at each level up, because an
-// error there is inherited below, where it would push the paper's grain over its limit.
+// A tile takes the strictest limit of any class in it.
 pub fn Limits.of_tile(self, contents: Contents, level: Size) -> Limit {
   claim if contents.paper { result <= @paper }
   claim if contents.plant { result <= @plant }
   claim if contents.label { result <= @label }
 
-  var limit = u8.max_value()
+  var limit = loosest_limit(level)
   if contents.paper { limit = min(limit, @paper) }
   if contents.plant { limit = min(limit, @plant) }
   if contents.label { limit = min(limit, @label) }
-  min(limit, max(limit >> min(level, 7), tightest_zoomed_limit))
+  limit
 }

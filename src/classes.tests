@@ -62,6 +62,10 @@ test "a tile takes its strictest limit, whichever class has it" {
   limits = Limits { paper: 24, plant: 0, label: 5 }
   expect limits.of_tile(Contents { paper: true, label: true }, 0) == 5
   expect limits.of_tile(Contents { plant: true, label: true }, each(0, 9)) == 0
-  expect [0, 1, 2, 24].map(level => limits.of_tile(Contents { paper: true }, level))
-    == [24, 12, 6, 3]
+}
+
+test "limits tighten as the zoom goes out" {
+  limits = Limits { paper: 24, plant: 3, label: 2 }
+  by_level = [0, 1, 2, 3, 4, 24].map(level => limits.of_tile(Contents { paper: true }, level))
+  expect by_level == [24, 6, 3, 1, 0, 0]
 }

@@ -15,9 +15,9 @@ type BitCount = u8 where it <= precision
 // From one state: the value that it stands for, and how to get the next state.
 data Decoding { value: u8, bits: BitCount, base: State }
 
-// For one value: a state sheds `most_bits` bits, or one fewer if it's below `threshold`. What's
-// left of it, plus `offset`, is the next state's position in `states`.
-data Encoding { most_bits: BitCount, threshold: u16, offset: u16 }
+// For one value: a state sheds `(state + bias) >> 12` bits. What's left of it, plus `offset`, is
+// the next state's position in `states`.
+data Encoding { bias: u16, offset: i16 }
 
 data Table {
   decodings: [Decoding; total_frequency],
@@ -30,7 +30,7 @@ const tables = List.filled_by(distributions.count, distribution => build_table(d
 fn build_table(distribution: Distribution) -> Table {
   var built = Table {
     decodings: [Decoding { value: 0, bits: 0, base: 0 }; total_frequency],
-    encodings: [Encoding { most_bits: 0, threshold: 0, offset: 0 }; 256],
+    encodings: [Encoding { bias: 0, offset: 0 }; 256],
     states: [0; total_frequency],
   }
 
@@ -38,11 +38,12 @@ fn build_table(distribution: Distribution) -> Table {
   var slots = List<(Int, Int)>()
   for value, frequency in frequencies {
     if frequency == 0 { continue }
+
+    // States below `frequency << most_bits` shed one bit fewer.
     most_bits = precision + 1 - frequency.bit_width()
     built.encodings[value] = Encoding {
-      most_bits: u8(most_bits),
-      threshold: u16(frequency << most_bits),
-      offset: u16.wrap(slots.size - frequency),
+      bias: u16((most_bits << 12) + total_frequency - (frequency << most_bits)),
+      offset: i16(slots.size - frequency),
     }
 
     for rank in frequency..2 * frequency { slots.push((value, rank)) }
@@ -54,7 +55,7 @@ fn build_table(distribution: Distribution) -> Table {
     bits = precision + 1 - rank.bit_width()
     base = u16((rank << bits) - total_frequency)
     built.decodings[state] = Decoding { value: u8(value), bits: u8(bits), base }
-    built.states[u16(rank) +% built.encodings[value].offset] = u16(state)
+    built.states[rank + built.encodings[value].offset] = u16(state)
   }
 
   built
@@ -94,21 +95,28 @@ inline fn flush(edit buffer: [u8], edit start: Int, pending: u64, edit count: In
 pub simd fn Writer.put_block(edit self, block: Block, distribution: Distribution) {
   if distribution == 0 { return }
   coder = tables[distribution]
-  var start = @start, pending = @pending, count = @count, states = @states
-  for group in reverse 0..block_size / lanes {
-    for lane in reverse 0..lanes {
-      encoding = coder.encodings[block[group * lanes + lane]]
-      state = u64(states[lane]) + total_frequency
-      bits = Int(encoding.most_bits) - Int(state < encoding.threshold)
-      pending = (pending <<% bits) | (state & ((u64(1) << bits) - 1))
-      count += bits
-      states[lane] = coder.states[u16(state >> bits) +% encoding.offset]
-    }
+  var start = @start, pending = @pending, count = @count
 
+  // In an array, the states would be kept in a vector, which is slower here.
+  var [a, b, c, d] = @states
+  for group in reverse 0..block_size / lanes {
+    d = coder.put(block[group * lanes + 3], d, edit pending, edit count)
+    c = coder.put(block[group * lanes + 2], c, edit pending, edit count)
+    b = coder.put(block[group * lanes + 1], b, edit pending, edit count)
+    a = coder.put(block[group * lanes], a, edit pending, edit count)
     flush(edit @buffer, edit start, pending, edit count)
   }
 
-  (@start, @pending, @count, @states) = (start, pending, count, states)
+  (@start, @pending, @count, @states) = (start, pending, count, [a, b, c, d])
+}
+
+// Returns the next state.
+inline fn Table.put(self, value: u8, state: State, edit pending: u64, edit count: Int) -> State {
+  encoding = @encodings[value]
+  bits = (Int(state) + encoding.bias) >> 12
+  pending = (pending <<% bits) | (u64(state) & ((u64(1) << bits) - 1))
+  count += bits
+  @states[((Int(state) + total_frequency) >> bits) + encoding.offset]
 }
 
 pub fn Writer.finish(edit self) -> List<u8> {

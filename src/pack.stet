@@ -12,6 +12,9 @@ import ./sheet { CodedTile, Header }
 import ./tile { Tile }
 import ./tile_codec
 
+// A job halves this many strips in turn, so that they share one buffer.
+const strips_per_job = 8
+
 pub fn pack(scan: Scan, classifier: Classifier, limits: Limits, write: fn([u8]) fails io.Error) {
   scratch = file_changes.create_unnamed(io.temp_folder())
   levels = build_levels(scan, scratch)
@@ -44,11 +47,14 @@ fn build_levels(scan: Scan, scratch: io.File) -> List<Raster> {
   var levels: List<Raster> = [scan.raster], start = 0
   for below, extent in scan.raster.extent.levels()[1..] {
     (source, target) = (levels[below], Raster { start, extent })
-    _ = cores.map(List.filled_by(source.extent.rows(), row => row), row => {
+    rows = List.filled_by(source.extent.rows(), row => row)
+    _ = cores.map(rows.chunks(strips_per_job).list(), job => {
       var rgb = List<u8>()
-      source.read_strip(if below == 0 { scan.file } else { scratch }, row, edit rgb)
-      halved = resample.halve(rgb, source.extent.width)
-      scratch.write_at(target.offset(0, row * resample.half_side), halved)
+      for row in job {
+        source.read_strip(if below == 0 { scan.file } else { scratch }, row, edit rgb)
+        halved = resample.halve(rgb, source.extent.width)
+        scratch.write_at(target.offset(0, row * resample.half_side), halved)
+      }
     })
 
     levels.push(target)

@@ -51,11 +51,15 @@ pub fn Tile.from_strip(strip: [u8], strip_width: geometry.Side, column: Int) -> 
 simd fn Tile.set_row(edit self, y: Int, rgb: [u8]) {
   require 0 <= y < tile_side, rgb.size == tile_side * channels
 
+  // Going through local rows lets the compiler use shuffles.
+  var red = [u8(0); tile_side], green = [u8(0); tile_side], blue = [u8(0); tile_side]
   for x in 0..tile_side {
-    @planes[0][y * tile_side + x] = rgb[3 * x]
-    @planes[1][y * tile_side + x] = rgb[3 * x + 1]
-    @planes[2][y * tile_side + x] = rgb[3 * x + 2]
+    (red[x], green[x], blue[x]) = (rgb[3 * x], rgb[3 * x + 1], rgb[3 * x + 2])
   }
+
+  for x in 0..tile_side { @planes[0][y * tile_side + x] = red[x] }
+  for x in 0..tile_side { @planes[1][y * tile_side + x] = green[x] }
+  for x in 0..tile_side { @planes[2][y * tile_side + x] = blue[x] }
 }
 
 // Returns a full row as RGB pixels.

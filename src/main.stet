@@ -1,6 +1,7 @@
 // The herbarium command. It exits with 1 if the work fails, and 2 if the command line is wrong.
 import cli
 import io
+import sockets
 import system
 import ./classes { Classifier }
 import ./extract
@@ -24,6 +25,15 @@ table Mismatch | message: LogLine {
 
 fn main() -> u8 {
   command = cli.read<Command>("herbarium") catch e { return cli.report(e) }
+
+  // A signal cancels the work, so that a huge, half-written temporary file is removed.
+  (exit_code, received) =
+    sockets.until_signal([:int, :term, :hup], 5s, () => run_and_report(command))
+  if received is some(signal) { Signals.exit_with_signal(signal) }
+  exit_code
+}
+
+fn run_and_report(command: Command) -> u8 {
   run(command) catch e {
     return match e {
       Misuse(misuse) => io.report(2, "herbarium: {system.unquoted_line(misuse.message)}")

@@ -16,6 +16,7 @@
 import crc
 import cursor
 import io
+import tasks
 import ./classes { Classifier, Contents, Limits }
 import ./geometry { Coordinate, Extent, Rect, Side }
 import ./pyramid { Strip }
@@ -142,6 +143,9 @@ pub fn Sheet.tiles(edit self, strip: Strip) -> List<CodedTile> {
 }
 
 fn Sheet.read(edit self, at: Int, size: Int) -> List<u8> {
+  // Reads this small may never wait, so without a yield, a long extract wouldn't notice Ctrl-C.
+  if not tasks.yield_now() { fail @file.error(:canceled) }
+
   @bytes_read += size
   @file.read_exact(at, size) else fail Problem.damaged
 }

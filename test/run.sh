@@ -20,9 +20,24 @@ expect_text() {
 
 python3 "$(dirname "$0")/specimen.py" 700 1000 > scan.ppm
 expect_exit 0 "$PROGRAM" pack scan.ppm sheet.herb
+expect_exit 0 "$PROGRAM" verify sheet.herb scan.ppm
+expect_exit 0 "$PROGRAM" info sheet.herb
+expect_text out '700 x 1000 pixels'
+
+# One core writes the same sheet as several do.
+expect_exit 0 env STET_CORES=1 "$PROGRAM" pack scan.ppm -
+cmp out sheet.herb
+
+# Limits of 0 give the scan back exactly.
+expect_exit 0 "$PROGRAM" pack scan.ppm exact.herb --paper-limit 0 --plant-limit 0 --label-limit 0
+expect_exit 0 "$PROGRAM" extract exact.herb -
+cmp out scan.ppm
 
 expect_exit 1 "$PROGRAM" pack missing.ppm sheet.herb
 expect_text err 'no such file or folder'
+
+expect_exit 2 "$PROGRAM" extract sheet.herb - --window 1,2,3
+expect_text err 'X,Y,WIDTH,HEIGHT'
 
 expect_exit 0 "$PROGRAM" --help
 expect_text out usage

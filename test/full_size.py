@@ -1,0 +1,71 @@
+#!/usr/bin/env python3
+"""Runs the built program on a whole sheet at 600 dpi, and checks its memory, reads and windows."""
+import os
+import random
+import re
+import signal
+import subprocess
+import sys
+import time
+
+WIDTH, HEIGHT = 7000, 10000
+SCAN_BYTES = WIDTH * HEIGHT * 3
+PROGRAM = os.environ["PROGRAM"]
+os.environ["STET_CORES"] = "4"  # Each core holds a strip, so the memory check needs a fixed count.
+
+
+def run(*arguments):
+    """Runs a command, checks that it stays far below the scan's size, and returns its messages."""
+    process = subprocess.Popen([PROGRAM, *arguments], stderr=subprocess.PIPE, text=True)
+    messages = process.stderr.read()
+    _, status, usage = os.wait4(process.pid, 0)
+    assert status == 0, (arguments, messages)
+    peak = usage.ru_maxrss * (1 if sys.platform == "darwin" else 1024)
+    assert peak < SCAN_BYTES / 4, (arguments, peak)
+    return messages
+
+
+def crop(path, x, y, width, height):
+    with open(path, "rb") as file:
+        _, size, _ = file.readline(), file.readline(), file.readline()
+        start, full_width = file.tell(), int(size.split()[0])
+        offsets = (start + (row * full_width + x) * 3 for row in range(y, y + height))
+        return [os.pread(file.fileno(), width * 3, offset) for offset in offsets]
+
+
+def check_windows(zoom, choose):
+    run("extract", "sheet.herb", "whole.ppm", "-z", str(zoom))
+    full_width, full_height = -(-WIDTH >> zoom), -(-HEIGHT >> zoom)
+    for _ in range(25):
+        x, y = choose(full_width), choose(full_height)
+        width, height = min(1 + choose(400), full_width - x), min(1 + choose(400), full_height - y)
+        window = f"{x},{y},{width},{height}"
+        stats = run("extract", "sheet.herb", "part.ppm", "-z", str(zoom), "-w", window, "--stats")
+        alone, within = crop("part.ppm", 0, 0, width, height), crop("whole.ppm", x, y, width, height)
+        assert alone == within, (zoom, window)
+        bytes_read, size = map(int, re.findall(r"\d+", stats.replace(",", "")))
+        assert bytes_read < size / 25, (zoom, window, stats)
+
+
+def check_interruption():
+    """A run that's stopped as it writes leaves nothing behind."""
+    os.mkdir("stopped")
+    process = subprocess.Popen([PROGRAM, "extract", "sheet.herb", "stopped/whole.ppm"],
+                               env={**os.environ, "STET_CORES": "1"}, stderr=subprocess.DEVNULL)
+    while not os.listdir("stopped") and process.poll() is None:
+        time.sleep(0.001)
+    process.terminate()
+    assert process.wait() == -signal.SIGTERM
+    assert os.listdir("stopped") == []
+
+
+with open("scan.ppm", "wb") as scan:
+    drawer = os.path.join(os.path.dirname(__file__), "specimen.py")
+    subprocess.run([sys.executable, drawer, str(WIDTH), str(HEIGHT)], stdout=scan, check=True)
+
+run("pack", "scan.ppm", "sheet.herb")
+assert os.path.getsize("sheet.herb") < SCAN_BYTES / 14
+run("verify", "sheet.herb", "scan.ppm")
+for zoom in range(9):
+    check_windows(zoom, random.Random(zoom).randrange)
+check_interruption()

@@ -43,28 +43,62 @@ inline fn is_warm(color: Color) -> Bool {
 
 pub fn Classifier.class_of(self, color: Color, x: Int, y: Int) -> Class {
   if @labels.any(label => label.has(x, y)) { return :label }
-  if not differs(color, @paper, @tolerance) { return :paper }
+  class_by_color(color, @paper, @tolerance)
+}
+
+fn class_by_color(color: Color, paper: Color, tolerance: u8) -> Class {
+  if not differs(color, paper, tolerance) { return :paper }
   if is_warm(color) { :plant } else { :label }
 }
 
 // Returns the classes in a tile whose pixels are at `place`.
 pub fn Classifier.contents(self, pixels: Tile, place: Rect) -> Contents {
+  require place.width == pixels.width, place.height == pixels.height
+
+  // No pixel's class is left out.
+  claim every y in 0..pixels.height, x in 0..pixels.width {
+    result.has(@class_of(pixels.pixel(x, y), place.x + x, place.y + y))
+  }
+
+  // A tile with any pixel that clearly differs from the paper is never blank.
+  claim every y in 0..pixels.height, x in 0..pixels.width, channel in 0..3 {
+    if (Int(pixels.pixel(x, y)[channel]) - @paper[channel]).abs() > @tolerance {
+      not result.is_blank()
+    }
+  }
+
   if @labels.any(label => label.contains(place)) { return Contents { label: true } }
   by_color = contents_by_color(pixels, @paper, @tolerance)
   Contents { ..by_color, label: by_color.label or @labels.any(label => label.overlaps(place)) }
 }
 
 simd fn contents_by_color(pixels: Tile, paper: Color, tolerance: u8) -> Contents {
+  claim every y in 0..pixels.height, x in 0..pixels.width {
+    result.has(class_by_color(pixels.pixel(x, y), paper, tolerance))
+  }
+
   var seen = u8(0)
   for y in 0..pixels.height {
+    invariant every row in 0..y, column in 0..pixels.width {
+      Contents.from_bits(seen).has(class_by_color(pixels.pixel(column, row), paper, tolerance))
+    }
+
     for x in 0..pixels.width {
+      invariant every row in 0..y, column in 0..pixels.width {
+        Contents.from_bits(seen).has(class_by_color(pixels.pixel(column, row), paper, tolerance))
+      }
+
+      invariant every column in 0..x {
+        Contents.from_bits(seen).has(class_by_color(pixels.pixel(column, y), paper, tolerance))
+      }
+
       color = pixels.pixel(x, y)
       if_different = if is_warm(color) { u8(2) } else { u8(4) }
       seen |= if differs(color, paper, tolerance) { if_different } else { 1 }
     }
   }
 
-  Contents { paper: (seen & 1) != 0, plant: (seen & 2) != 0, label: (seen & 4) != 0 }
+  Contents.from_bits(seen)
 }
 
 // Returns the classifier for a level, whose pixels are larger than the scan's.
@@ -73,6 +107,13 @@ pub fn Classifier.at_level(self, level: Size) -> Classifier {
   for _ in 0..level { labels = labels.map(label => label.halved()) }
   Classifier { ..self, labels }
 }
+
+// Paper is 1, plant is 2 and label is 4.
+pub fn Contents.from_bits(bits: u8) -> Contents {
+  Contents { paper: (bits & 1) != 0, plant: (bits & 2) != 0, label: (bits & 4) != 0 }
+}
+
+pub fn Contents.bits(self) -> u8 { u8(Int(@paper) + 2 * Int(@plant) + 4 * Int(@label)) }
 
 pub fn Contents.has(self, class: Class) -> Bool {
   match class {

@@ -61,7 +61,7 @@ pub fn Writer.add_strip(edit self, strip: Strip, tiles: [CodedTile]) -> List<u8>
       bytes.put_le32(checksum(coded.stream, @position + start))
     }
 
-    record.push(encode_contents(coded.contents))
+    record.push(coded.contents.bits())
     record.put_le16(u16(bytes.size - start))
   }
 
@@ -166,13 +166,9 @@ fn checked(bytes: [u8], offset: Int) -> [u8] {
   body
 }
 
-fn encode_contents(contents: Contents) -> u8 {
-  u8(Int(contents.paper) + 2 * Int(contents.plant) + 4 * Int(contents.label))
-}
-
 fn decode_contents(byte: u8) -> Contents {
   if byte is not 1..=7 { fail Problem.damaged }
-  Contents { paper: (byte & 1) != 0, plant: (byte & 2) != 0, label: (byte & 4) != 0 }
+  Contents.from_bits(byte)
 }
 
 fn encode_header(header: Header) -> List<u8> {

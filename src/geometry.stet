@@ -72,6 +72,10 @@ pub fn Rect.halved(self) -> Rect {
 // parent's eight neighbors.
 pub fn Rect.sources(self, above: Extent) -> Rect {
   require above.whole().contains(@halved())
+  claim above.whole().contains(result)
+  claim every x in @x..@right(), y in @y..@bottom(), dx in -1..=1, dy in -1..=1 {
+    if above.whole().has(x / 2 + dx, y / 2 + dy) { result.has(x / 2 + dx, y / 2 + dy) }
+  }
 
   parents = @halved()
   (x, y) = (max(parents.x - 1, 0), max(parents.y - 1, 0))

@@ -4,6 +4,7 @@ import cores
 import file_changes
 import io
 import ./classes { Classifier, Limits }
+import ./geometry { Rect }
 import ./ppm { Scan }
 import ./pyramid { Descent }
 import ./raster { Raster }
@@ -31,15 +32,34 @@ pub fn pack(scan: Scan, classifier: Classifier, limits: Limits, write: fn([u8]) 
     tiles = descent.rebuild(strip, (column, edit predicted) => {
       actual = Tile.from_strip(rgb, level.extent.width, column)
       place = level.extent.tile(column, strip.row)
-      contents = at_level.contents(actual, place)
-      limit = limits.of_tile(contents, strip.level)
-      CodedTile { contents, stream: tile_codec.encode(actual, limit, edit predicted) }
+      pack_tile(actual, place, strip.level, at_level, limits, edit predicted)
     })
 
     write(writer.add_strip(strip, tiles))
   }
 
   write(writer.finish())
+}
+
+// Returns what's stored for a tile, and turns its prediction into what a reader will see.
+fn pack_tile(
+  actual: Tile,
+  place: Rect,
+  level: Size,
+  classifier: Classifier,
+  limits: Limits,
+  edit predicted: Tile,
+) -> CodedTile {
+  // Every pixel meets the limit for its class.
+  claim every y in 0..actual.height, x in 0..actual.width, channel in 0..3 {
+    class = classifier.class_of(actual.pixel(x, y), place.x + x, place.y + y)
+    error = Int(predicted.pixel(x, y)[channel]) - actual.pixel(x, y)[channel]
+    error.abs() <= limits.of_class(class)
+  }
+
+  contents = classifier.contents(actual, place)
+  stream = tile_codec.encode(actual, limits.of_tile(contents, level), edit predicted)
+  CodedTile { contents, stream }
 }
 
 // Returns where each level is: the first in the scan's file, and the others in the scratch file.

@@ -24,14 +24,21 @@ pub type Malformed {}
 
 // Returns the bytes for a tile, and turns its prediction into what `decode` will make of them.
 pub fn encode(actual: Tile, limit: Limit, edit predicted: Tile) -> List<u8> {
+  claim every channel in 0..channels {
+    is_close(actual, actual.planes[channel], predicted.planes[channel], limit)
+  }
+
   if is_within(actual, predicted, limit) { return [] }
 
   var corrections = Tile { width: actual.width, height: actual.height }
   for channel in 0..channels {
-    edit plane = corrections.planes[channel]
-    quantize.quantize(actual.planes[channel], predicted.planes[channel], limit, edit plane)
-    clear_outside(actual.width, actual.height, edit plane)
-    quantize.apply(plane, limit, edit predicted.planes[channel])
+    correct(
+      actual,
+      channel,
+      limit,
+      edit predicted.planes[channel],
+      edit corrections.planes[channel],
+    )
   }
 
   var writer = entropy.Writer.new(channels * (plane_size + block_size + 2))
@@ -61,7 +68,28 @@ pub fn decode(stream: [u8], limit: Limit, edit predicted: Tile) {
   if not reader.is_finished() { fail Malformed {} }
 }
 
+spec fn is_close(size: Tile, a: Plane, b: Plane, limit: Limit) -> Bool {
+  every y in 0..size.height, x in 0..size.width {
+    distance(a[y * tile_side + x], b[y * tile_side + x]) <= limit
+  }
+}
+
+fn correct(actual: Tile, channel: Size, limit: Limit, edit plane: Plane, edit corrections: Plane) {
+  require channel < channels
+  claim is_close(actual, actual.planes[channel], plane, limit)
+
+  quantize.quantize(actual.planes[channel], plane, limit, edit corrections)
+  clear_outside(actual.width, actual.height, edit corrections)
+  quantize.apply(corrections, limit, edit plane)
+}
+
 simd fn is_within(actual: Tile, predicted: Tile, limit: Limit) -> Bool {
+  claim if result {
+    every channel in 0..channels {
+      is_close(actual, actual.planes[channel], predicted.planes[channel], limit)
+    }
+  }
+
   for channel in 0..channels {
     var worst = u8(0)
     for y in 0..actual.height {
@@ -77,6 +105,10 @@ simd fn is_within(actual: Tile, predicted: Tile, limit: Limit) -> Bool {
 }
 
 fn clear_outside(width: tile.TileSide, height: tile.TileSide, edit plane: Plane) {
+  claim every y in 0..height, x in 0..width {
+    plane[y * tile_side + x] == (old plane)[y * tile_side + x]
+  }
+
   for y in 0..height { plane[y * tile_side + width..(y + 1) * tile_side].fill(0) }
   plane[height * tile_side..].fill(0)
 }

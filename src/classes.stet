@@ -79,10 +79,6 @@ simd fn contents_by_color(pixels: Tile, paper: Color, tolerance: u8) -> Contents
 
   var seen = u8(0)
   for y in 0..pixels.height {
-    invariant every row in 0..y, column in 0..pixels.width {
-      Contents.from_bits(seen).has(class_by_color(pixels.pixel(column, row), paper, tolerance))
-    }
-
     for x in 0..pixels.width {
       invariant every row in 0..y, column in 0..pixels.width {
         Contents.from_bits(seen).has(class_by_color(pixels.pixel(column, row), paper, tolerance))

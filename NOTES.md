@@ -13,3 +13,15 @@
 4. Looking at a window doesn't read the whole sheet, and no command holds a whole scan in memory.
 5. A damaged sheet is refused. It's never shown as if it were the specimen.
 6. A run that fails never harms my scan, and never leaves half a file under the output's name.
+
+## Other rules
+- The margins are a band along all four edges, as deep as 1/32 of the shorter side, rounded up.
+- Zoomed out, pixels are classed and limited against the halved scan. Limits there are at most 6 at zoom 1, 3 at zoom 2, 1 at zoom 3, and 0 beyond.
+- The furthest zoom is the first at which the sheet fits in 64 by 64 pixels. A zoom beyond it is refused.
+- A window or a `--label` that reaches outside the picture is refused, not trimmed.
+- A side can be up to 2^30 pixels. Memory grows with the width, at about 1.5 KB for each pixel of it, and `pack` also keeps 3 bytes for each tile.
+- A scan with bytes after its last pixel is refused, and so is one that changes while it's being packed.
+- An existing output is replaced, unless it's the input. Output to `-` or a pipe may stop partway, with a nonzero exit code.
+- Ctrl-C leaves no file behind. A kill or a power cut may leave a hidden temporary file beside the output.
+- The same scan and options give the same sheet, on any number of cores.
+- A sheet can be larger than its scan: pure noise with limits of 0 grows by about 30%.

@@ -1,4 +1,6 @@
 // These tests run the real main on a simulated machine.
+import codec
+import sha256
 import server/scenarios {
   CommandResult, check_all_or_nothing, read_file_bytes, run_command, write_file,
 }
@@ -223,5 +225,14 @@ test "a small window reads a small part of the sheet" with scenarios {
     stats = run_command("extract sheet out -w 80,0,9,8 --stats").stderr.replace(",", "")
     [bytes_read, size] = stats.words().filter_map(word => word.to_int()) else panic("no counts")
     expect size == contents_of("sheet").size and 0 < bytes_read < size / 8
+  })
+}
+
+// If this fails, check that old sheets still decode as they did, or give the format a new version.
+test "a specimen packs to the same bytes as it always has" with scenarios {
+  with_scan(specimen(600, 70, 7), () => {
+    expect run_command("pack scan sheet --label 1,2,3,4") == CommandResult {}
+    expect (contents_of("sheet").size, codec.hex(sha256.sha256(contents_of("sheet"))[..8]))
+      == (30_074, "392ced62fdbbc16a")
   })
 }

@@ -71,3 +71,25 @@ test "a sheet that's cut short anywhere, or has lost or gained a byte, is refuse
     expect all_tiles(bytes[..at + 1] + bytes[at..]) fails Problem.damaged
   }
 }
+
+// Changes a byte, and mends the checksum of the part from `start` to `end` that it's in.
+fn forged(at: Int, byte: u8, start: Int, end: Int) -> List<u8> {
+  var bytes = written()
+  bytes[at] = byte
+  sum = checksum(bytes[start..end - 4], start)
+  bytes.store_le32(end - 4, sum)
+  bytes
+}
+
+test "impossible numbers are refused even under a good checksum" {
+  // In the header: a width of 0, a width past the largest, and a height that the file can't hold.
+  for (at, byte) in [(8, 0), (11, 255), (15, 63)] {
+    expect all_tiles(forged(at, u8(byte), 0, 47)) fails Problem.damaged
+  }
+
+  // In the last record: two offsets past the end, no class, an unknown class and two wrong sizes.
+  end = written().size
+  for (at, byte) in [(7, 255), (2, 1), (8, 0), (8, 8), (9, 3), (10, 255)] {
+    expect all_tiles(forged(end - 15 + at, u8(byte), end - 15, end)) fails Problem.damaged
+  }
+}

@@ -32,6 +32,10 @@ table loosest_limit(level: Size) -> Limit {
   else => 0
 }
 
+// The most that NOTES.md lets any pixel be off by at a zoom. It's apart from the table, so that one
+// slip can't change both.
+pub spec fn promised_at(zoom: Int) -> Int { [255, 6, 3, 1].get(zoom) else 0 }
+
 inline fn differs(color: Color, paper: Color, tolerance: u8) -> Bool {
   red = distance(color[0], paper[0])
   max(red, max(distance(color[1], paper[1]), distance(color[2], paper[2]))) > tolerance
@@ -134,6 +138,7 @@ pub fn Limits.of_tile(self, contents: Contents, level: Size) -> Limit {
   claim if contents.paper { result <= @paper }
   claim if contents.plant { result <= @plant }
   claim if contents.label { result <= @label }
+  claim result <= promised_at(level)
 
   var limit = loosest_limit(level)
   if contents.paper { limit = min(limit, @paper) }

@@ -83,17 +83,31 @@ test "at every zoom, every pixel meets the limit for its class" (
   })
 }
 
+// The most that any pixel may be off by at a zoom, by the words of NOTES.md.
+fn zoom_limit(zoom: Int) -> Int { [255, 6, 3, 1].get(zoom) else 0 }
+
 // Checks this zoom, and all that are further out.
 fn expect_within(picture: Picture, zoom: Int, limits: [u8; 3], tolerance: Int) {
   decoded = extracted("--zoom {zoom}", picture.width, picture.height)
   for at, sample in decoded.rgb {
     class = plain_class(picture, at / 3 % picture.width, at / 3 / picture.width, tolerance)
-    expect (Int(sample) - picture.rgb[at]).abs() <= limits[class]
+    error = (Int(sample) - picture.rgb[at]).abs()
+    expect error <= limits[class] and error <= zoom_limit(zoom)
   }
 
   if max(picture.width, picture.height) > 64 {
     expect_within(picture.halved(), zoom + 1, limits, tolerance)
   }
+}
+
+test "however loose the limits are, they tighten to nothing over six zooms" with scenarios {
+  (width, height) = each((1100, 5), (5, 1100))
+  picture = Picture { width, height, rgb: samples.noise(width * height * 3, 8) }
+  with_scan(picture, () => {
+    expect run_command("pack scan sheet --paper-limit 255 --plant-limit 255 --label-limit 255")
+      == CommandResult {}
+    expect_within(picture, 0, [255; 3], 20)
+  })
 }
 
 test "with no options, a specimen meets the default limits in a fraction of the size"

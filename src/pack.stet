@@ -50,11 +50,11 @@ fn pack_tile(
   limits: Limits,
   edit predicted: Tile,
 ) -> CodedTile {
-  // Every pixel meets the limit for its class.
+  // Every pixel meets the limit for its class, and the one for its zoom.
   claim every y in 0..actual.height, x in 0..actual.width, channel in 0..3 {
     class = classifier.class_of(actual.pixel(x, y), place.x + x, place.y + y)
     error = Int(predicted.pixel(x, y)[channel]) - actual.pixel(x, y)[channel]
-    error.abs() <= limits.of_class(class)
+    error.abs() <= limits.of_class(class) and error.abs() <= classes.promised_at(level)
   }
 
   contents = classifier.contents(actual, place)

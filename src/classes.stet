@@ -1,5 +1,5 @@
 // Tells paper, plant and label apart, and chooses each tile's error limit.
-import ./geometry { Rect, tile_side }
+import ./geometry { Coordinate, Rect, zoomed_out }
 import ./quantize { Limit, distance }
 import ./tile { Color, Tile }
 
@@ -103,9 +103,16 @@ simd fn contents_by_color(pixels: Tile, paper: Color, tolerance: u8) -> Contents
 
 // Returns the classifier for a level, whose pixels are larger than the scan's.
 pub fn Classifier.at_level(self, level: Size) -> Classifier {
-  var labels = copy @labels
-  for _ in 0..level { labels = labels.map(label => label.halved()) }
-  Classifier { ..self, labels }
+  claim result.paper == @paper and result.tolerance == @tolerance
+
+  // A marked pixel is averaged only into pixels that are marked too.
+  claim every x: Coordinate, y: Coordinate {
+    if @labels.any(label => label.has(x, y)) {
+      result.labels.any(label => label.has(zoomed_out(x, level), zoomed_out(y, level)))
+    }
+  }
+
+  Classifier { ..self, labels: @labels.map(label => label.at_level(level)) }
 }
 
 // Paper is 1, plant is 2 and label is 4.

@@ -68,6 +68,29 @@ pub fn Rect.halved(self) -> Rect {
   Rect { x, y, width: (@right() + 1) / 2 - x, height: (@bottom() + 1) / 2 - y }
 }
 
+// The row or column of a level that one of the scan's is averaged into.
+pub spec fn zoomed_out(at: Coordinate, level: Int) -> Coordinate {
+  if level <= 0 { at } else { zoomed_out(at, level - 1) / 2 }
+}
+
+// Returns the pixels of a level that these pixels of the scan are averaged into.
+pub fn Rect.at_level(self, level: Size) -> Rect {
+  claim every x: Coordinate, y: Coordinate {
+    if @has(x, y) { result.has(zoomed_out(x, level), zoomed_out(y, level)) }
+  }
+
+  var rect = self
+  for done in 0..level {
+    invariant every x: Coordinate, y: Coordinate {
+      if @has(x, y) { rect.has(zoomed_out(x, done), zoomed_out(y, done)) }
+    }
+
+    rect = rect.halved()
+  }
+
+  rect
+}
+
 // Returns the pixels of the level above that it takes to predict these: each one's parent, and the
 // parent's eight neighbors.
 pub fn Rect.sources(self, above: Extent) -> Rect {

@@ -128,6 +128,24 @@ test "a marked label keeps even its grain" with scenarios {
   })
 }
 
+test "a marked label keeps its limit when zoomed out, where it falls in other tiles"
+    with scenarios {
+  // The grain is all paper, so only the mark makes the label exact.
+  (width, height, x, y) = each((600, 8, 530, 1), (8, 600, 1, 530))
+  grain = samples.noise(width * height * 3, 9).map(sample => 200 + sample % 16)
+  with_scan(Picture { width, height, rgb: grain }, () => {
+    expect run_command("pack scan sheet --label-limit 0 --label {x},{y},7,7") == CommandResult {}
+    var picture = Picture { width, height, rgb: grain }
+    for zoom in 0..=4 {
+      (left, top) = (x >> zoom, y >> zoom)
+      (w, h) = (((x + 6) >> zoom) - left + 1, ((y + 6) >> zoom) - top + 1)
+      expect extracted("-z {zoom} -w {left},{top},{w},{h}", w, h)
+        == picture.cropped(left, top, w, h)
+      picture = picture.halved()
+    }
+  })
+}
+
 test "a window alone is exactly that part of the whole sheet" (
   size: (Small, Small),
   windows: [(u8, u16, u16, u16, u16); 4],

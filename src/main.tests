@@ -1,8 +1,9 @@
 // These tests run the real main on a simulated machine.
 import codec
 import sha256
+import sim
 import server/scenarios {
-  CommandResult, check_all_or_nothing, read_file_bytes, run_command, write_file,
+  CommandResult, check_all_or_nothing, read_file_bytes, run_command, start_command, write_file,
 }
 import ./plain { Picture }
 import ./samples { specimen }
@@ -45,6 +46,51 @@ test "whatever fails, the sheet is the old one or the new one" with scenarios {
   with_scan(specimen(66, 2, 1), () => {
     write_file("sheet", "old")
     check_all_or_nothing("pack scan sheet")
+  })
+}
+
+// The names of all the machine's files, including hidden and temporary ones.
+fn all_files() -> List<Text> {
+  scenarios.main_host().edit_disk(disk => disk.files.keys().sorted())
+}
+
+// More file operations than any command makes on these tests' small pictures.
+const many_operations = 60
+
+test "a scan that changes between any two of pack's reads is refused" with scenarios {
+  // The new scan is as many bytes, and has other paper and perhaps another shape. So it shows if
+  // a sheet mixes one's header or margins with the other's pixels.
+  (width, height) = each((66, 2), (2, 66))
+  (before, after) = (specimen(66, 2, 1), Picture.drawn(width, height, (x, _, _) => 100 + x))
+  command = "pack scan sheet"
+  with_scan(after, () => {
+    sheets = [before, after].map(picture => {
+      write_file("scan", picture.ppm())
+      expect run_command(command) == CommandResult {}
+      contents_of("sheet")
+    })
+
+    var outcomes = List<(CommandResult, List<u8>)>()
+    for operation in 1..=many_operations {
+      write_file("scan", before.ppm())
+      write_file("sheet", "old")
+      (ended, change) = sim.pause_at_file_operation(
+        operation,
+        1m,
+        () => run_command(command),
+        _ => write_file("scan", after.ppm()),
+      )
+
+      if operation == many_operations { expect change is none }
+      expect all_files() == ["scan", "sheet"]
+      outcomes.push((ended, contents_of("sheet")))
+    }
+
+    // The change comes before the scan is read, while it is, or afterward.
+    outcomes.dedup()
+    refused = refusal(1, "\"scan\": it has changed since it was read")
+    expect outcomes.map(outcome => outcome.0) == [CommandResult {}, refused, CommandResult {}]
+    expect outcomes.map(outcome => outcome.1) == [sheets[1], copy "old".bytes, sheets[0]]
   })
 }
 

@@ -17,6 +17,12 @@ import ./tile_codec
 const strips_per_job = 8
 
 pub fn pack(scan: Scan, classifier: Classifier, limits: Limits, write: fn([u8]) fails io.Error) {
+  // A sheet gets its index, without which it's refused, only if the scan was found unchanged after
+  // the last read.
+  claim before sheet.Writer.finish(_) {
+    after Raster.read(_, _, _, _) returned _ { Scan.fail_if_changed returned _ }
+  }
+
   scratch = file_changes.create_unnamed(io.temp_folder())
   levels = build_levels(scan, scratch)
 
@@ -38,6 +44,7 @@ pub fn pack(scan: Scan, classifier: Classifier, limits: Limits, write: fn([u8]) 
     write(writer.add_strip(strip, tiles))
   }
 
+  scan.fail_if_changed()
   write(writer.finish())
 }
 

@@ -11,17 +11,26 @@ pub table Problem | message: LogLine {
   extra_bytes     | "the scan has more bytes than its width and height call for"
 }
 
-pub type Scan { pub readonly file: io.File, pub readonly raster: Raster }
+pub type Scan { pub readonly file: io.File, pub readonly raster: Raster, when_opened: io.Stat }
 
 pub fn Scan.open(path: Path) -> Scan {
   file = io.open(path)
+  when_opened = file.stat()
   var reader = file.reader()
   extent = read_header(edit reader)
   pixels = Raster { start: reader.position(), extent }
   size = file.size()
   if size < pixels.end() { fail Problem.cut_short }
   if size > pixels.end() { fail Problem.extra_bytes }
-  Scan { file, raster: pixels }
+  Scan { file, raster: pixels, when_opened }
+}
+
+// Fails if the file's size or modification time isn't what it was before its header was read.
+pub fn Scan.fail_if_changed(self) {
+  now = @file.stat()
+  if now.size != @when_opened.size or now.modified != @when_opened.modified {
+    fail @file.error(:changed)
+  }
 }
 
 pub fn header(width: Side, height: Side) -> Text { "P6\n{width} {height}\n255\n" }

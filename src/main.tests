@@ -2,6 +2,7 @@
 import codec
 import sha256
 import sim
+import unix
 import server/scenarios {
   CommandResult, check_all_or_nothing, read_file_bytes, run_command, start_command, write_file,
 }
@@ -91,6 +92,42 @@ test "a scan that changes between any two of pack's reads is refused" with scena
     refused = refusal(1, "\"scan\": it has changed since it was read")
     expect outcomes.map(outcome => outcome.0) == [CommandResult {}, refused, CommandResult {}]
     expect outcomes.map(outcome => outcome.1) == [sheets[1], copy "old".bytes, sheets[0]]
+  })
+}
+
+test "a signal at any point leaves the whole output or no file at all" with scenarios {
+  (signal, number) = each((unix.SignalKind.int, 2), (:term, 15), (:hup, 1))
+  command = each("pack scan out", "extract sheet out")
+  with_scan(specimen(66, 2, 1), () => {
+    expect run_command("pack scan sheet") == CommandResult {}
+    expect run_command(command) == CommandResult {}
+    whole = contents_of("out")
+
+    var stopped_while_writing = 0
+    for operation in 1..=many_operations {
+      scenarios.main_host().run_function(() => io.remove("out"))
+      process = start_command(command)
+      (exit_code, files_then) = sim.pause_at_file_operation(
+        operation,
+        1m,
+        () => process.wait_for_exit(1m),
+        _ => {
+          files = all_files()
+          process.signal(signal)
+          files
+        },
+      )
+
+      if operation == many_operations { expect files_then is none }
+      if read_file_bytes("out") is some(out) {
+        expect out == whole and all_files() == ["out", "scan", "sheet"]
+      } else {
+        expect exit_code == 128 + number and all_files() == ["scan", "sheet"]
+        if files_then is some(files) and files.size > 2 { stopped_while_writing += 1 }
+      }
+    }
+
+    expect stopped_while_writing > 0
   })
 }
 

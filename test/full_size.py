@@ -47,16 +47,19 @@ def check_windows(zoom, choose):
         assert bytes_read < size / 25, (zoom, window, stats)
 
 
-def check_interruption():
+def check_interruption(command, source, number):
     """A run that's stopped as it writes leaves nothing behind."""
     os.mkdir("stopped")
-    process = subprocess.Popen([PROGRAM, "extract", "sheet.herb", "stopped/whole.ppm"],
-                               env={**os.environ, "STET_CORES": "1"}, stderr=subprocess.DEVNULL)
+    # A script that's run in the background inherits SIGINT as ignored, which a terminal wouldn't.
+    process = subprocess.Popen([PROGRAM, command, source, "stopped/out"],
+                               env={**os.environ, "STET_CORES": "1"}, stderr=subprocess.DEVNULL,
+                               preexec_fn=lambda: signal.signal(number, signal.SIG_DFL))
     while not os.listdir("stopped") and process.poll() is None:
         time.sleep(0.001)
-    process.terminate()
-    assert process.wait() == -signal.SIGTERM
-    assert os.listdir("stopped") == []
+    process.send_signal(number)
+    assert process.wait() == -number, (command, number)
+    assert os.listdir("stopped") == [], (command, number)
+    os.rmdir("stopped")
 
 
 with open("scan.ppm", "wb") as scan:
@@ -68,4 +71,6 @@ assert os.path.getsize("sheet.herb") < SCAN_BYTES / 14
 run("verify", "sheet.herb", "scan.ppm")
 for zoom in range(9):
     check_windows(zoom, random.Random(zoom).randrange)
-check_interruption()
+for number in (signal.SIGINT, signal.SIGTERM, signal.SIGHUP):
+    check_interruption("pack", "scan.ppm", number)
+    check_interruption("extract", "sheet.herb", number)

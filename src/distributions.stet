@@ -22,8 +22,14 @@ fn reach(max_total: Int) -> Int { min(min(max_total, max_total / 4 + 3), 128) }
 
 pub inline fn magnitude(value: u8) -> u8 { min(value, u8(0) -% value) }
 
-// Returns the distribution that suits a block. It can code each of the block's values.
+pub fn can_code(distribution: Distribution, value: u8) -> Bool {
+  magnitude(value) <= reach(max_totals[distribution])
+}
+
+// Returns the distribution that suits a block.
 pub inline fn choose(block: Block) -> Distribution {
+  claim every value in block { can_code(result, value) }
+
   var total = u16(0), largest = u8(0)
   for value in block {
     total += magnitude(value)

@@ -6,6 +6,9 @@
 // seven zeros, a one, the four states, and then the bits that each value needs.
 import cursor/low_bits
 import ./distributions { Block, Distribution, block_size, precision, total_frequency }
+import ./proofs/bit_list
+
+part proofs/entropy
 
 const lanes = 4
 
@@ -25,7 +28,22 @@ data Table {
   states: [State; total_frequency],
 }
 
-const tables = List.filled_by(distributions.count, distribution => build_table(distribution))
+type Tables { all: List<Table> } where all.size == distributions.count
+  // Decoding undoes encoding, for every value and state. Distribution 0 needs no table.
+  claim every distribution: Distribution, value: u8 {
+    if distribution > 0 and distributions.can_code(distribution, value) {
+      @all[distribution].undoes(value)
+    }
+  }
+
+const tables = build_tables()
+
+// Nothing is proved of how a table is made. A proved check stops the build if one is wrong.
+fn build_tables() -> Tables {
+  all = List.filled_by(distributions.count, distribution => build_table(distribution))
+  if not are_sound(all) { panic("a table doesn't decode what it encodes") }
+  Tables { all }
+}
 
 fn build_table(distribution: Distribution) -> Table {
   var built = Table {
@@ -69,9 +87,12 @@ pub type Writer {
   count: Int = 0,
   states: [State; lanes] = [0; lanes],
 }
+  claim 0 <= @count < 8 and 0 <= @start <= @buffer.size
 
 // Makes room for this many values, in blocks or alone.
 pub fn Writer.new(max_values: Size) -> Writer {
+  claim result.stack() == Stack.empty()
+
   size = ((max_values + lanes) * precision + 1).ceil_div(8) + 8
   Writer { buffer: List.filled(size, u8(0)), start: size }
 }
@@ -79,30 +100,56 @@ pub fn Writer.new(max_values: Size) -> Writer {
 // Writes a value as it is.
 pub fn Writer.put_bits(edit self, value: Size, bits: BitCount) {
   require value < 1 << bits
+  claim @stack().number(bits) == value and @stack().after_number(bits) == (old self).stack()
+  claim @count == (old @count + bits) % 8
 
+  proof bit_list.shift_prepends(@pending, @count, u64(value), bits)
+  proof bit_list.word_is_read(u64(value), bits, @stack().bits)
   @pending = (@pending <<% bits) | u64(value)
   @count += bits
   flush(edit @buffer, edit @start, @pending, edit @count)
 }
 
 inline fn flush(edit buffer: [u8], edit start: Int, pending: u64, edit count: Int) {
+  proved require 0 <= count < 64
+  claim written_bits(buffer, start, pending, count)
+    == written_bits(old buffer, old start, pending, old count)
+  claim count == old count % 8 and 0 <= start <= buffer.size
+
   buffer.store_le64(start - 8, pending.rotate_right(count))
+  proof bit_list.store_keeps_bits(old buffer, buffer, start, pending, count)
   start -= count >> 3
   count &= 7
 }
 
-// The distribution has to be one that can code the block, as `distributions.choose` returns.
 pub simd fn Writer.put_block(edit self, block: Block, distribution: Distribution) {
+  proved require every value in block { distributions.can_code(distribution, value) }
+  claim @stack().block(distribution) == block
+  claim @stack().after_block(distribution) == (old self).stack()
+
   if distribution == 0 { return }
-  coder = tables[distribution]
+  coder = tables.all[distribution]
   var start = @start, pending = @pending, count = @count
+  spec goal = Goal { block, distribution, below: @stack() }
 
   // In an array, the states would be kept in a vector, which is slower here.
   var [a, b, c, d] = @states
   for group in reverse 0..block_size / lanes {
+    invariant 0 <= count < 8 and 0 <= start <= @buffer.size
+    invariant gives(
+      stack_of(written_bits(@buffer, start, pending, count), [a, b, c, d]),
+      goal,
+      group * lanes,
+    )
+
+    spec rest = bit_list.from_bytes(@buffer, 8 * start)
+    proof put_is_undone(goal, group * lanes + 3, [a, b, c, d], pending, count, rest)
     d = coder.put(block[group * lanes + 3], d, edit pending, edit count)
+    proof put_is_undone(goal, group * lanes + 2, [a, b, c, d], pending, count, rest)
     c = coder.put(block[group * lanes + 2], c, edit pending, edit count)
+    proof put_is_undone(goal, group * lanes + 1, [a, b, c, d], pending, count, rest)
     b = coder.put(block[group * lanes + 1], b, edit pending, edit count)
+    proof put_is_undone(goal, group * lanes, [a, b, c, d], pending, count, rest)
     a = coder.put(block[group * lanes], a, edit pending, edit count)
     flush(edit @buffer, edit start, pending, edit count)
   }
@@ -120,36 +167,101 @@ inline fn Table.put(self, value: u8, state: State, edit pending: u64, edit count
 }
 
 pub fn Writer.finish(edit self) -> List<u8> {
-  for lane in reverse 0..lanes { @put_bits(@states[lane], precision) }
+  claim Stack.of_stream(result) == (old self).stack() and result.size > 0
+
+  for lane in reverse 0..lanes {
+    invariant @states == old @states and has_states(@stack(), lane, (old self).stack())
+
+    @put_bits(@states[lane], precision)
+  }
+
   @put_bits(1, 1)
-  @put_bits(0, u8((8 - @count) % 8))
+  padding = u8((8 - @count) % 8)
+  @put_bits(0, padding)
+  proof bit_list.slice_has_same_bits(@buffer, @start)
+  proof start_is_read(@buffer[@start..], padding, (old self).stack())
   copy @buffer[@start..]
 }
 
 // Past the end of its stream, a Reader gets zeros. Ask `is_finished` before trusting what it read.
 pub type Reader { stream: [u8], position: Int, states: [State; lanes] = [0; lanes] }
+  claim @position >= 0
 
 pub fn Reader.new(stream: [u8]) -> Reader {
+  claim result.stack() == Stack.of_stream(stream)
+
   var reader = Reader { stream, position: low_bits.peek_at(stream, 0).trailing_zeros() + 1 }
-  for lane in 0..lanes { reader.states[lane] = u16(reader.bits(precision)) }
+  spec start = reader.position
+  for lane in 0..lanes {
+    invariant reader.stream == stream and reader.position == start + lane * precision
+    invariant every done in 0..lane { reader.states[done] == state_at(stream, start, done) }
+
+    proof bit_list.bytes_are_read(stream, reader.position, precision)
+    reader.states[lane] = u16(reader.bits(precision))
+  }
+
   reader
 }
 
 pub fn Reader.bits(edit self, bits: BitCount) -> Int {
+  claim result == (old self).stack().number(bits)
+    and @stack() == (old self).stack().after_number(bits)
+  claim 0 <= result < 1 << bits and @position == old @position + bits
+
+  proof bit_list.bytes_are_read(@stream, @position, bits)
+  proof low_bits.buffer_has_number(
+    low_bits.peek_at(@stream, @position),
+    @stream,
+    @position,
+    64 - (@position & 7),
+    bits,
+  )
   value = low_bits.peek_at(@stream, @position) & ((u64(1) << bits) - 1)
   @position += bits
   Int(value)
 }
 
 pub simd fn Reader.block(edit self, distribution: Distribution) -> Block {
+  claim result == (old self).stack().block(distribution)
+  claim @stack() == (old self).stack().after_block(distribution)
+
   var block: Block = [0; block_size]
   if distribution == 0 { return block }
-  coder = tables[distribution]
+  coder = tables.all[distribution]
   var position = @position, states = @states
   for group in 0..block_size / lanes {
+    invariant position >= 0
+    invariant has_read(
+      @stack(),
+      distribution,
+      block,
+      group * lanes,
+      unread(@stream, position, states),
+    )
+
     var word = low_bits.peek_at(@stream, position), used = 0
+    spec peeked = 64 - (position & 7)
     for lane in 0..lanes {
+      invariant 0 <= used <= lane * precision
+      invariant low_bits.is_buffer_at(word, @stream, position + used, peeked - used)
+      invariant has_read(
+        @stack(),
+        distribution,
+        block,
+        group * lanes + lane,
+        unread(@stream, position + used, states),
+      )
+
       decoding = coder.decodings[states[lane]]
+      proof bit_list.bytes_are_read(@stream, position + used, decoding.bits)
+      proof low_bits.buffer_has_number(word, @stream, position + used, peeked - used, decoding.bits)
+      proof low_bits.shift_keeps_buffer(
+        word,
+        @stream,
+        position + used,
+        peeked - used,
+        decoding.bits,
+      )
       block[group * lanes + lane] = decoding.value
       states[lane] = decoding.base | u16(word & ((u64(1) << decoding.bits) - 1))
       word >>= decoding.bits
@@ -165,5 +277,7 @@ pub simd fn Reader.block(edit self, distribution: Distribution) -> Block {
 
 // Whether it has read exactly what a Writer wrote.
 pub fn Reader.is_finished(self) -> Bool {
+  claim result == (@stack() == Stack.empty())
+
   @position == 8 * @stream.size and @states.all(state => state == 0)
 }

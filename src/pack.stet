@@ -64,6 +64,11 @@ fn pack_tile(
     error.abs() <= limits.of_class(class) and error.abs() <= classes.promised_at(level)
   }
 
+  // What's stored decodes to those same pixels, by the limit that a reader works out from it.
+  spec limit = limits.of_tile(result.contents, level)
+  claim tile_codec.is_well_formed(result.stream)
+  claim tile_codec.decodes_to(result.stream, limit, old predicted, predicted)
+
   contents = classifier.contents(actual, place)
   stream = tile_codec.encode(actual, limits.of_tile(contents, level), edit predicted)
   CodedTile { contents, stream }

@@ -1,26 +1,49 @@
 // Decodes a window of a sheet, reading only the tiles that it depends on.
+import ./classes { Limits }
 import ./geometry { Rect }
-import ./pyramid { Descent }
-import ./sheet { Sheet }
+import ./pyramid { Descent, Strip }
+import ./sheet { CodedTile, Sheet }
+import ./tile { Tile, channels }
 import ./tile_codec
 
 // Passes the window's RGB rows to `emit`, a strip at a time. It's given in the pixels of its level.
 pub fn extract<E>(edit packed: Sheet, zoom: Size, window: Rect, emit: fn([u8]) fails E) {
-  limits = packed.header.limits
+  require packed.levels[zoom].whole().contains(window)
+
   var descent = Descent.new(packed.header.extent, packed.header.classifier.paper, zoom, window)
   var rgb = List<u8>()
-  for strip in descent.plan() {
-    tiles = packed.tiles(strip)
-    _ = descent.rebuild(strip, (i, edit predicted) => {
-      limit = limits.of_tile(tiles[i].contents, strip.level)
-      tile_codec.decode(tiles[i].stream, limit, edit predicted)
-    }) catch tile_codec.Malformed(_) {
-      fail sheet.Problem.damaged
-    }
-
-    if strip.level == zoom {
-      descent.read_pixels(strip, edit rgb)
-      emit(rgb)
-    }
+  while not descent.is_done() {
+    read_strip(edit packed, edit descent, edit rgb)
+    emit(rgb)
   }
+}
+
+// Replaces `rgb` with the window's pixels in its next row of tiles.
+pub fn read_strip(edit packed: Sheet, edit descent: Descent, edit rgb: List<u8>) {
+  loop {
+    strip = descent.next_strip()
+    unpack_strip(packed.tiles(strip), strip, packed.header.limits, edit descent)
+    if strip.level == descent.zoom { return descent.read_pixels(edit rgb) }
+  }
+}
+
+fn unpack_strip(tiles: [CodedTile], strip: Strip, limits: Limits, edit descent: Descent) {
+  proved require descent.is_due(strip)
+
+  // A proof can't follow a parallel pass that fails, so each one reports how it went.
+  are_sound = descent.rebuild(strip, (i, edit predicted) => {
+    unpack_tile(tiles[i], strip.level, limits, edit predicted)
+  })
+
+  if are_sound.has(false) { fail sheet.Problem.damaged }
+}
+
+// Corrects a prediction in place. Returns false if the tile's stream is malformed.
+fn unpack_tile(coded: CodedTile, level: Size, limits: Limits, edit predicted: Tile) -> Bool {
+  limit = limits.of_tile(coded.contents, level)
+  tile_codec.decode(coded.stream, limit, edit predicted) catch tile_codec.Malformed(_) {
+    return false
+  }
+
+  true
 }

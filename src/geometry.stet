@@ -7,6 +7,7 @@ pub const tile_side = 64
 
 // The largest power of two at which a picture's size in bytes still fits a file offset.
 pub const max_side = 1 << 30
+pub const max_levels = 25
 
 pub type Side = Int where 1 <= it <= max_side
 pub type Coordinate = Int where 0 <= it < max_side
@@ -24,10 +25,34 @@ pub fn Extent.whole(self) -> Rect { Rect { x: 0, y: 0, width: @width, height: @h
 pub fn Extent.columns(self) -> Size { @width.ceil_div(tile_side) }
 pub fn Extent.rows(self) -> Size { @height.ceil_div(tile_side) }
 
+pub spec fn Extent.at_level(self, level: Int) -> Extent {
+  if level <= 0 { self } else { @at_level(level - 1).halved() }
+}
+
+pub spec fn Extent.top_level(self) -> Int {
+  decreases @width + @height
+  claim result >= 0
+
+  if max(@width, @height) <= tile_side { 0 } else { 1 + @halved().top_level() }
+}
+
+pub spec fn Extent.has_levels(self, levels: [Extent]) -> Bool {
+  levels.size == @top_level() + 1 <= max_levels
+    and every i, level in levels { level == @at_level(i) }
+}
+
 // Returns the size of each level, starting with this one.
 pub fn Extent.levels(self) -> List<Extent> {
+  claim @has_levels(result)
+  claim never panics
+
   var level = self, levels: List<Extent> = [self]
   while max(level.width, level.height) > tile_side {
+    invariant 1 <= levels.size <= max_levels and level == @at_level(levels.size - 1)
+    invariant max(level.width, level.height) <= max_side >> (levels.size - 1)
+    invariant levels.size + level.top_level() == @top_level() + 1
+    invariant every i, earlier in levels { earlier == @at_level(i) }
+
     level = level.halved()
     levels.push(level)
   }
@@ -51,6 +76,14 @@ pub fn Rect.first_column(self) -> Size { @x / tile_side }
 pub fn Rect.columns(self) -> Size { @right().ceil_div(tile_side) - @first_column() }
 pub fn Rect.first_row(self) -> Size { @y / tile_side }
 pub fn Rect.last_row(self) -> Size { (@bottom() - 1) / tile_side }
+
+// Returns the part that's in one row of tiles.
+pub fn Rect.part_in(self, row: Int) -> Rect {
+  require @first_row() <= row <= @last_row(), @bottom() <= max_side
+
+  y = max(@y, row * tile_side)
+  Rect { ..self, y, height: min(@bottom(), (row + 1) * tile_side) - y }
+}
 
 pub fn Rect.has(self, x: Int, y: Int) -> Bool { @x <= x < @right() and @y <= y < @bottom() }
 
@@ -91,11 +124,19 @@ pub fn Rect.at_level(self, level: Size) -> Rect {
   rect
 }
 
+// Whether these pixels of a level include all that it takes to predict `below`.
+pub spec fn Rect.has_sources_of(self, below: Rect, level: Extent) -> Bool {
+  @x <= max(below.x / 2 - 1, 0)
+    and @y <= max(below.y / 2 - 1, 0)
+    and @right() >= min((below.right() + 1) / 2 + 1, level.width)
+    and @bottom() >= min((below.bottom() + 1) / 2 + 1, level.height)
+}
+
 // Returns the pixels of the level above that it takes to predict these: each one's parent, and the
 // parent's eight neighbors.
 pub fn Rect.sources(self, above: Extent) -> Rect {
   require above.whole().contains(@halved())
-  claim above.whole().contains(result)
+  claim above.whole().contains(result) and result.has_sources_of(self, above)
   claim every x in @x..@right(), y in @y..@bottom(), dx in -1..=1, dy in -1..=1 {
     if above.whole().has(x / 2 + dx, y / 2 + dy) { result.has(x / 2 + dx, y / 2 + dy) }
   }

@@ -31,7 +31,8 @@ pub fn pack(scan: Scan, classifier: Classifier, limits: Limits, write: fn([u8]) 
   write(header)
 
   var descent = Descent.new(extent, classifier.paper, 0, extent.whole()), rgb = List<u8>()
-  for strip in descent.plan() {
+  while not descent.is_done() {
+    strip = descent.next_strip()
     level = levels[strip.level]
     level.read_strip(if strip.level == 0 { scan.file } else { scratch }, strip.row, edit rgb)
     at_level = classifier.at_level(strip.level)

@@ -11,86 +11,199 @@ import ./tile { Color, Tile, channels }
 // One row of a level's tiles, or the part of it that's needed.
 pub data Strip { level: Size, row: Size, first_column: Size, columns: Size }
 
-// The part of one level that's needed, with row r of its tiles in `strips[r % 2]`. Pixels outside
-// `window` aren't to be relied on, since what they're predicted from may not have been read.
-type Band { extent: Extent, window: Rect, strips: [List<Tile>; 2] }
+pub spec fn Strip.is_in(self, sheet: Extent) -> Bool {
+  extent = sheet.at_level(@level)
+  @level <= sheet.top_level()
+    and @row < extent.rows()
+    and @first_column < @first_column + @columns <= extent.columns()
+}
+
+// The part of one level that's needed. It holds the two rows of tiles before `next_row`, with row r
+// in `strips[r % 2]`. Pixels outside `window` aren't to be relied on, since what they're predicted
+// from may not have been read.
+type Band { extent: Extent, window: Rect, next_row: Size, strips: [List<Tile>; 2] }
 
 // `bands` starts at the level `zoom`, and ends at the top, which is predicted as plain paper.
-pub type Descent { zoom: Size, paper: Color, bands: List<Band> }
+pub type Descent {
+  pub readonly sheet: Extent,
+  pub readonly paper: Color,
+  pub readonly zoom: Size,
+  pub readonly window: Rect,
+  bands: List<Band>,
+}
+  claim @bands.size > 0 and @bands[0].window == @window
+  claim @zoom + @bands.size == @sheet.top_level() + 1 <= geometry.max_levels
+  claim every i, band in @bands {
+    band.extent == @sheet.at_level(@zoom + i) and band.is_sound()
+  }
+  claim every i in 1..@bands.size { @bands[i].can_serve(@bands[i - 1]) }
+  claim every method {
+    @sheet == old @sheet and @paper == old @paper and @zoom == old @zoom and @window == old @window
+  }
+
+spec fn Band.holds(self, row: Int) -> Bool {
+  max(@window.first_row(), @next_row - 2) <= row < @next_row
+}
+
+spec fn Band.is_sound(self) -> Bool {
+  @extent.whole().contains(@window)
+    and @window.first_row() <= @next_row <= @window.last_row() + 1
+    and @strips[0].size <= @window.columns()
+    and @strips[1].size <= @window.columns()
+    and every row in @next_row - 2..@next_row {
+      if @holds(row) { @strips[row % 2].size == @window.columns() }
+    }
+}
+
+// Whether it covers what the level below depends on, and hasn't dropped a row that's still needed.
+spec fn Band.can_serve(self, below: Band) -> Bool {
+  @window.has_sources_of(below.window, @extent) and @next_row <= (below.next_row + 1) / 2 + 1
+}
+
+// Whether this row of the level below is predicted from a row that's still to be rebuilt.
+fn Band.is_awaited_by(self, row: Size) -> Bool {
+  @next_row <= min((row + 1) / 2, @window.last_row())
+}
 
 pub fn Descent.new(sheet: Extent, paper: Color, zoom: Size, window: Rect) -> Descent {
-  require sheet.levels()[zoom].whole().contains(window)
+  proved require zoom <= sheet.top_level() and sheet.at_level(zoom).whole().contains(window)
+  claim result.sheet == sheet and result.paper == paper
+  claim result.zoom == zoom and result.window == window and result.next_row() == window.first_row()
+  claim never panics
 
   var bands = List<Band>(), needed = window
-  for extent in sheet.levels()[zoom..] {
-    if not bands.is_empty() { needed = needed.sources(extent) }
-    strip = List.filled(needed.columns(), Tile {})
-    bands.push(Band { extent, window: needed, strips: [strip, strip] })
-  }
-
-  Descent { zoom, paper, bands }
-}
-
-// Returns the strips in the order to rebuild them: each just before the first one that needs it.
-pub fn Descent.plan(self) -> List<Strip> {
-  var plan = List<Strip>(), next_rows = @bands.map(band => band.window.first_row())
-  @plan_through(0, @bands[0].window.last_row(), edit next_rows, edit plan)
-  plan
-}
-
-fn Descent.plan_through(
-  self,
-  band: Size,
-  last: Size,
-  edit next_rows: [Size],
-  edit plan: List<Strip>,
-) {
-  window = @bands[band].window
-  for row in next_rows[band]..=min(last, window.last_row()) {
-    if band + 1 < @bands.size {
-      @plan_through(band + 1, (row + 1) / 2, edit next_rows, edit plan)
+  levels = sheet.levels()
+  for level in zoom..levels.size {
+    invariant bands.size == level - zoom
+    invariant if level == zoom {
+      needed == window
+    } else {
+      bands[0].window == window and bands[bands.size - 1].window == needed
     }
 
-    (first_column, columns) = (window.first_column(), window.columns())
-    plan.push(Strip { level: @zoom + band, row, first_column, columns })
-    next_rows[band] = row + 1
+    invariant every i, band in bands {
+      band.extent == sheet.at_level(zoom + i)
+        and band.is_sound()
+        and band.next_row == band.window.first_row()
+    }
+
+    invariant every i in 1..bands.size { bands[i].can_serve(bands[i - 1]) }
+
+    extent = levels[level]
+    if level > zoom { needed = needed.sources(extent) }
+    bands.push(Band { extent, window: needed, next_row: needed.first_row(), strips: [[], []] })
   }
+
+  Descent { sheet, paper, zoom, window, bands }
 }
 
-// Rebuilds the plan's next strip, on all cores. `correct` is given each tile's position in the
-// strip and its prediction, and what it returns is collected in order.
-pub inline fn Descent.rebuild<R: Owned, E>(
+// The first row of the window's own tiles that hasn't been rebuilt.
+pub fn Descent.next_row(self) -> Size { @bands[0].next_row }
+
+pub fn Descent.is_done(self) -> Bool { @next_row() > @window.last_row() }
+
+fn Band.next_strip(self, level: Size) -> Strip {
+  Strip { level, row: @next_row, first_column: @window.first_column(), columns: @window.columns() }
+}
+
+// Whether a strip is its level's next, has what it needs above, and is needed below.
+pub spec fn Descent.is_due(self, strip: Strip) -> Bool {
+  band = strip.level - @zoom
+  0 <= band < @bands.size
+    and strip == @bands[band].next_strip(strip.level)
+    and (band + 1 == @bands.size or not @bands[band + 1].is_awaited_by(strip.row))
+    and if band == 0 {
+      not @is_done()
+    } else {
+      @bands[band].is_awaited_by(@bands[band - 1].next_row)
+    }
+}
+
+// Returns the strip to rebuild now. Each comes just before the first one that needs it.
+pub fn Descent.next_strip(self) -> Strip {
+  require not @is_done()
+  claim @is_due(result) and result.is_in(@sheet)
+  claim never panics
+
+  var band: Size = 0
+  while band + 1 < @bands.size and @bands[band + 1].is_awaited_by(@bands[band].next_row) {
+    invariant band < @bands.size
+    invariant band == 0 or @bands[band].is_awaited_by(@bands[band - 1].next_row)
+
+    band += 1
+  }
+
+  @bands[band].next_strip(@zoom + band)
+}
+
+// Rebuilds the next strip, on all cores. `correct` is given each tile's position in the strip and
+// its prediction, and what it returns is collected in order.
+pub inline fn Descent.rebuild<R: Owned>(
   edit self,
   strip: Strip,
-  correct: pure fn(Int, edit Tile) -> R fails E,
+  correct: pure fn(Int, edit Tile) -> R,
 ) -> List<R> {
+  proved require @is_due(strip)
+  claim result.size == strip.columns
+  claim @next_row() == (old self).next_row() + Int(strip.level == @zoom)
+
   band = strip.level - @zoom
   var tiles = replace(edit @bands[band].strips[strip.row % 2], [])
+  tiles.grow_to(strip.columns, Tile {})
   results = parallel.map_parts(
     edit tiles,
     List.filled_by(tiles.size + 1, i => i),
     (i, edit one) => {
-      @predict(band, strip.first_column + i, strip.row, edit one[0])
+      predict(@bands, band, @paper, strip.first_column + i, edit one[0])
       correct(i, edit one[0])
     },
   )
 
   @bands[band].strips[strip.row % 2] = tiles
+  @bands[band].next_row += 1
   results
 }
 
-fn Descent.predict(self, band: Int, column: Int, row: Int, edit predicted: Tile) {
-  place = @bands[band].extent.tile(column, row)
+// Whether a tile in a band's next row is in its window, and the band above holds what it needs.
+spec fn can_predict(bands: [Band], band: Int, column: Int) -> Bool {
+  below = bands.get(band) else return false
+  window = below.window
+  below.extent.whole().contains(window)
+    and window.first_column() <= column < window.first_column() + window.columns()
+    and window.first_row() <= below.next_row <= window.last_row()
+    and if bands.get(band + 1) is some(above) {
+      above.is_sound()
+        and above.extent == below.extent.halved()
+        and above.can_serve(below)
+        and not above.is_awaited_by(below.next_row)
+    }
+}
+
+// Predicts a tile in a band's next row.
+fn predict(bands: [Band], band: Int, paper: Color, column: Int, edit predicted: Tile) {
+  proved require can_predict(bands, band, column)
+  claim never panics
+
+  row = bands[band].next_row
+  place = bands[band].extent.tile(column, row)
   (predicted.width, predicted.height) = (place.width, place.height)
-  above = @bands.get(band + 1) else return predicted.fill(@paper)
+  above = bands.get(band + 1) else return predicted.fill(paper)
   for channel, patch in above.patches(column * half_side, row * half_side) {
     resample.enlarge(patch, edit predicted.planes[channel])
   }
 }
 
+spec fn Band.nearest_y(self, y: Int) -> Int { y.clamp(@window.y, @window.bottom() - 1) }
+
 // Returns the 32 by 32 pixels at (left, top) and their border, which comes from up to three other
 // tiles. The window's edge repeats outward, which is right wherever that's the picture's edge too.
 fn Band.patches(self, left: Int, top: Int) -> [Patch; channels] {
+  proved require @is_sound() and 0 <= top < geometry.max_side
+  proved require left % half_side == 0 and @window.x - half_side < left < @window.right()
+  proved require @holds(@nearest_y(top - 1) / tile_side)
+  proved require @holds(@nearest_y(top + half_side) / tile_side)
+  claim never panics
+
   width = min(half_side, @window.right() - left)
   (before, after) = (max(left - 1, @window.x), min(left + width, @window.right() - 1))
   origin = @window.first_column()
@@ -111,23 +224,31 @@ fn Band.patches(self, left: Int, top: Int) -> [Patch; channels] {
   patches
 }
 
-// Replaces `rgb` with the window's pixels in a strip of the level `zoom` that was just rebuilt.
-pub fn Descent.read_pixels(self, strip: Strip, edit rgb: List<u8>) {
-  require strip.level == @zoom
+// Replaces `rgb` with the window's pixels in the last of its own strips to be rebuilt.
+pub fn Descent.read_pixels(self, edit rgb: List<u8>) {
+  require @next_row() > @window.first_row()
+  claim rgb.size == @window.part_in(@next_row() - 1).height * @window.width * channels
+  claim never panics
 
-  window = @bands[0].window
-  tiles = @bands[0].strips[strip.row % 2]
-  top = strip.row * tile_side
-  (first, end) = (max(window.y - top, 0), min(window.bottom() - top, tile_side))
-  row_size = window.width * channels
-  rgb.grow_to((end - first) * row_size, 0)
-  rgb.truncate((end - first) * row_size)
-  rgb.parallel_chunks(row_size, (start, edit row) => {
-    var at = 0, skipped = window.x % tile_side * channels
-    for pixels in tiles {
-      size = min(tile_side * channels - skipped, row.size - at)
-      row[at..at + size].copy_from(pixels.row(first + start / row_size)[skipped..skipped + size])
-      (at, skipped) = (at + size, 0)
-    }
+  row = @next_row() - 1
+  (part, tiles) = (@window.part_in(row), @bands[0].strips[row % 2][..])
+  line_size = part.width * channels
+  rgb.grow_to(part.height * line_size, 0)
+  rgb.truncate(part.height * line_size)
+  parallel.each_index(part.height, y => {
+    read_line(tiles, part.x % tile_side, part.y % tile_side + y, edit rgb.chunk(y, line_size))
   })
+}
+
+// Fills `line` with the pixels of a row of tiles, starting at (left, y) in the first.
+fn read_line(tiles: [Tile], left: Int, y: Int, edit line: [u8]) {
+  require 0 <= left < tile_side, 0 <= y < tile_side
+  claim never panics
+
+  var at = 0, skipped = left * channels
+  for pixels in tiles {
+    size = min(tile_side * channels - skipped, line.size - at)
+    line[at..at + size].copy_from(pixels.row(y)[skipped..skipped + size])
+    (at, skipped) = (at + size, 0)
+  }
 }

@@ -9,7 +9,8 @@ fn nudge(level: Int, x: Int, y: Int, channel: Int) -> u8 {
 
 fn rebuilt(sheet: Extent, zoom: Size, window: Rect) -> List<u8> {
   var descent = Descent.new(sheet, gray, zoom, window), all = List<u8>(), rgb = List<u8>()
-  for strip in descent.plan() {
+  while not descent.is_done() {
+    strip = descent.next_strip()
     _ = descent.rebuild(strip, (i, edit pixels) => {
       (left, top) = (64 * (strip.first_column + i), 64 * strip.row)
       for channel, edit plane in pixels.planes {
@@ -24,7 +25,7 @@ fn rebuilt(sheet: Extent, zoom: Size, window: Rect) -> List<u8> {
     })
 
     if strip.level == zoom {
-      descent.read_pixels(strip, edit rgb)
+      descent.read_pixels(edit rgb)
       all.extend(rgb)
     }
   }
@@ -77,7 +78,14 @@ test "one pixel of the largest sheet needs at most four tiles of each level" (
   y: geometry.Coordinate,
 ) {
   sheet = Extent { width: geometry.max_side, height: geometry.max_side }
-  plan = Descent.new(sheet, gray, 0, Rect { x, y, width: 1, height: 1 }).plan()
+  var descent = Descent.new(sheet, gray, 0, Rect { x, y, width: 1, height: 1 })
+  var plan = List<Strip>()
+  while not descent.is_done() {
+    strip = descent.next_strip()
+    _ = descent.rebuild(strip, (i, edit _) => i)
+    plan.push(strip)
+  }
+
   for level in 0..25 {
     expect 1 <= plan.filter(strip => strip.level == level).sum(strip => strip.columns) <= 4
   }

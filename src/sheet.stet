@@ -93,6 +93,7 @@ pub type Sheet {
   file: io.File,
   index_start: Int,
 }
+  claim @header.extent.has_levels(@levels)
 
 pub fn Sheet.open(path: Path) -> Sheet {
   file = io.open(path)

@@ -3,10 +3,13 @@
 import os
 import random
 import re
+import shutil
 import signal
+import struct
 import subprocess
 import sys
 import time
+import zlib
 
 WIDTH, HEIGHT = 7000, 10000
 SCAN_BYTES = WIDTH * HEIGHT * 3
@@ -14,12 +17,12 @@ PROGRAM = os.environ["PROGRAM"]
 os.environ["STET_CORES"] = "4"  # Each core holds a strip, so the memory check needs a fixed count.
 
 
-def run(*arguments):
+def run(*arguments, exit_code=0):
     """Runs a command, checks that it stays far below the scan's size, and returns its messages."""
     process = subprocess.Popen([PROGRAM, *arguments], stderr=subprocess.PIPE, text=True)
     messages = process.stderr.read()
     _, status, usage = os.wait4(process.pid, 0)
-    assert status == 0, (arguments, messages)
+    assert os.waitstatus_to_exitcode(status) == exit_code, (arguments, messages)
     peak = usage.ru_maxrss * (1 if sys.platform == "darwin" else 1024)
     assert peak < SCAN_BYTES / 4, (arguments, peak)
     return messages
@@ -47,6 +50,17 @@ def check_windows(zoom, choose):
         assert bytes_read < size / 25, (zoom, window, stats)
 
 
+def check_forged_width():
+    """A header that lies about the width is refused before memory is set aside for that width."""
+    shutil.copy("sheet.herb", "forged.herb")
+    with open("forged.herb", "r+b") as file:
+        header = bytearray(file.read(27))
+        struct.pack_into("<II", header, 8, 1 << 19, 1)
+        file.seek(0)
+        file.write(header + struct.pack("<I", zlib.crc32(header)))
+    assert "damaged" in run("extract", "forged.herb", "forged.ppm", exit_code=1)
+
+
 def check_interruption(command, source, number):
     """A run that's stopped as it writes leaves nothing behind."""
     os.mkdir("stopped")
@@ -71,6 +85,7 @@ assert os.path.getsize("sheet.herb") < SCAN_BYTES / 14
 run("verify", "sheet.herb", "scan.ppm")
 for zoom in range(9):
     check_windows(zoom, random.Random(zoom).randrange)
+check_forged_width()
 for number in (signal.SIGINT, signal.SIGTERM, signal.SIGHUP):
     check_interruption("pack", "scan.ppm", number)
     check_interruption("extract", "sheet.herb", number)

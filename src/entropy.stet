@@ -184,11 +184,11 @@ pub fn Writer.finish(edit self) -> List<u8> {
 }
 
 // Past the end of its stream, a Reader gets zeros. Ask `is_finished` before trusting what it read.
-pub type Reader { stream: [u8], position: Int, states: [State; lanes] = [0; lanes] }
+pub type Reader { stream: [u8], pub readonly position: Int, states: [State; lanes] = [0; lanes] }
   claim @position >= 0
 
 pub fn Reader.new(stream: [u8]) -> Reader {
-  claim result.stack() == Stack.of_stream(stream)
+  claim result.stack() == Stack.of_stream(stream) and result.position <= 65 + lanes * precision
 
   var reader = Reader { stream, position: low_bits.peek_at(stream, 0).trailing_zeros() + 1 }
   spec start = reader.position
@@ -222,6 +222,9 @@ pub fn Reader.bits(edit self, bits: BitCount) -> Int {
 }
 
 pub simd fn Reader.block(edit self, distribution: Distribution) -> Block {
+  proved require @position <= 1 << 60
+  claim @position <= old @position + block_size * precision
+  claim never panics
   claim result == (old self).stack().block(distribution)
   claim @stack() == (old self).stack().after_block(distribution)
 
@@ -230,7 +233,7 @@ pub simd fn Reader.block(edit self, distribution: Distribution) -> Block {
   coder = tables.all[distribution]
   var position = @position, states = @states
   for group in 0..block_size / lanes {
-    invariant position >= 0
+    invariant 0 <= position <= @position + group * lanes * precision
     invariant has_read(
       @stack(),
       distribution,

@@ -2,6 +2,8 @@
 import ./sheet { Header, Sheet }
 
 pub fn describe(take packed: Sheet) -> Text {
+  claim never panics
+
   Header { extent, classifier, limits } = copy packed.header
   [red, green, blue] = classifier.paper
   var text = "{extent.width} x {extent.height} pixels in {packed.size.with_commas()} bytes\n"
@@ -20,11 +22,23 @@ pub fn describe(take packed: Sheet) -> Text {
 
 // A tile with both plant and label in it is counted as a label's.
 fn describe_level(edit packed: Sheet, level: Size) -> Text {
+  require level < packed.levels.size
+  claim packed.levels == old packed.levels
+  claim never panics
+
   extent = packed.levels[level]
   var blank = 0, plant = 0, label = 0, bytes = 0
   for row in 0..extent.rows() {
-    for entry in packed.entries(level, row) {
-      bytes += entry.size
+    invariant packed.levels == old packed.levels
+    invariant blank >= 0 and plant >= 0 and label >= 0 and blank + plant + label <= row * (1 << 24)
+
+    for column, entry in packed.entries(level, row) {
+      invariant blank >= 0
+        and plant >= 0
+        and label >= 0
+        and blank + plant + label <= row * (1 << 24) + column
+
+      bytes = bytes.checked_add(entry.size) else fail sheet.Problem.damaged
       if entry.contents.is_blank() {
         blank += 1
       } else if entry.contents.label {

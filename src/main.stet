@@ -66,6 +66,8 @@ fn run_pack(input: Path, output: Path?, settings: Pack) {
 }
 
 fn run_extract(input: Path, output: Path?, view: Extract) {
+  claim never panics
+
   refuse_to_overwrite(input, output)
   var packed = Sheet.open(input)
   level = packed.levels.get(view.zoom)
@@ -83,6 +85,8 @@ fn run_extract(input: Path, output: Path?, view: Extract) {
 }
 
 fn run_verify(take packed: Sheet, scan: Scan) {
+  claim never panics
+
   if packed.header.extent != scan.raster.extent { fail Mismatch.size }
   findings = verify.compare(edit packed, scan)
   io.write_stdout(findings.report(packed.header.limits))

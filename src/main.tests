@@ -6,6 +6,9 @@ import unix
 import server/scenarios {
   CommandResult, check_all_or_nothing, read_file_bytes, run_command, start_command, write_file,
 }
+import ./classes { Contents, Limits }
+import ./pyramid { Strip }
+import ./sheet { CodedTile, Header }
 import ./plain { Picture }
 import ./samples { specimen }
 
@@ -258,6 +261,33 @@ test "damage stops the windows that depend on it, and no others" with scenarios 
     expect extracted("-w 0,0,300,40", 300, 40) == left
     expect run_command("extract sheet all") == refusal(1, "the sheet is damaged or cut short")
     expect read_file_bytes("all") is none
+  })
+}
+
+// A sheet of one tile whose checksums are all good, whatever its stream is.
+fn sheet_with(stream: [u8]) -> List<u8> {
+  var (writer, bytes) = sheet.Writer.start(Header {
+    extent: Extent { width: 9, height: 9 },
+    classifier: Classifier { paper: [0; 3], tolerance: 0 },
+    limits: Limits { paper: 0, plant: 0, label: 0 },
+  })
+
+  strip = Strip { level: 0, row: 0, first_column: 0, columns: 1 }
+  bytes += writer.add_strip(strip, [CodedTile { contents: Contents { paper: true }, stream }])
+  bytes + writer.finish()
+}
+
+test "a malformed tile is refused even under a good checksum" (size: u8, seed: u32) with scenarios {
+  with_scan(Picture.drawn(9, 9, (_, _, _) => 0), () => {
+    write_file("sheet", sheet_with([]))
+    expect run_command("verify sheet scan").exit_code == 0
+
+    write_file("sheet", sheet_with(samples.noise(Int(size) + 1, seed)))
+    for command in ["extract sheet out", "verify sheet scan"] {
+      expect run_command(command) == refusal(1, "the sheet is damaged or cut short")
+    }
+
+    expect all_files() == ["scan", "sheet"]
   })
 }
 

@@ -37,9 +37,11 @@ pub type Descent {
     band.extent == @sheet.at_level(@zoom + i) and band.is_sound()
   }
   claim every i in 1..@bands.size { @bands[i].can_serve(@bands[i - 1]) }
-  claim every method {
-    @sheet == old @sheet and @paper == old @paper and @zoom == old @zoom and @window == old @window
-  }
+  claim every method { @has_view_of(old self) }
+
+pub spec fn Descent.has_view_of(self, other: Descent) -> Bool {
+  (@sheet, @paper, @zoom, @window) == (other.sheet, other.paper, other.zoom, other.window)
+}
 
 spec fn Band.holds(self, row: Int) -> Bool {
   max(@window.first_row(), @next_row - 2) <= row < @next_row

@@ -4,7 +4,7 @@ import ./geometry { Extent, Rect, tile_side }
 import ./tile { channels }
 
 // `start` is the first pixel's offset in the file.
-pub data Raster { start: Int, extent: Extent }
+pub data Raster { start: Int, extent: Extent } where 0 <= start <= 1 << 62
 
 pub fn Raster.offset(self, x: Int, y: Int) -> Int { @start + (y * @extent.width + x) * channels }
 pub fn Raster.end(self) -> Int { @offset(0, @extent.height) }
@@ -12,6 +12,8 @@ pub fn Raster.end(self) -> Int { @offset(0, @extent.height) }
 // Replaces `rgb` with the pixels of an area.
 pub fn Raster.read(self, file: io.File, area: Rect, edit rgb: List<u8>) {
   require @extent.whole().contains(area)
+  claim if succeeds { rgb.size == area.height * area.width * channels }
+  claim never panics
 
   row_size = area.width * channels
   rgb.grow_to(area.height * row_size, 0)

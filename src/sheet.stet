@@ -40,6 +40,13 @@ pub data CodedTile { contents: Contents, stream: List<u8> }
 // What the index says of a tile. `size` includes the checksum.
 pub data Entry { contents: Contents, offset: Int, size: u16 }
 
+spec fn are_in_order(entries: [Entry]) -> Bool {
+  (every entry in entries { 0 <= entry.offset <= 1 << 57 })
+    and every later in 0..entries.size, earlier in 0..later {
+      entries[earlier].offset + entries[earlier].size <= entries[later].offset
+    }
+}
+
 // Pass it each strip once, and write out all that its methods return, in order.
 pub type Writer { levels: List<Extent>, position: Int, index: List<u8> }
 
@@ -94,8 +101,12 @@ pub type Sheet {
   index_start: Int,
 }
   claim @header.extent.has_levels(@levels)
+  claim @index_start >= 0 and @index_start + index_bytes(@levels) == @size
+  claim every method { @header == old @header and @levels == old @levels }
 
 pub fn Sheet.open(path: Path) -> Sheet {
+  claim never panics
+
   file = io.open(path)
   size = file.size()
   fixed = file.read_exact(0, min(size, fixed_header_size)) else fail Problem.damaged
@@ -116,12 +127,24 @@ pub fn Sheet.open(path: Path) -> Sheet {
 
 // Returns what the index says of a whole row of tiles.
 pub fn Sheet.entries(edit self, level: Size, row: Size) -> List<Entry> {
+  proved require level < @levels.size and row < @levels[level].rows()
+  claim if succeeds {
+    result.size == @levels[level].columns() and are_in_order(result)
+  }
+
+  claim never panics
+
   at = @index_start + record_offset(@levels, level, row)
   bytes = @read(at, record_size(@levels[level]))
   record = checked(bytes, at)
   var offset: Int = Size.of(record.load_le64(0)) else fail Problem.damaged
   var entries = List<Entry>()
-  for field in record[8..].chunks(3) {
+  for column in 0..@levels[level].columns() {
+    invariant entries.size == column and are_in_order(entries)
+    invariant 0 <= offset <= (1 << 56) + 65_535 * column
+    invariant every entry in entries { entry.offset + entry.size <= offset }
+
+    field = record[8 + 3 * column..]
     entry = Entry { contents: decode_contents(field[0]), offset, size: field.load_le16(1) }
     entries.push(entry)
     offset += entry.size
@@ -132,10 +155,14 @@ pub fn Sheet.entries(edit self, level: Size, row: Size) -> List<Entry> {
 }
 
 pub fn Sheet.tiles(edit self, strip: Strip) -> List<CodedTile> {
+  proved require strip.is_in(@header.extent)
+  claim if succeeds { result.size == strip.columns }
+  claim never panics
+
   row = @entries(strip.level, strip.row)
   wanted = row[strip.first_column..][..strip.columns]
-  start = wanted[0].offset
-  bytes = @read(start, wanted.sum(entry => Int(entry.size)))
+  (start, last) = (wanted[0].offset, wanted[wanted.size - 1])
+  bytes = @read(start, last.offset + last.size - start)
   wanted.map(entry => {
     stored = bytes[entry.offset - start..][..entry.size]
     stream = if stored.is_empty() { stored } else { checked(stored, entry.offset) }
@@ -144,17 +171,49 @@ pub fn Sheet.tiles(edit self, strip: Strip) -> List<CodedTile> {
 }
 
 fn Sheet.read(edit self, at: Int, size: Int) -> List<u8> {
+  proved require at >= 0 and size >= 0
+  claim if succeeds { result.size == size }
+  claim never panics
+
   // Reads this small may never wait, so without a yield, a long extract wouldn't notice Ctrl-C.
   if not tasks.yield_now() { fail @file.error(:canceled) }
 
-  @bytes_read += size
+  @bytes_read = @bytes_read.saturating_add(size)  // It's only for --stats.
   @file.read_exact(at, size) else fail Problem.damaged
 }
 
 fn record_size(level: Extent) -> Int { 8 + 3 * level.columns() + checksum_size }
-fn index_size(levels: [Extent]) -> Int { levels.sum(level => level.rows() * record_size(level)) }
+
+spec fn level_bytes(level: Extent) -> Int {
+  claim 0 <= result <= 1 << 51
+
+  level.rows() * record_size(level)
+}
+
+spec fn index_bytes(levels: [Extent]) -> Int {
+  claim 0 <= result <= levels.size * (1 << 51)
+
+  last = levels.last() else return 0
+  index_bytes(levels[..levels.size - 1]) + level_bytes(last)
+}
+
+fn index_size(levels: [Extent]) -> Int {
+  require levels.size <= geometry.max_levels
+  claim result == index_bytes(levels)
+  claim never panics
+
+  levels.sum(level => level.rows() * record_size(level))
+}
 
 fn record_offset(levels: [Extent], level: Size, row: Size) -> Int {
+  require level < levels.size <= geometry.max_levels, row < levels[level].rows()
+  claim 0 <= result and result + record_size(levels[level]) <= index_bytes(levels)
+  claim never panics
+
+  prove every end in level + 1..=levels.size {
+    index_bytes(levels[..level]) + level_bytes(levels[level]) <= index_bytes(levels[..end])
+  }
+
   index_size(levels[..level]) + row * record_size(levels[level])
 }
 

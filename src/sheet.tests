@@ -87,6 +87,11 @@ test "impossible numbers are refused even under a good checksum" {
     expect all_tiles(forged(at, u8(byte), 0, 47)) fails Problem.damaged
   }
 
+  // In a marked label: a corner that's too far out, and a side of 0 or past the largest.
+  for (at, byte) in [(30, 64), (34, 64), (35, 0), (42, 255)] {
+    expect all_tiles(forged(at, u8(byte), 0, 47)) fails Problem.damaged
+  }
+
   // In the last record: two offsets past the end, no class, an unknown class and two wrong sizes.
   end = written().size
   for (at, byte) in [(7, 255), (2, 1), (8, 0), (8, 8), (9, 3), (10, 255)] {

@@ -86,13 +86,14 @@ fn write_planes(corrections: [Plane; channels]) -> List<u8> {
 pub fn decode(stream: [u8], limit: Limit, edit predicted: Tile) {
   claim succeeds == is_well_formed(stream)
   claim if succeeds { decodes_to(stream, limit, old predicted, predicted) }
+  claim never panics
 
   if stream.is_empty() { return }
 
   var reader = entropy.Reader.new(stream), greens: Plane = [0; plane_size]
   spec var read: List<Plane> = []
   for turn, channel in stream_order {
-    invariant read.size == turn
+    invariant read.size == turn and reader.position <= 1000 + turn * 50_000
     invariant match planes_in(reader.stack(), turn, greens) {
       some(rest) => corrections_in(stream) is some(all) and all == read + rest
       none => corrections_in(stream) is none
@@ -217,6 +218,9 @@ simd fn write_plane(plane: Plane, edit writer: entropy.Writer) {
 }
 
 simd fn read_plane(edit reader: entropy.Reader) -> Plane {
+  proved require reader.position <= 1 << 20
+  claim reader.position < old reader.position + 50_000
+  claim never panics
   claim succeeds == (plane_in((old reader).stack()) is not none)
   claim if succeeds {
     plane_in((old reader).stack()) == ParsedPlane { plane: result, rest: reader.stack() }
@@ -228,6 +232,7 @@ simd fn read_plane(edit reader: entropy.Reader) -> Plane {
   spec totals = running_totals(changes)
   spec whole = blocks_in(reader.stack(), totals)
   for number in 0..block_size {
+    invariant reader.position <= old reader.position + 1000 + number * 704
     invariant chosen == if number == 0 { 0 } else { totals[number - 1] }
     invariant match blocks_in(reader.stack(), totals[number..]) {
       some(later) =>

@@ -3,8 +3,9 @@
 import parallel
 import ./classes { Class, Classifier, Limits }
 import ./extract
-import ./geometry
+import ./geometry { Rect }
 import ./ppm { Scan }
+import ./pyramid { Descent }
 import ./quantize { distance }
 import ./sheet { Sheet }
 import ./tile { channels }
@@ -14,29 +15,58 @@ pub type Findings { pixels: [Int; 3] = [0; 3], worst: [u8; 3] = [0; 3] }
 
 pub fn compare(edit packed: Sheet, scan: Scan) -> Findings {
   require packed.header.extent == scan.raster.extent
+  claim never panics
 
   (whole, classifier) = (scan.raster.extent.whole(), packed.header.classifier)
-  row_size = whole.width * channels
-  var findings = Findings {}, actual = List<u8>(), strip = 0
-  extract.extract(edit packed, 0, whole, decoded => {
-    scan.raster.read_strip(scan.file, strip, edit actual)
-    top = strip * geometry.tile_side
-    rows = parallel.filled_by(actual.size / row_size, y => {
-      compare_row(actual.chunk(y, row_size), decoded.chunk(y, row_size), classifier, top + y)
-    })
+  var descent = Descent.new(scan.raster.extent, classifier.paper, 0, whole)
+  var findings = Findings {}, actual = List<u8>(), decoded = List<u8>()
+  for strip in 0..scan.raster.extent.rows() {
+    invariant descent.sheet == packed.header.extent and descent.window == whole
+    invariant descent.next_row() == strip and findings.fits_rows(strip * geometry.tile_side)
 
-    for row in rows { findings.add(row) }
-    strip += 1
-  })
+    extract.read_strip(edit packed, edit descent, edit decoded)
+    part = whole.part_in(strip)
+    scan.raster.read(scan.file, part, edit actual)
+    findings.add(compare_strip(actual, decoded, classifier, part))
+  }
 
   findings
 }
 
+fn compare_strip(actual: [u8], decoded: [u8], classifier: Classifier, part: Rect) -> Findings {
+  require decoded.size == actual.size == part.height * part.width * channels
+  claim result.fits_rows(part.height)
+  claim never panics
+
+  row_size = part.width * channels
+  rows = parallel.filled_by(part.height, y => {
+    compare_row(actual.chunk(y, row_size), decoded.chunk(y, row_size), classifier, part.y + y)
+  })
+
+  var findings = Findings {}
+  for y, row in rows {
+    invariant findings.fits_rows(y)
+
+    findings.add(row)
+  }
+
+  findings
+}
+
+// Whether this many of the widest rows could have its counts, which shows that they don't overflow.
+spec fn Findings.fits_rows(self, rows: Int) -> Bool {
+  every count in @pixels { 0 <= count <= rows * geometry.max_side }
+}
+
 fn compare_row(actual: [u8], decoded: [u8], classifier: Classifier, y: Int) -> Findings {
-  require decoded.size == actual.size
+  require decoded.size == actual.size <= channels * geometry.max_side
+  claim result.fits_rows(1)
+  claim never panics
 
   var findings = Findings {}
   for x in 0..actual.size / channels {
+    invariant every count in findings.pixels { 0 <= count <= x }
+
     color = [actual[3 * x], actual[3 * x + 1], actual[3 * x + 2]]
     var error = u8(0)
     for channel in 0..channels {

@@ -36,14 +36,17 @@ pub spec fn Extent.top_level(self) -> Int {
   if max(@width, @height) <= tile_side { 0 } else { 1 + @halved().top_level() }
 }
 
-pub spec fn Extent.has_levels(self, levels: [Extent]) -> Bool {
-  levels.size == @top_level() + 1 <= max_levels
-    and every i, level in levels { level == @at_level(i) }
+pub spec fn Extent.all_levels(self) -> [Extent] {
+  opaque
+
+  claim result.size == @top_level() + 1 and every i, level in result { level == @at_level(i) }
+
+  range_list(0, @top_level() + 1).map(level => @at_level(level))
 }
 
 // Returns the size of each level, starting with this one.
 pub fn Extent.levels(self) -> List<Extent> {
-  claim @has_levels(result)
+  claim result == @all_levels() and result.size <= max_levels
   claim never panics
 
   var level = self, levels: List<Extent> = [self]

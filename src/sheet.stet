@@ -21,6 +21,8 @@ import ./classes { Classifier, Contents, Limits }
 import ./geometry { Coordinate, Extent, Rect, Side }
 import ./pyramid { Strip }
 
+part proofs/sheet
+
 const magic = "HERBPYR"
 const version = 1
 const fixed_header_size = 27
@@ -100,9 +102,9 @@ pub type Sheet {
   file: io.File,
   index_start: Int,
 }
-  claim @header.extent.has_levels(@levels)
+  claim @levels == @header.extent.all_levels() and @levels.size <= geometry.max_levels
   claim @index_start >= 0 and @index_start + index_bytes(@levels) == @size
-  claim every method { @header == old @header and @levels == old @levels }
+  claim every method { @is_same_as(old self) }
 
 pub fn Sheet.open(path: Path) -> Sheet {
   claim never panics
@@ -132,15 +134,39 @@ pub fn Sheet.entries(edit self, level: Size, row: Size) -> List<Entry> {
     result.size == @levels[level].columns() and are_in_order(result)
   }
 
+  claim if succeeds {
+    every entry in result { entry.offset + entry.size <= @size }
+  }
+
+  claim every stored: Stored {
+    if @holds(stored) and succeeds {
+      stored.is_record_sound(level, row) and are_listed(result, stored.record(level, row))
+    }
+  }
+
+  claim every stored: Stored {
+    if @holds(stored) and stored.is_record_sound(level, row) { never fails Problem }
+  }
+
   claim never panics
 
   at = @index_start + record_offset(@levels, level, row)
   bytes = @read(at, record_size(@levels[level]))
+  prove every stored: Stored {
+    if @holds(stored) { at == stored.record_start(level, row) }
+  }
+
   record = checked(bytes, at)
+  prove every stored: Stored {
+    if @holds(stored) { record == stored.record(level, row) }
+  }
+
   var offset: Int = Size.of(record.load_le64(0)) else fail Problem.damaged
   var entries = List<Entry>()
   for column in 0..@levels[level].columns() {
-    invariant entries.size == column and are_in_order(entries)
+    invariant entries.size == column and are_in_order(entries) and are_listed(entries, record)
+    invariant offset == offset_in(record, column)
+    invariant every done in 0..column { classes_in(record, done) is 1..=7 }
     invariant 0 <= offset <= (1 << 56) + 65_535 * column
     invariant every entry in entries { entry.offset + entry.size <= offset }
 
@@ -157,22 +183,58 @@ pub fn Sheet.entries(edit self, level: Size, row: Size) -> List<Entry> {
 pub fn Sheet.tiles(edit self, strip: Strip) -> List<CodedTile> {
   proved require strip.is_in(@header.extent)
   claim if succeeds { result.size == strip.columns }
+
+  // It gives the file's own tiles if their checksums and their record are good, and only then.
+  claim every stored: Stored {
+    if @holds(stored) and succeeds {
+      stored.is_strip_sound(strip) and stored.has_tiles(strip, result)
+    }
+  }
+
+  claim every stored: Stored {
+    if @holds(stored) and stored.is_strip_sound(strip) { never fails Problem }
+  }
+
   claim never panics
 
   row = @entries(strip.level, strip.row)
   wanted = row[strip.first_column..][..strip.columns]
   (start, last) = (wanted[0].offset, wanted[wanted.size - 1])
   bytes = @read(start, last.offset + last.size - start)
-  wanted.map(entry => {
-    stored = bytes[entry.offset - start..][..entry.size]
-    stream = if stored.is_empty() { stored } else { checked(stored, entry.offset) }
-    CodedTile { contents: entry.contents, stream }
-  })
+  var tiles = List<CodedTile>()
+  for i, entry in wanted {
+    invariant tiles.size == i
+    invariant every stored: Stored {
+      if @holds(stored) {
+        stored.has_tiles(strip, tiles) and every done in 0..i {
+          stored.is_tile_sound(strip.level, strip.row, strip.first_column + done)
+        }
+      }
+    }
+
+    sealed = bytes[entry.offset - start..][..entry.size]
+    prove every stored: Stored {
+      if @holds(stored) { stored.has_bytes(entry.offset, sealed) }
+    }
+
+    stream = if sealed.is_empty() { sealed } else { checked(sealed, entry.offset) }
+    tiles.push(CodedTile { contents: entry.contents, stream })
+  }
+
+  tiles
 }
 
 fn Sheet.read(edit self, at: Int, size: Int) -> List<u8> {
-  proved require at >= 0 and size >= 0
+  proved require 0 <= at <= at + size <= @size
   claim if succeeds { result.size == size }
+  claim every stored: Stored {
+    if @holds(stored) and succeeds { stored.has_bytes(at, result) }
+  }
+
+  claim every stored: Stored {
+    if @holds(stored) { never fails Problem }
+  }
+
   claim never panics
 
   // Reads this small may never wait, so without a yield, a long extract wouldn't notice Ctrl-C.
@@ -207,6 +269,7 @@ fn index_size(levels: [Extent]) -> Int {
 
 fn record_offset(levels: [Extent], level: Size, row: Size) -> Int {
   require level < levels.size <= geometry.max_levels, row < levels[level].rows()
+  claim result == record_place(levels, level, row)
   claim 0 <= result and result + record_size(levels[level]) <= index_bytes(levels)
   claim never panics
 
@@ -221,6 +284,13 @@ fn checksum(bytes: [u8], offset: Int) -> u32 { crc.crc32(u32.wrap(offset), bytes
 
 // Returns the bytes without their checksum, if it's right.
 fn checked(bytes: [u8], offset: Int) -> [u8] {
+  claim every stored: Stored {
+    if stored.has_bytes(offset, bytes) {
+      succeeds == stored.is_sealed(offset, bytes.size)
+        and if succeeds { result == stored.body(offset, bytes.size) }
+    }
+  }
+
   body = bytes.slice(0, bytes.size - checksum_size) else fail Problem.damaged
   if bytes.le32(body.size) != checksum(body, offset) { fail Problem.damaged }
   body

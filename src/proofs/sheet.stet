@@ -1,0 +1,117 @@
+// What a file's bytes mean, by the format at the top of sheet.stet.
+part of sheet
+
+// All that a sheet's file holds, and the header that it's read by. Only proofs have one.
+pub data Stored { header: Header, bytes: List<u8> }
+
+spec fn Stored.index_start(self) -> Int { @bytes.size - index_bytes(@header.extent.all_levels()) }
+
+spec fn record_place(levels: [Extent], level: Int, row: Int) -> Int {
+  extent = levels.get(level) else return 0
+  index_bytes(levels[..level]) + row * record_size(extent)
+}
+
+spec fn Stored.record_start(self, level: Int, row: Int) -> Int {
+  @index_start() + record_place(@header.extent.all_levels(), level, row)
+}
+
+// Some of the file's bytes, without the checksum that they end with.
+spec fn Stored.body(self, at: Int, size: Int) -> [u8] {
+  if at >= 0 and checksum_size <= size <= @bytes.size - at {
+    @bytes[at..at + size - checksum_size]
+  } else {
+    []
+  }
+}
+
+spec fn Stored.has_bytes(self, at: Int, part: [u8]) -> Bool {
+  0 <= at <= @bytes.size - part.size and @bytes[at..at + part.size] == part
+}
+
+spec fn Stored.is_sealed(self, at: Int, size: Int) -> Bool {
+  at >= 0
+    and checksum_size <= size <= @bytes.size - at
+    and @bytes.load_le32(at + size - checksum_size) == checksum(@body(at, size), at)
+}
+
+spec fn Stored.record(self, level: Int, row: Int) -> [u8] {
+  @body(@record_start(level, row), record_size(@header.extent.at_level(level)))
+}
+
+spec fn classes_in(record: [u8], column: Int) -> u8 { record.get(8 + 3 * column) else 0 }
+
+spec fn size_in(record: [u8], column: Int) -> Int {
+  Int(record.get(9 + 3 * column) else 0) + 256 * Int(record.get(10 + 3 * column) else 0)
+}
+
+spec fn offset_in(record: [u8], column: Int) -> Int {
+  claim result >= first_offset(record)
+
+  if column <= 0 { return first_offset(record) }
+  offset_in(record, column - 1) + size_in(record, column - 1)
+}
+
+spec fn first_offset(record: [u8]) -> Int {
+  if record.size < 8 { 0 } else { Int(record[..8].load_le64(0)) }
+}
+
+pub spec fn Stored.is_record_sound(self, level: Int, row: Int) -> Bool {
+  extent = @header.extent.at_level(level)
+  @is_sealed(@record_start(level, row), record_size(extent))
+    and offset_in(@record(level, row), extent.columns()) <= @index_start()
+    and every column in 0..extent.columns() { classes_in(@record(level, row), column) is 1..=7 }
+}
+
+pub spec fn Stored.is_tile_sound(self, level: Int, row: Int, column: Int) -> Bool {
+  record = @record(level, row)
+  size_in(record, column) == 0 or @is_sealed(offset_in(record, column), size_in(record, column))
+}
+
+pub spec fn Stored.is_strip_sound(self, strip: Strip) -> Bool {
+  @is_record_sound(strip.level, strip.row) and every i in 0..strip.columns {
+    @is_tile_sound(strip.level, strip.row, strip.first_column + i)
+  }
+}
+
+pub spec fn Stored.contents(self, level: Int, row: Int, column: Int) -> Contents {
+  Contents.from_bits(classes_in(@record(level, row), column))
+}
+
+pub spec fn Stored.stream(self, level: Int, row: Int, column: Int) -> [u8] {
+  @body(offset_in(@record(level, row), column), size_in(@record(level, row), column))
+}
+
+pub spec fn Stored.has_tile(self, strip: Strip, i: Int, coded: CodedTile) -> Bool {
+  opaque
+
+  coded.contents == @contents(strip.level, strip.row, strip.first_column + i)
+    and coded.stream == @stream(strip.level, strip.row, strip.first_column + i)
+}
+
+pub spec fn Stored.has_tiles(self, strip: Strip, tiles: [CodedTile]) -> Bool {
+  every i, coded in tiles { @has_tile(strip, i, coded) }
+}
+
+spec fn are_listed(entries: [Entry], record: [u8]) -> Bool {
+  every column, entry in entries {
+    entry.contents == Contents.from_bits(classes_in(record, column))
+      and entry.offset == offset_in(record, column)
+      and entry.size == size_in(record, column)
+  }
+}
+
+pub spec fn Sheet.name(self) -> Str { @file.name }
+
+pub spec fn Sheet.is_same_as(self, other: Sheet) -> Bool {
+  identical(@header, other.header)
+    and @levels == other.levels
+    and @size == other.size
+    and @name() == other.name()
+}
+
+// Whether this is the open sheet's header, and each read of its file has agreed with these bytes.
+pub spec fn Sheet.holds(self, stored: Stored) -> Bool {
+  identical(@header, stored.header)
+    and @size == stored.bytes.size
+    and io.holds(@name(), stored.bytes)
+}

@@ -5,8 +5,12 @@
 // correct each prediction. So the packer predicts from exactly the pixels that a reader will have.
 import parallel
 import ./geometry { Extent, Rect, tile_side }
+import ./proofs/whole { Channel, Spot }
 import ./resample { Patch, half_side, patch_side }
+import ./sheet { Stored }
 import ./tile { Color, Tile, channels }
+
+part proofs/pyramid
 
 // One row of a level's tiles, or the part of it that's needed.
 pub data Strip { level: Size, row: Size, first_column: Size, columns: Size }
@@ -69,6 +73,10 @@ fn Band.is_awaited_by(self, row: Size) -> Bool {
 
 pub fn Descent.new(sheet: Extent, paper: Color, zoom: Size, window: Rect) -> Descent {
   proved require zoom <= sheet.top_level() and sheet.at_level(zoom).whole().contains(window)
+  claim every file: Stored {
+    if file.header.extent == sheet and file.header.classifier.paper == paper { result.shows(file) }
+  }
+
   claim result.sheet == sheet and result.paper == paper
   claim result.zoom == zoom and result.window == window and result.next_row() == window.first_row()
   claim never panics
@@ -146,12 +154,22 @@ pub inline fn Descent.rebuild<R: Owned>(
   correct: pure fn(Int, edit Tile) -> R,
 ) -> List<R> {
   proved require @is_due(strip)
-  claim result.size == strip.columns
+  claim result.size == strip.columns and @tiles(strip).size == strip.columns
+  claim every file: Stored {
+    if (old self).shows(file) and (old self).is_strip_of(file, strip, @tiles(strip)) {
+      @shows(file)
+    }
+  }
+
   claim @next_row() == (old self).next_row() + Int(strip.level == @zoom)
 
   band = strip.level - @zoom
   var tiles = replace(edit @bands[band].strips[strip.row % 2], [])
   tiles.grow_to(strip.columns, Tile {})
+  prove every file: Stored {
+    if (old self).shows(file) { is_predicted_by(file, strip.level, @bands, band, @paper) }
+  }
+
   results = parallel.map_parts(
     edit tiles,
     List.filled_by(tiles.size + 1, i => i),
@@ -163,6 +181,14 @@ pub inline fn Descent.rebuild<R: Owned>(
 
   @bands[band].strips[strip.row % 2] = tiles
   @bands[band].next_row += 1
+  prove every file: Stored {
+    if (old self).shows(file) and (old self).is_strip_of(file, strip, @tiles(strip)) {
+      @bands[band].shows(file, strip.level)
+    }
+  } by {
+    prove (old @bands)[band].shows(file, strip.level)
+  }
+
   results
 }
 
@@ -182,8 +208,14 @@ spec fn can_predict(bands: [Band], band: Int, column: Int) -> Bool {
 }
 
 // Predicts a tile in a band's next row.
-fn predict(bands: [Band], band: Int, paper: Color, column: Int, edit predicted: Tile) {
+fn predict(bands: [Band], band: Int, paper: Color, column: Size, edit predicted: Tile) {
   proved require can_predict(bands, band, column)
+  claim every file: Stored, level: Size {
+    if is_predicted_by(file, level, bands, band, paper) {
+      whole.predicts(file, bands[band].spot(level, column, bands[band].next_row), predicted)
+    }
+  }
+
   claim never panics
 
   row = bands[band].next_row
@@ -191,7 +223,37 @@ fn predict(bands: [Band], band: Int, paper: Color, column: Int, edit predicted: 
   (predicted.width, predicted.height) = (place.width, place.height)
   above = bands.get(band + 1) else return predicted.fill(paper)
   for channel, patch in above.patches(column * half_side, row * half_side) {
+    invariant every file: Stored, level: Size, done: Channel {
+      if done < channel and is_predicted_by(file, level, bands, band, paper) {
+        whole.predicts_plane(
+          file,
+          bands[band].spot(level, column, row),
+          done,
+          predicted.planes[done],
+        )
+      }
+    }
+
     resample.enlarge(patch, edit predicted.planes[channel])
+    prove every file: Stored, level: Size {
+      if is_predicted_by(file, level, bands, band, paper) {
+        whole.predicts_plane(
+          file,
+          bands[band].spot(level, column, row),
+          channel,
+          predicted.planes[channel],
+        )
+      }
+    } by {
+      patch_predicts(
+        file,
+        bands[band].spot(level, column, row),
+        above,
+        channel,
+        patch,
+        predicted.planes[channel],
+      )
+    }
   }
 }
 
@@ -204,6 +266,10 @@ fn Band.patches(self, left: Int, top: Int) -> [Patch; channels] {
   proved require left % half_side == 0 and @window.x - half_side < left < @window.right()
   proved require @holds(@nearest_y(top - 1) / tile_side)
   proved require @holds(@nearest_y(top + half_side) / tile_side)
+  claim every channel in 0..channels, line in 0..patch_side {
+    @has_line(result[channel][line], left, top + line - 1, channel)
+  }
+
   claim never panics
 
   width = min(half_side, @window.right() - left)
@@ -215,11 +281,18 @@ fn Band.patches(self, left: Int, top: Int) -> [Patch; channels] {
     tiles = @strips[y / tile_side % 2]
     start = y % tile_side * tile_side
     for channel in 0..channels {
+      invariant every other in 0..channels, earlier in 0..patch_side {
+        if earlier < line or (earlier == line and other < channel) {
+          @has_line(patches[other][earlier], left, top + earlier - 1, other)
+        }
+      }
+
       edit out = patches[channel][line]
       middle = tiles[left / tile_side - origin].planes[channel]
       out[1..1 + half_side].copy_from(middle[start + left % tile_side..][..half_side])
       out[0] = tiles[before / tile_side - origin].planes[channel][start + before % tile_side]
       out[1 + width] = tiles[after / tile_side - origin].planes[channel][start + after % tile_side]
+      prove @has_line(out, left, top + line - 1, channel)
     }
   }
 
@@ -230,6 +303,12 @@ fn Band.patches(self, left: Int, top: Int) -> [Patch; channels] {
 pub fn Descent.read_pixels(self, edit rgb: List<u8>) {
   require @next_row() > @window.first_row()
   claim rgb.size == @window.part_in(@next_row() - 1).height * @window.width * channels
+  claim every file: Stored {
+    if @shows(file) {
+      whole.has_area(file, @zoom, @window.part_in(@next_row() - 1), rgb)
+    }
+  }
+
   claim never panics
 
   row = @next_row() - 1
@@ -240,15 +319,38 @@ pub fn Descent.read_pixels(self, edit rgb: List<u8>) {
   parallel.each_index(part.height, y => {
     read_line(tiles, part.x % tile_side, part.y % tile_side + y, edit rgb.chunk(y, line_size))
   })
+
+  prove every y in 0..part.height {
+    is_line(
+      tiles,
+      part.x % tile_side,
+      part.y % tile_side + y,
+      rgb[y * line_size..(y + 1) * line_size],
+    )
+  }
+
+  prove every file: Stored {
+    if @shows(file) { whole.has_area(file, @zoom, part, rgb) }
+  } by {
+    lines_are_area(file, @zoom, @bands[0], rgb)
+  }
 }
 
 // Fills `line` with the pixels of a row of tiles, starting at (left, y) in the first.
 fn read_line(tiles: [Tile], left: Int, y: Int, edit line: [u8]) {
   require 0 <= left < tile_side, 0 <= y < tile_side
+  proved require left * channels + line.size <= tiles.size * tile_side * channels
+  claim is_line(tiles, left, y, line)
   claim never panics
 
   var at = 0, skipped = left * channels
-  for pixels in tiles {
+  for done, pixels in tiles {
+    invariant skipped == if done == 0 { left * channels } else { 0 }
+    invariant at == ((done * tile_side - left) * channels).clamp(0, line.size)
+    invariant every earlier in 0..at {
+      line[earlier] == sample_in(tiles, left + earlier / channels, y, earlier % channels)
+    }
+
     size = min(tile_side * channels - skipped, line.size - at)
     line[at..at + size].copy_from(pixels.row(y)[skipped..skipped + size])
     (at, skipped) = (at + size, 0)

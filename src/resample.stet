@@ -40,13 +40,44 @@ inline fn average(upper: [u8], lower: [u8], left: Size, right: Size) -> u8 {
   u8((u16(upper[left]) + u16(upper[right]) + u16(lower[left]) + u16(lower[right]) + 2) >> 2)
 }
 
+// Eight times the child at `at`, from its parent and the parent's neighbors along one axis.
+pub spec fn child(before: Int, parent: Int, after: Int, at: Int) -> Int {
+  8 * parent + if at % 2 == 0 { before - after } else { after - before }
+}
+
+// The sample for a child along both axes.
+pub spec fn from_children(value: Int) -> u8 { u8((value + 32).floor_div(64).clamp(0, 255)) }
+
+pub spec fn widened(line: [u8; patch_side], x: Int) -> Int {
+  require 0 <= x < tile_side
+
+  child(line[x / 2], line[x / 2 + 1], line[x / 2 + 2], x)
+}
+
+pub spec fn enlarged(patch: Patch, x: Int, y: Int) -> u8 {
+  require 0 <= x < tile_side, 0 <= y < tile_side
+
+  (upper, lower) = (widened(patch[y / 2], x), widened(patch[y / 2 + 2], x))
+  from_children(child(upper, widened(patch[y / 2 + 1], x), lower, y))
+}
+
 // Doubles a patch. Along each axis, a parent's two children lie an eighth of the difference between
 // its neighbors to either side of it. Unlike bilinear enlargement, that keeps the parent's average,
 // so it leaves less to correct.
 pub simd fn enlarge(patch: Patch, edit plane: Plane) {
+  claim every y in 0..tile_side, x in 0..tile_side {
+    plane[y * tile_side + x] == enlarged(patch, x, y)
+  }
+
   var wide = [[Eighths(0); tile_side]; patch_side]
   for y in 0..patch_side {
     for x in 0..half_side {
+      invariant every row in 0..patch_side, column in 0..tile_side {
+        if row < y or (row == y and column < 2 * x) {
+          wide[row][column] == widened(patch[row], column)
+        }
+      }
+
       center = 8 * i16(patch[y][x + 1])
       slope = i16(patch[y][x + 2]) - i16(patch[y][x])
       wide[y][2 * x] = center - slope
@@ -56,6 +87,12 @@ pub simd fn enlarge(patch: Patch, edit plane: Plane) {
 
   for y in 0..half_side {
     for x in 0..tile_side {
+      invariant every row in 0..tile_side, column in 0..tile_side {
+        if row / 2 < y or (row / 2 == y and column < x) {
+          plane[row * tile_side + column] == enlarged(patch, column, row)
+        }
+      }
+
       center = 8 * wide[y + 1][x]
       slope = wide[y + 2][x] - wide[y][x]
       plane[2 * y * tile_side + x] = from_sixty_fourths(center - slope)

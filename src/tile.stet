@@ -65,9 +65,16 @@ simd fn Tile.set_row(edit self, y: Int, rgb: [u8]) {
 // Returns a full row as RGB pixels.
 pub simd fn Tile.row(self, y: Int) -> [u8; tile_side * channels] {
   require 0 <= y < tile_side
+  claim every at in 0..tile_side * channels {
+    result[at] == @planes[at % channels][y * tile_side + at / channels]
+  }
 
   var rgb = [u8(0); tile_side * channels]
   for x in 0..tile_side {
+    invariant every at in 0..x * channels {
+      rgb[at] == @planes[at % channels][y * tile_side + at / channels]
+    }
+
     rgb[3 * x] = @planes[0][y * tile_side + x]
     rgb[3 * x + 1] = @planes[1][y * tile_side + x]
     rgb[3 * x + 2] = @planes[2][y * tile_side + x]

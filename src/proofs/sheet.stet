@@ -81,15 +81,16 @@ pub spec fn Stored.stream(self, level: Int, row: Int, column: Int) -> [u8] {
   @body(offset_in(@record(level, row), column), size_in(@record(level, row), column))
 }
 
-pub spec fn Stored.has_tile(self, strip: Strip, i: Int, coded: CodedTile) -> Bool {
+pub spec fn Stored.has_tile(self, level: Int, row: Int, column: Int, coded: CodedTile) -> Bool {
   opaque
 
-  coded.contents == @contents(strip.level, strip.row, strip.first_column + i)
-    and coded.stream == @stream(strip.level, strip.row, strip.first_column + i)
+  coded.contents == @contents(level, row, column) and coded.stream == @stream(level, row, column)
 }
 
 pub spec fn Stored.has_tiles(self, strip: Strip, tiles: [CodedTile]) -> Bool {
-  every i, coded in tiles { @has_tile(strip, i, coded) }
+  every i, coded in tiles {
+    @has_tile(strip.level, strip.row, strip.first_column + i, coded)
+  }
 }
 
 spec fn are_listed(entries: [Entry], record: [u8]) -> Bool {

@@ -3,10 +3,10 @@
 import cores
 import file_changes
 import io
-import ./classes { Classifier, Limits }
+import ./classes { Classifier, Contents, Limits }
 import ./geometry { Rect }
 import ./ppm { Scan }
-import ./pyramid { Descent }
+import ./pyramid { Descent, Strip }
 import ./raster { Raster }
 import ./resample
 import ./sheet { CodedTile, Header }
@@ -27,26 +27,42 @@ pub fn pack(scan: Scan, classifier: Classifier, limits: Limits, write: fn([u8]) 
   levels = build_levels(scan, scratch)
 
   extent = scan.raster.extent
-  var (writer, header) = sheet.Writer.start(Header { extent, classifier, limits })
-  write(header)
+  header = Header { extent, classifier, limits }
+  var (writer, first_bytes) = sheet.Writer.start(header)
+  write(first_bytes)
 
   var descent = Descent.new(extent, classifier.paper, 0, extent.whole()), rgb = List<u8>()
   while not descent.is_done() {
+    invariant descent.sheet == extent and descent.zoom == 0 and descent.window == extent.whole()
+    invariant writer.levels == extent.all_levels()
+    invariant every number: Size, row: Size {
+      writer.has_added(number, row) == descent.has_passed(number, row)
+    }
+
     strip = descent.next_strip()
     level = levels[strip.level]
     level.read_strip(if strip.level == 0 { scan.file } else { scratch }, strip.row, edit rgb)
-    at_level = classifier.at_level(strip.level)
-    tiles = descent.rebuild(strip, (column, edit predicted) => {
-      actual = Tile.from_strip(rgb, level.extent.width, column)
-      place = level.extent.tile(column, strip.row)
-      pack_tile(actual, place, strip.level, at_level, limits, edit predicted)
-    })
-
+    tiles = pack_strip(rgb, strip, header, edit descent)
     write(writer.add_strip(strip, tiles))
   }
 
   scan.fail_if_changed()
   write(writer.finish())
+}
+
+// Returns what's stored for a strip, whose pixels are `rgb`.
+fn pack_strip(rgb: [u8], strip: Strip, header: Header, edit descent: Descent) -> List<CodedTile> {
+  proved require descent.is_due(strip)
+  claim descent.follows(old descent, strip) and result.size == strip.columns
+  claim every coded in result { coded.contents != Contents {} }
+
+  extent = header.extent.levels()[strip.level]
+  classifier = header.classifier.at_level(strip.level)
+  descent.rebuild(strip, (column, edit predicted) => {
+    actual = Tile.from_strip(rgb, extent.width, column)
+    place = extent.tile(column, strip.row)
+    pack_tile(actual, place, strip.level, classifier, header.limits, edit predicted)
+  })
 }
 
 // Returns what's stored for a tile, and turns its prediction into what a reader will see.
@@ -67,7 +83,7 @@ fn pack_tile(
 
   // What's stored decodes to those same pixels, by the limit that a reader works out from it.
   spec limit = limits.of_tile(result.contents, level)
-  claim tile_codec.is_well_formed(result.stream)
+  claim result.contents != Contents {} and tile_codec.is_well_formed(result.stream)
   claim tile_codec.decodes_to(result.stream, limit, old predicted, predicted)
 
   contents = classifier.contents(actual, place)

@@ -22,6 +22,10 @@ pub spec fn Strip.is_in(self, sheet: Extent) -> Bool {
     and @first_column < @first_column + @columns <= extent.columns()
 }
 
+pub spec fn Strip.spans(self, sheet: Extent) -> Bool {
+  @is_in(sheet) and @first_column == 0 and @columns == sheet.at_level(@level).columns()
+}
+
 // The part of one level that's needed. It holds the two rows of tiles before `next_row`, with row r
 // in `strips[r % 2]`. Pixels outside `window` aren't to be relied on, since what they're predicted
 // from may not have been read.
@@ -41,6 +45,9 @@ pub type Descent {
     band.extent == @sheet.at_level(@zoom + i) and band.is_sound()
   }
   claim every i in 1..@bands.size { @bands[i].can_serve(@bands[i - 1]) }
+  claim if @window == @bands[0].extent.whole() {
+    every band in @bands { band.window == band.extent.whole() }
+  }
   claim every method { @has_view_of(old self) }
 
 pub spec fn Descent.has_view_of(self, other: Descent) -> Bool {
@@ -77,6 +84,7 @@ pub fn Descent.new(sheet: Extent, paper: Color, zoom: Size, window: Rect) -> Des
     if file.header.extent == sheet and file.header.classifier.paper == paper { result.shows(file) }
   }
 
+  claim every level: Size, row: Size { not result.has_passed(level, row) }
   claim result.sheet == sheet and result.paper == paper
   claim result.zoom == zoom and result.window == window and result.next_row() == window.first_row()
   claim never panics
@@ -99,6 +107,10 @@ pub fn Descent.new(sheet: Extent, paper: Color, zoom: Size, window: Rect) -> Des
 
     invariant every i in 1..bands.size { bands[i].can_serve(bands[i - 1]) }
 
+    invariant if window == sheet.at_level(zoom).whole() {
+      every band in bands { band.window == band.extent.whole() }
+    }
+
     extent = levels[level]
     if level > zoom { needed = needed.sources(extent) }
     bands.push(Band { extent, window: needed, next_row: needed.first_row(), strips: [[], []] })
@@ -109,6 +121,18 @@ pub fn Descent.new(sheet: Extent, paper: Color, zoom: Size, window: Rect) -> Des
 
 // The first row of the window's own tiles that hasn't been rebuilt.
 pub fn Descent.next_row(self) -> Size { @bands[0].next_row }
+
+// Whether it has come past this row of a level's tiles.
+pub spec fn Descent.has_passed(self, level: Int, row: Int) -> Bool {
+  @bands.get(level - @zoom) is some(band) and band.window.first_row() <= row < band.next_row
+}
+
+pub spec fn Descent.follows(self, before: Descent, strip: Strip) -> Bool {
+  @has_view_of(before) and every level: Size, row: Size {
+    @has_passed(level, row)
+      == (before.has_passed(level, row) or (level == strip.level and row == strip.row))
+  }
+}
 
 pub fn Descent.is_done(self) -> Bool { @next_row() > @window.last_row() }
 
@@ -132,7 +156,8 @@ pub spec fn Descent.is_due(self, strip: Strip) -> Bool {
 // Returns the strip to rebuild now. Each comes just before the first one that needs it.
 pub fn Descent.next_strip(self) -> Strip {
   require not @is_done()
-  claim @is_due(result) and result.is_in(@sheet)
+  claim @is_due(result) and result.is_in(@sheet) and not @has_passed(result.level, result.row)
+  claim if @window == @sheet.at_level(@zoom).whole() { result.spans(@sheet) }
   claim never panics
 
   var band: Size = 0
@@ -161,6 +186,7 @@ pub inline fn Descent.rebuild<R: Owned>(
     }
   }
 
+  claim @follows(old self, strip)
   claim @next_row() == (old self).next_row() + Int(strip.level == @zoom)
 
   band = strip.level - @zoom

@@ -21,7 +21,7 @@ import ./classes { Classifier, Contents, Limits }
 import ./geometry { Coordinate, Extent, Rect, Side }
 import ./pyramid { Strip }
 
-part proofs/sheet
+part proofs/sheet, proofs/sheet_writer
 
 const magic = "HERBPYR"
 const version = 1
@@ -50,10 +50,26 @@ spec fn are_in_order(entries: [Entry]) -> Bool {
 }
 
 // Pass it each strip once, and write out all that its methods return, in order.
-pub type Writer { levels: List<Extent>, position: Int, index: List<u8> }
+pub type Writer {
+  pub readonly levels: List<Extent>,
+  pub readonly position: Int,
+  index: List<u8>,
+  pub readonly added: ProofOnly<List<Strip>> = proof_only([]),
+}
+  claim @position >= 0
+    and @levels.size <= geometry.max_levels
+    and @index.size == index_bytes(@levels)
 
 // Also returns the file's first bytes.
 pub fn Writer.start(header: Header) -> (Writer, List<u8>) {
+  claim result.0.levels == header.extent.all_levels() and result.0.position == result.1.size
+  claim result.0.added == []
+  claim every stored: Stored {
+    if stored.header == header and stored.has_bytes(0, result.1) and result.0.leads_to(stored) {
+      stored.has_header()
+    }
+  }
+
   bytes = encode_header(header)
   levels = header.extent.levels()
   index = List.filled(index_size(levels), u8(0))
@@ -61,36 +77,110 @@ pub fn Writer.start(header: Header) -> (Writer, List<u8>) {
 }
 
 pub fn Writer.add_strip(edit self, strip: Strip, tiles: [CodedTile]) -> List<u8> {
+  proved require strip.level < @levels.size and not @has_added(strip.level, strip.row)
+  proved require strip.first_column == 0
+    and tiles.size == strip.columns == @levels[strip.level].columns()
+  proved require every coded in tiles { coded.contents != Contents {} }
+  claim @levels == old @levels and @position == old @position + result.size
+  claim @added == old @added + [strip]
+
+  // A file that has these bytes here, and ends with this Writer's index, has these tiles.
+  claim every stored: Stored {
+    if @leads_to(stored) and stored.has_bytes(old @position, result) {
+      (old self).leads_to(stored)
+        and stored.is_strip_sound(strip)
+        and stored.has_tiles(strip, tiles)
+    }
+  }
+
+  (bytes, record) = lay_out(tiles, @position)
+  start = record_offset(@levels, strip.level, strip.row)
+  @index[start..start + record.size].copy_from(record)
+  @position += bytes.size
+  @added = proof_only(@added + [strip])
+  prove @record(strip.level, strip.row) == record
+  prove every level in 0..@levels.size, row in 0..@levels[level].rows() {
+    if (old self).has_added(level, row) { @record(level, row) == (old self).record(level, row) }
+  } by {
+    records_are_apart(@levels, level, row, strip.level, strip.row)
+    records_are_apart(@levels, strip.level, strip.row, level, row)
+  }
+
+  prove every stored: Stored {
+    if @leads_to(stored) and stored.has_bytes(old @position, bytes) {
+      stored.is_strip_sound(strip) and stored.has_tiles(strip, tiles)
+    }
+  } by {
+    prove @has_added(strip.level, strip.row)
+    strip_reads_back(stored, strip, tiles, old @position, bytes, record)
+  }
+
+  bytes
+}
+
+// Returns a strip's bytes for this position in the file, and its record without the checksum.
+fn lay_out(tiles: [CodedTile], position: Int) -> (List<u8>, List<u8>) {
+  claim is_layout(tiles, position, result.0, result.1)
+
   var bytes = List<u8>(), record = List<u8>()
-  record.put_le64(u64(@position))
-  for coded in tiles {
+  record.put_le64(u64(position))
+  for done, coded in tiles {
+    invariant is_layout(tiles[..done], position, bytes, record)
+
+    spec (old_bytes, old_record) = (bytes, record)
     start = bytes.size
     if not coded.stream.is_empty() {
       bytes.extend(coded.stream)
-      bytes.put_le32(checksum(coded.stream, @position + start))
+      bytes.put_le32(checksum(coded.stream, position + start))
     }
 
     record.push(coded.contents.bits())
     record.put_le16(u16(bytes.size - start))
+    proof layout_grows(tiles[..done], coded, position, old_bytes, old_record, bytes, record)
+    prove tiles[..done + 1] == tiles[..done] + [coded]
   }
 
-  @index[record_offset(@levels, strip.level, strip.row)..][..record.size].copy_from(record)
-  @position += bytes.size
-  bytes
+  (bytes, record)
 }
 
 // Returns the index, whose checksums had to wait until its offset was known.
-pub fn Writer.finish(take self) -> List<u8> {
-  for level, extent in @levels {
-    for row in 0..extent.rows() {
-      start = record_offset(@levels, level, row)
-      end = start + record_size(extent) - checksum_size
-      sum = checksum(@index[start..end], @position + start)
-      @index.store_le32(end, sum)
+pub fn Writer.finish(self) -> List<u8> {
+  claim every stored: Stored {
+    if stored.header.extent.all_levels() == @levels
+        and stored.has_bytes(@position, result)
+        and stored.bytes.size == @position + result.size {
+      @leads_to(stored)
     }
   }
 
-  @index
+  var index = copy @index
+  for level, extent in @levels {
+    for row in 0..extent.rows() {
+      invariant index.size == @index.size
+      invariant every other in 0..@levels.size, other_row in 0..@levels[other].rows() {
+        is_done = other < level or (other == level and other_row < row)
+        @is_record_in(index, other, other_row, is_done)
+      }
+
+      spec before = index
+      start = record_offset(@levels, level, row)
+      end = start + record_size(extent) - checksum_size
+      sum = checksum(index[start..end], @position + start)
+      index.store_le32(end, sum)
+      prove @is_record_in(before, level, row, false)
+      prove @is_record_in(index, level, row, true)
+      prove every other in 0..@levels.size, other_row in 0..@levels[other].rows() {
+        if other != level or other_row != row {
+          slot(index, @levels, other, other_row) == slot(before, @levels, other, other_row)
+        }
+      } by {
+        records_are_apart(@levels, level, row, other, other_row)
+        records_are_apart(@levels, other, other_row, level, row)
+      }
+    }
+  }
+
+  index
 }
 
 // An open sheet, which reads only what it's asked for.
@@ -107,6 +197,17 @@ pub type Sheet {
   claim every method { @is_same_as(old self) }
 
 pub fn Sheet.open(path: Path) -> Sheet {
+  // It gives the file's own header if that's sound, and only then.
+  claim every stored: Stored {
+    if succeeds and result.holds(stored) { stored.has_header() }
+  }
+
+  claim every stored: Stored {
+    if io.holds(path.display(), stored.bytes) and stored.has_header() {
+      fails io.Error or (succeeds and result.holds(stored))
+    }
+  }
+
   claim never panics
 
   file = io.open(path)
@@ -273,9 +374,7 @@ fn record_offset(levels: [Extent], level: Size, row: Size) -> Int {
   claim 0 <= result and result + record_size(levels[level]) <= index_bytes(levels)
   claim never panics
 
-  prove every end in level + 1..=levels.size {
-    index_bytes(levels[..level]) + level_bytes(levels[level]) <= index_bytes(levels[..end])
-  }
+  proof record_is_in_its_level(levels, level, row, levels.size)
 
   index_size(levels[..level]) + row * record_size(levels[level])
 }
@@ -302,6 +401,9 @@ fn decode_contents(byte: u8) -> Contents {
 }
 
 fn encode_header(header: Header) -> List<u8> {
+  claim result.size >= checksum_size and spells(result[..result.size - checksum_size], header)
+  claim is_sealed_at(result, 0)
+
   Header { extent, classifier, limits } = header
   var bytes = copy magic.bytes
   bytes.push(version)
@@ -309,7 +411,10 @@ fn encode_header(header: Header) -> List<u8> {
   bytes.extend(classifier.paper)
   bytes.extend([classifier.tolerance, limits.paper, limits.plant, limits.label])
   bytes.put_le32(u32(classifier.labels.size))
-  for label in classifier.labels {
+  for done, label in classifier.labels {
+    invariant bytes.size == fixed_header_size + done * label_size and spells_fields(bytes, header)
+    invariant every i in 0..done { spells_label(bytes, i, classifier.labels[i]) }
+
     for number in [Int(label.x), label.y, label.width, label.height] { bytes.put_le32(u32(number)) }
   }
 
@@ -318,13 +423,24 @@ fn encode_header(header: Header) -> List<u8> {
 }
 
 fn decode_header(bytes: [u8]) -> Header {
+  spec is_framed = bytes.starts_with(magic)
+    and bytes.get(magic.size) == version
+    and bytes.size == fixed_header_size + number_at(bytes, fixed_header_size - 4) * label_size
+  claim if succeeds and is_framed { spells(bytes, result) }
+  claim every header: Header {
+    if spells(bytes, header) { succeeds and result == header }
+  }
+
   var input = cursor.new(bytes[magic.size + 1..])
   extent = Extent { width: to_side(input.le32()), height: to_side(input.le32()) }
   paper = [input.u8(), input.u8(), input.u8()]
   tolerance = input.u8()
   limits = Limits { paper: input.u8(), plant: input.u8(), label: input.u8() }
   var labels = List<Rect>()
-  for _ in 0..input.le32() {
+  for done in 0..input.le32() {
+    invariant labels.size == done and input.rest == bytes[fixed_header_size + done * label_size..]
+    invariant every i, label in labels { spells_label(bytes, i, label) }
+
     x = Coordinate.of(input.le32()) else fail Problem.damaged
     y = Coordinate.of(input.le32()) else fail Problem.damaged
     labels.push(Rect { x, y, width: to_side(input.le32()), height: to_side(input.le32()) })

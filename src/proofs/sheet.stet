@@ -24,14 +24,58 @@ spec fn Stored.body(self, at: Int, size: Int) -> [u8] {
   }
 }
 
-spec fn Stored.has_bytes(self, at: Int, part: [u8]) -> Bool {
+pub spec fn Stored.has_bytes(self, at: Int, part: [u8]) -> Bool {
   0 <= at <= @bytes.size - part.size and @bytes[at..at + part.size] == part
 }
 
+// Whether a part ends with the right checksum for this offset.
+spec fn is_sealed_at(part: [u8], at: Int) -> Bool {
+  end = part.size - checksum_size
+  end >= 0 and 0 <= at <= Int.max_value() and part.load_le32(end) == checksum(part[..end], at)
+}
+
 spec fn Stored.is_sealed(self, at: Int, size: Int) -> Bool {
-  at >= 0
-    and checksum_size <= size <= @bytes.size - at
-    and @bytes.load_le32(at + size - checksum_size) == checksum(@body(at, size), at)
+  0 <= at <= at + size <= @bytes.size and is_sealed_at(@bytes[at..at + size], at)
+}
+
+spec fn number_at(bytes: [u8], at: Int) -> Int {
+  if 0 <= at <= bytes.size - 4 { little_endian(bytes[at..at + 4]) } else { -1 }
+}
+
+spec fn spells_fields(bytes: [u8], header: Header) -> Bool {
+  Header { extent, classifier, limits } = header
+  bytes.size >= fixed_header_size
+    and bytes[..7] == magic.bytes
+    and bytes[7] == version
+    and number_at(bytes, 8) == extent.width
+    and number_at(bytes, 12) == extent.height
+    and bytes[16..19] == classifier.paper
+    and bytes[19..23] == [classifier.tolerance, limits.paper, limits.plant, limits.label]
+    and number_at(bytes, 23) == classifier.labels.size
+}
+
+spec fn spells_label(bytes: [u8], i: Int, label: Rect) -> Bool {
+  at = fixed_header_size + i * label_size
+  number_at(bytes, at) == label.x
+    and number_at(bytes, at + 4) == label.y
+    and number_at(bytes, at + 8) == label.width
+    and number_at(bytes, at + 12) == label.height
+}
+
+// Whether these bytes are this header, without its checksum.
+spec fn spells(bytes: [u8], header: Header) -> Bool {
+  labels = header.classifier.labels
+  bytes.size == fixed_header_size + labels.size * label_size
+    and spells_fields(bytes, header)
+    and every i, label in labels { spells_label(bytes, i, label) }
+}
+
+// Whether the file starts with the header that it's read by, and has room for that header's index.
+pub spec fn Stored.has_header(self) -> Bool {
+  opaque
+
+  size = fixed_header_size + @header.classifier.labels.size * label_size + checksum_size
+  size <= @index_start() and @is_sealed(0, size) and spells(@body(0, size), @header)
 }
 
 spec fn Stored.record(self, level: Int, row: Int) -> [u8] {

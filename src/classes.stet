@@ -45,6 +45,19 @@ inline fn is_warm(color: Color) -> Bool {
   max(color[0], color[1]).saturating_sub(color[2]) > max_label_warmth
 }
 
+// A pixel's class at any level, by the words of README.md.
+pub spec fn Classifier.class_at(self, level: Int, color: Color, x: Int, y: Int) -> Class {
+  opaque
+
+  if any label in @labels { label.reaches(level, x, y) } { return :label }
+  if every channel in 0..3 { (Int(color[channel]) - @paper[channel]).abs() <= @tolerance } {
+    return :paper
+  }
+
+  [red, green, blue] = color
+  if red > blue + 10 or green > blue + 10 { :plant } else { :label }
+}
+
 pub fn Classifier.class_of(self, color: Color, x: Int, y: Int) -> Class {
   if @labels.any(label => label.has(x, y)) { return :label }
   class_by_color(color, @paper, @tolerance)
@@ -104,6 +117,9 @@ simd fn contents_by_color(pixels: Tile, paper: Color, tolerance: u8) -> Contents
 // Returns the classifier for a level, whose pixels are larger than the scan's.
 pub fn Classifier.at_level(self, level: Size) -> Classifier {
   claim result.paper == @paper and result.tolerance == @tolerance
+  claim every color: Color, x: Int, y: Int {
+    result.class_of(color, x, y) == @class_at(level, color, x, y)
+  }
 
   // A marked pixel is averaged only into pixels that are marked too.
   claim every x: Coordinate, y: Coordinate {

@@ -105,18 +105,30 @@ pub fn Rect.halved(self) -> Rect {
 }
 
 // The row or column of a level that one of the scan's is averaged into.
-pub spec fn zoomed_out(at: Coordinate, level: Int) -> Coordinate {
+pub spec fn zoomed_out(at: Int, level: Int) -> Int {
+  claim if at >= 0 { 0 <= result <= at }
+
   if level <= 0 { at } else { zoomed_out(at, level - 1) / 2 }
+}
+
+// Whether a pixel of a level is among those that these pixels of the scan are averaged into.
+pub spec fn Rect.reaches(self, level: Int, x: Int, y: Int) -> Bool {
+  zoomed_out(@x, level) <= x <= zoomed_out(@right() - 1, level)
+    and zoomed_out(@y, level) <= y <= zoomed_out(@bottom() - 1, level)
 }
 
 // Returns the pixels of a level that these pixels of the scan are averaged into.
 pub fn Rect.at_level(self, level: Size) -> Rect {
+  claim every x: Int, y: Int { result.has(x, y) == @reaches(level, x, y) }
   claim every x: Coordinate, y: Coordinate {
     if @has(x, y) { result.has(zoomed_out(x, level), zoomed_out(y, level)) }
   }
 
   var rect = self
   for done in 0..level {
+    invariant rect.x == zoomed_out(@x, done) and rect.right() - 1 == zoomed_out(@right() - 1, done)
+    invariant rect.y == zoomed_out(@y, done)
+      and rect.bottom() - 1 == zoomed_out(@bottom() - 1, done)
     invariant every x: Coordinate, y: Coordinate {
       if @has(x, y) { rect.has(zoomed_out(x, done), zoomed_out(y, done)) }
     }

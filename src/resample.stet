@@ -8,14 +8,51 @@ pub const half_side = tile_side / 2
 pub const patch_side = half_side + 2
 pub type Patch = [[u8; patch_side]; patch_side]
 
+// One channel of the pixel at `x` in the row that two rows are halved into.
+spec fn averaged(upper: [u8], lower: [u8], x: Int, channel: Int) -> Int {
+  (left, right) =
+    (2 * x * channels + channel, min(2 * x + 1, upper.size / channels - 1) * channels + channel)
+  top = Int(upper.get(left) else 0) + (upper.get(right) else 0)
+  (top + (lower.get(left) else 0) + (lower.get(right) else 0) + 2) / 4
+}
+
+spec fn is_halved(upper: [u8], lower: [u8], out: [u8]) -> Bool {
+  opaque
+
+  every at, value in out {
+    value == averaged(upper, lower, at / channels, at % channels)
+  }
+}
+
+spec fn line_of(rows: [u8], width: Int, y: Int) -> [u8] {
+  (start, size) = (y * (width * channels), width * channels)
+  if 0 <= start <= start + size <= rows.size { rows[start..start + size] } else { [] }
+}
+
+// Whether row `y` of `halved` is the average of the two rows below it.
+spec fn is_row_halved(rows: [u8], width: geometry.Side, halved: [u8], y: Int) -> Bool {
+  lower = line_of(rows, width, min(2 * y + 1, rows.size / (width * channels) - 1))
+  is_halved(line_of(rows, width, 2 * y), lower, line_of(halved, (width + 1) / 2, y))
+}
+
 // Halves rows of `width` RGB pixels. A last row or column with no partner is paired with itself.
 pub fn halve(rows: [u8], width: geometry.Side) -> List<u8> {
+  spec half_height = (rows.size / (width * channels) + 1) / 2
+  claim result.size == half_height * ((width + 1) / 2 * channels)
+  claim every y in 0..half_height { is_row_halved(rows, width, result, y) }
+
   (row_size, half_size) = (width * channels, (width + 1) / 2 * channels)
   height = rows.size / row_size
   var halved = List.filled((height + 1) / 2 * half_size, u8(0))
-  for y in 0..height by 2 {
-    (upper, lower) = (rows.chunk(y, row_size), rows.chunk(min(y + 1, height - 1), row_size))
-    halve_pair(upper, lower, edit halved.chunk(y / 2, half_size))
+  for y in 0..(height + 1) / 2 {
+    invariant every done in 0..y { is_row_halved(rows, width, halved, done) }
+
+    spec before = halved
+    lower = rows.chunk(min(2 * y + 1, height - 1), row_size)
+    halve_pair(rows.chunk(2 * y, row_size), lower, edit halved.chunk(y, half_size))
+    prove every done in 0..y {
+      line_of(halved, (width + 1) / 2, done) == line_of(before, (width + 1) / 2, done)
+    }
   }
 
   halved
@@ -23,9 +60,16 @@ pub fn halve(rows: [u8], width: geometry.Side) -> List<u8> {
 
 simd fn halve_pair(upper: [u8], lower: [u8], edit out: [u8]) {
   require lower.size == upper.size, 2 * out.size >= upper.size
+  proved require upper.size % channels == 0
+    and out.size == (upper.size / channels + 1) / 2 * channels
+  claim is_halved(upper, lower, out)
 
   pairs = upper.size / 6
   for x in 0..pairs {
+    invariant every at in 0..3 * x {
+      out[at] == averaged(upper, lower, at / channels, at % channels)
+    }
+
     out[3 * x] = average(upper, lower, 6 * x, 6 * x + 3)
     out[3 * x + 1] = average(upper, lower, 6 * x + 1, 6 * x + 4)
     out[3 * x + 2] = average(upper, lower, 6 * x + 2, 6 * x + 5)

@@ -26,8 +26,18 @@ pub fn Tile.pixel(self, x: Int, y: Int) -> Color {
   [@planes[0][at], @planes[1][at], @planes[2][at]]
 }
 
+// The pixel at (x, y) in some rows of `width` RGB pixels.
+pub spec fn color_in(rgb: [u8], width: Int, x: Int, y: Int) -> Color {
+  at = (y * width + x) * channels
+  [rgb.get(at) else 0, rgb.get(at + 1) else 0, rgb.get(at + 2) else 0]
+}
+
 // Cuts a tile out of a strip, which is up to 64 rows of `strip_width` RGB pixels.
 pub fn Tile.from_strip(strip: [u8], strip_width: geometry.Side, column: Int) -> Tile {
+  claim every y in 0..result.height, x in 0..result.width {
+    result.pixel(x, y) == color_in(strip, strip_width, column * tile_side + x, y)
+  }
+
   left = column * tile_side
   var tile = Tile {
     width: min(tile_side, strip_width - left),
@@ -36,6 +46,10 @@ pub fn Tile.from_strip(strip: [u8], strip_width: geometry.Side, column: Int) -> 
 
   var padded = [u8(0); tile_side * channels]
   for y in 0..tile.height {
+    invariant every done in 0..y, x in 0..tile.width {
+      tile.pixel(x, done) == color_in(strip, strip_width, left + x, done)
+    }
+
     row = strip[(y * strip_width + left) * channels..][..tile.width * channels]
     if tile.width == tile_side {
       tile.set_row(y, row)
@@ -50,6 +64,10 @@ pub fn Tile.from_strip(strip: [u8], strip_width: geometry.Side, column: Int) -> 
 
 simd fn Tile.set_row(edit self, y: Int, rgb: [u8]) {
   require 0 <= y < tile_side, rgb.size == tile_side * channels
+  claim every row in 0..tile_side, x in 0..tile_side {
+    @pixel(x, row)
+      == if row == y { color_in(rgb, tile_side, x, 0) } else { (old self).pixel(x, row) }
+  }
 
   // Going through local rows lets the compiler use shuffles.
   var red = [u8(0); tile_side], green = [u8(0); tile_side], blue = [u8(0); tile_side]

@@ -23,6 +23,10 @@ pub fn extract<E>(edit packed: Sheet, zoom: Size, window: Rect, emit: fn([u8]) f
     window.first_row() + deliver.calls.size == window.last_row() + 1
   }
 
+  claim every file: Stored {
+    if (old packed).holds(file) and whole.is_intact(file) { never fails sheet.Problem }
+  }
+
   var descent = Descent.new(packed.header.extent, packed.header.classifier.paper, zoom, window)
   var rgb = List<u8>()
   while not descent.is_done() {
@@ -63,6 +67,10 @@ pub fn read_strip(edit packed: Sheet, edit descent: Descent, edit rgb: List<u8>)
         == descent.window.part_in((old descent).next_row()).height * descent.window.width * channels
   }
 
+  claim every file: Stored {
+    if packed.holds(file) and whole.is_intact(file) { never fails sheet.Problem }
+  }
+
   claim never panics
 
   loop {
@@ -74,6 +82,12 @@ pub fn read_strip(edit packed: Sheet, edit descent: Descent, edit rgb: List<u8>)
     invariant descent.next_row() == (old descent).next_row()
 
     strip = descent.next_strip()
+    prove every file: Stored {
+      if file.header.extent == descent.sheet and whole.is_intact(file) {
+        whole.is_row_intact(file, strip.level, strip.row) and file.is_strip_sound(strip)
+      }
+    }
+
     unpack_strip(packed.tiles(strip), strip, packed.header.limits, edit descent)
     if strip.level == descent.zoom { return descent.read_pixels(edit rgb) }
   }
@@ -82,6 +96,7 @@ pub fn read_strip(edit packed: Sheet, edit descent: Descent, edit rgb: List<u8>)
 fn unpack_strip(tiles: [CodedTile], strip: Strip, limits: Limits, edit descent: Descent) {
   proved require descent.is_due(strip) and tiles.size == strip.columns
   claim descent.has_view_of(old descent)
+  claim succeeds == every coded in tiles { tile_codec.is_well_formed(coded.stream) }
   claim descent.next_row() == (old descent).next_row() + Int(strip.level == descent.zoom)
   claim every file: Stored {
     if succeeds

@@ -62,7 +62,7 @@ fn run_pack(input: Path, output: Path?, settings: Pack) {
   labels = settings.labels.map(label => inside(scan.raster.extent, label, "--label"))
   paper = settings.paper_color?.color else margins.learn_paper(scan)
   classifier = Classifier { paper, tolerance: settings.tolerance, labels }
-  io.save_or_print(output, write => { pack.pack(scan, classifier, settings.limits(), write) })
+  io.save_or_print(output, write => { _ = pack.pack(scan, classifier, settings.limits(), write) })
 }
 
 fn run_extract(input: Path, output: Path?, view: Extract) {

@@ -4,19 +4,39 @@ import cores
 import file_changes
 import io
 import ./classes { Classifier, Contents, Limits }
-import ./geometry { Rect }
+import ./geometry { Extent, Rect, tile_side }
 import ./ppm { Scan }
+import ./proofs/whole { Spot }
 import ./pyramid { Descent, Strip }
 import ./raster { Raster }
 import ./resample
-import ./sheet { CodedTile, Header }
-import ./tile { Tile }
+import ./sheet { CodedTile, Header, Stored }
+import ./tile { Color, Tile }
 import ./tile_codec
+
+part proofs/pack
 
 // A job halves this many strips in turn, so that they share one buffer.
 const strips_per_job = 8
 
-pub fn pack(scan: Scan, classifier: Classifier, limits: Limits, write: fn([u8]) fails io.Error) {
+// For its claims, it returns all the bytes that it has passed to `write`.
+pub fn pack(
+  scan: Scan,
+  classifier: Classifier,
+  limits: Limits,
+  write: fn([u8]) fails io.Error,
+) -> ProofOnly<List<u8>> {
+  spec wanted = Header { extent: scan.raster.extent, classifier, limits }
+
+  // A reader accepts the file, and finds every pixel of the scan there within its limit.
+  claim every file: Stored {
+    if succeeds and identical(file.header, wanted) and file.bytes == result {
+      file.has_header() and whole.is_intact(file) and every scanned: List<u8> {
+        if io.holds(scan.file.name, scanned) { keeps_level(file, 0, scan.raster, scanned) }
+      }
+    }
+  }
+
   // A sheet gets its index, without which it's refused, only if the scan was found unchanged after
   // the last read.
   claim before sheet.Writer.finish(_) {
@@ -25,44 +45,260 @@ pub fn pack(scan: Scan, classifier: Classifier, limits: Limits, write: fn([u8]) 
 
   scratch = file_changes.create_unnamed(io.temp_folder())
   levels = build_levels(scan, scratch)
+  write_sheet(
+    scan,
+    scratch,
+    levels,
+    Header { extent: scan.raster.extent, classifier, limits },
+    write,
+  )
+}
 
-  extent = scan.raster.extent
-  header = Header { extent, classifier, limits }
+// The second pass.
+fn write_sheet(
+  scan: Scan,
+  scratch: io.File,
+  levels: [Raster],
+  header: Header,
+  write: fn([u8]) fails io.Error,
+) -> ProofOnly<List<u8>> {
+  proved require are_levels(levels, header.extent)
+  claim every file: Stored {
+    if succeeds and identical(file.header, header) and file.bytes == result {
+      file.has_header() and whole.is_intact(file)
+    }
+  }
+
+  // Level 0 keeps the pixels of the scan, and each other level its pixels in the scratch file.
+  claim every file: Stored, level: Size, source: List<u8> {
+    if succeeds
+        and identical(file.header, header)
+        and file.bytes == result
+        and level < levels.size
+        and is_source(source, level, scan, scratch) {
+      keeps_level(file, level, levels[level], source)
+    }
+  }
+
   var (writer, first_bytes) = sheet.Writer.start(header)
-  write(first_bytes)
+  var written: ProofOnly<List<u8>> = proof_only([])
+  put(first_bytes, write, edit written)
 
-  var descent = Descent.new(extent, classifier.paper, 0, extent.whole()), rgb = List<u8>()
+  var descent = Descent.new(header.extent, header.classifier.paper, 0, header.extent.whole())
+  var rgb = List<u8>()
   while not descent.is_done() {
-    invariant descent.sheet == extent and descent.zoom == 0 and descent.window == extent.whole()
-    invariant writer.levels == extent.all_levels()
-    invariant every number: Size, row: Size {
-      writer.has_added(number, row) == descent.has_passed(number, row)
+    invariant are_in_step(header, descent, writer, written)
+    invariant every file: Stored {
+      if could_be(file, header, writer, written) { file.has_header() and descent.shows(file) }
+    }
+
+    invariant every file: Stored, level: Size, row: Size {
+      if could_be(file, header, writer, written) and descent.has_passed(level, row) {
+        whole.is_row_intact(file, level, row)
+      }
+    }
+
+    invariant every file: Stored, level: Size, row: Size, source: List<u8> {
+      if could_be(file, header, writer, written)
+          and descent.has_passed(level, row)
+          and is_source(source, level, scan, scratch) {
+        keeps_row(file, level, row, levels[level], source)
+      }
     }
 
     strip = descent.next_strip()
-    level = levels[strip.level]
-    level.read_strip(if strip.level == 0 { scan.file } else { scratch }, strip.row, edit rgb)
-    tiles = pack_strip(rgb, strip, header, edit descent)
-    write(writer.add_strip(strip, tiles))
+    raster = levels[strip.level]
+    raster.read_strip(if strip.level == 0 { scan.file } else { scratch }, strip.row, edit rgb)
+    write_strip(rgb, strip, header, write, edit descent, edit writer, edit written)
+    prove every file: Stored, source: List<u8> {
+      if could_be(file, header, writer, written) and is_source(source, strip.level, scan, scratch) {
+        keeps_row(file, strip.level, strip.row, raster, source)
+      }
+    } by {
+      strip_is_row(file, strip, rgb, raster, source)
+    }
   }
 
   scan.fail_if_changed()
-  write(writer.finish())
+  proof pyramid.passes_every_strip(descent)
+  spec before_index = written
+  put(writer.finish(), write, edit written)
+  prove every file: Stored {
+    if identical(file.header, header) and file.bytes == written {
+      could_be(file, header, writer, before_index)
+    }
+  }
+
+  prove every file: Stored, level: Size, source: List<u8> {
+    if could_be(file, header, writer, before_index)
+        and level < levels.size
+        and is_source(source, level, scan, scratch) {
+      keeps_level(file, level, levels[level], source)
+    }
+  } by {
+    prove every row in 0..levels[level].extent.rows() {
+      keeps_row(file, level, row, levels[level], source)
+    } by {
+      prove descent.has_passed(level, row)
+    }
+
+    rows_are_level(file, level, levels[level], source)
+  }
+
+  written
 }
 
-// Returns what's stored for a strip, whose pixels are `rgb`.
+// Every write goes through here, so that `written` is what the file holds.
+fn put(bytes: [u8], write: fn([u8]) fails io.Error, edit written: ProofOnly<List<u8>>) {
+  claim if succeeds { written == old written + bytes }
+
+  write(bytes)
+  written = proof_only(written + bytes)
+}
+
+// Packs and writes a strip, whose pixels are `rgb`.
+fn write_strip(
+  rgb: [u8],
+  strip: Strip,
+  header: Header,
+  write: fn([u8]) fails io.Error,
+  edit descent: Descent,
+  edit writer: sheet.Writer,
+  edit written: ProofOnly<List<u8>>,
+) {
+  proved require are_in_step(header, descent, writer, written)
+  proved require descent.is_due(strip) and strip.spans(header.extent)
+  claim if succeeds {
+    are_in_step(header, descent, writer, written) and descent.follows(old descent, strip)
+  }
+
+  claim every file: Stored {
+    if succeeds and could_be(file, header, writer, written) {
+      could_be(file, header, old writer, old written)
+        and whole.is_row_intact(file, strip.level, strip.row)
+        and if (old descent).shows(file) { descent.shows(file) and keeps_strip(file, strip, rgb) }
+    }
+  }
+
+  tiles = pack_strip(rgb, strip, header, edit descent)
+  bytes = writer.add_strip(strip, tiles)
+  put(bytes, write, edit written)
+  prove every file: Stored {
+    if file.header.extent == header.extent
+        and file.is_strip_sound(strip)
+        and file.has_tiles(strip, tiles) {
+      whole.is_row_intact(file, strip.level, strip.row)
+    }
+  } by {
+    row_is_intact(file, strip, tiles)
+  }
+
+  prove every file: Stored {
+    if file.has_bytes(0, written) {
+      file.has_bytes(0, old written) and file.has_bytes(old writer.position, bytes)
+    }
+  }
+}
+
+// Returns what's stored for a strip.
 fn pack_strip(rgb: [u8], strip: Strip, header: Header, edit descent: Descent) -> List<CodedTile> {
-  proved require descent.is_due(strip)
+  proved require descent.is_due(strip) and is_whole(descent, header)
   claim descent.follows(old descent, strip) and result.size == strip.columns
-  claim every coded in result { coded.contents != Contents {} }
+  claim every coded in result { is_readable(coded) }
+  claim every file: Stored {
+    if identical(file.header, header)
+        and (old descent).shows(file)
+        and file.has_tiles(strip, result) {
+      descent.shows(file) and keeps_strip(file, strip, rgb)
+    }
+  }
 
   extent = header.extent.levels()[strip.level]
   classifier = header.classifier.at_level(strip.level)
-  descent.rebuild(strip, (column, edit predicted) => {
-    actual = Tile.from_strip(rgb, extent.width, column)
-    place = extent.tile(column, strip.row)
-    pack_tile(actual, place, strip.level, classifier, header.limits, edit predicted)
+  prove strip.first_column == 0
+    and every i in 0..strip.columns { descent.spot(strip, i) == spot_of(extent, strip, i) }
+  prove every file: Stored {
+    if identical(file.header, header) {
+      is_packed_by(file, strip.level, extent, classifier, header.limits)
+    }
+  }
+
+  spec before = descent
+  tiles = descent.rebuild(strip, (column, edit predicted) => {
+    coded = pack_column(rgb, strip, column, extent, classifier, header.limits, edit predicted)
+
+    // These steps, and the same ones after the loop, carry each pass's facts out of it.
+    prove is_readable(coded)
+    prove every file: Stored {
+      if identical(file.header, header)
+          and before.shows(file)
+          and file.has_tile(strip.level, strip.row, column, coded) {
+        whole.has_tile(file, spot_of(extent, strip, column), predicted)
+          and keeps_tile(file, strip, column, rgb)
+      }
+    }
+
+    coded
   })
+
+  prove every i in 0..strip.columns, file: Stored {
+    if identical(file.header, header)
+        and (old descent).shows(file)
+        and file.has_tiles(strip, tiles) {
+      whole.has_tile(file, spot_of(extent, strip, i), descent.tiles(strip)[i])
+        and keeps_tile(file, strip, i, rgb)
+    }
+  }
+
+  tiles
+}
+
+// Cuts one tile out of a strip, and packs it.
+fn pack_column(
+  rgb: [u8],
+  strip: Strip,
+  column: Size,
+  extent: Extent,
+  classifier: Classifier,
+  limits: Limits,
+  edit predicted: Tile,
+) -> CodedTile {
+  spec spot = spot_of(extent, strip, column)
+  claim is_readable(result)
+  claim every file: Stored {
+    if is_packed_by(file, strip.level, extent, classifier, limits)
+        and whole.predicts(file, spot, old predicted)
+        and file.has_tile(strip.level, strip.row, column, result) {
+      whole.has_tile(file, spot, predicted) and keeps_tile(file, strip, column, rgb)
+    }
+  }
+
+  actual = Tile.from_strip(rgb, extent.width, column)
+  place = extent.tile(column, strip.row)
+  coded = pack_tile(actual, place, strip.level, classifier, limits, edit predicted)
+  prove every file: Stored {
+    if is_packed_by(file, strip.level, extent, classifier, limits)
+        and whole.predicts(file, spot, old predicted)
+        and file.has_tile(strip.level, strip.row, column, coded) {
+      whole.has_tile(file, spot, predicted) and keeps_tile(file, strip, column, rgb)
+    }
+  } by {
+    whole.correction_gives_tile(file, spot, old predicted, predicted)
+    prove every y in place.y..place.bottom(), x in place.x..place.right() {
+      keeps_pixel(file, strip.level, x, y, tile.color_in(rgb, extent.width, x, y % tile_side))
+    } by {
+      color = actual.pixel(x - place.x, y - place.y)
+      prove color == tile.color_in(rgb, extent.width, x, y % tile_side)
+      prove classifier.class_of(color, x, y)
+        == file.header.classifier.class_at(strip.level, color, x, y)
+      prove every channel in 0..3 {
+        whole.sample(file, strip.level, x, y, channel)
+          == predicted.pixel(x - place.x, y - place.y)[channel]
+      }
+    }
+  }
+
+  coded
 }
 
 // Returns what's stored for a tile, and turns its prediction into what a reader will see.
@@ -74,6 +310,8 @@ fn pack_tile(
   limits: Limits,
   edit predicted: Tile,
 ) -> CodedTile {
+  require place.width == actual.width, place.height == actual.height
+
   // Every pixel meets the limit for its class, and the one for its zoom.
   claim every y in 0..actual.height, x in 0..actual.width, channel in 0..3 {
     class = classifier.class_of(actual.pixel(x, y), place.x + x, place.y + y)
@@ -81,9 +319,15 @@ fn pack_tile(
     error.abs() <= limits.of_class(class) and error.abs() <= classes.promised_at(level)
   }
 
+  claim every y in 0..actual.height, x in 0..actual.width, channel in 0..3 {
+    if (Int(actual.pixel(x, y)[channel]) - classifier.paper[channel]).abs() > classifier.tolerance {
+      not result.contents.is_blank()
+    }
+  }
+
   // What's stored decodes to those same pixels, by the limit that a reader works out from it.
   spec limit = limits.of_tile(result.contents, level)
-  claim result.contents != Contents {} and tile_codec.is_well_formed(result.stream)
+  claim is_readable(result)
   claim tile_codec.decodes_to(result.stream, limit, old predicted, predicted)
 
   contents = classifier.contents(actual, place)
@@ -93,8 +337,15 @@ fn pack_tile(
 
 // Returns where each level is: the first in the scan's file, and the others in the scratch file.
 fn build_levels(scan: Scan, scratch: io.File) -> List<Raster> {
+  claim if succeeds {
+    result.size > 0 and result[0] == scan.raster and are_levels(result, scan.raster.extent)
+  }
+
   var levels: List<Raster> = [scan.raster], start = 0
   for below, extent in scan.raster.extent.levels()[1..] {
+    invariant levels.size == below + 1 and levels[0] == scan.raster
+    invariant every i, level in levels { level.extent == scan.raster.extent.at_level(i) }
+
     (source, target) = (levels[below], Raster { start, extent })
     rows = List.filled_by(source.extent.rows(), row => row)
     _ = cores.map(rows.chunks(strips_per_job).list(), job => {

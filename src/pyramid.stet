@@ -68,9 +68,12 @@ spec fn Band.is_sound(self) -> Bool {
     }
 }
 
-// Whether it covers what the level below depends on, and hasn't dropped a row that's still needed.
+// Whether it covers what the level below depends on, hasn't dropped a row that's still needed, and
+// hasn't fallen behind.
 spec fn Band.can_serve(self, below: Band) -> Bool {
-  @window.has_sources_of(below.window, @extent) and @next_row <= (below.next_row + 1) / 2 + 1
+  @window.has_sources_of(below.window, @extent)
+    and @next_row <= (below.next_row + 1) / 2 + 1
+    and (below.next_row <= below.window.first_row() or not @is_awaited_by(below.next_row - 1))
 }
 
 // Whether this row of the level below is predicted from a row that's still to be rebuilt.

@@ -186,3 +186,16 @@ proof fn lines_are_area(file: Stored, level: Size, band: Band, rgb: [u8]) {
     band_has_sample(file, level, band, part.x + x, part.y + y, channel)
   }
 }
+
+// A descent through the whole of level 0 leaves out no strip of any level.
+pub proof fn passes_every_strip(descent: Descent) {
+  require descent.zoom == 0, descent.window == descent.sheet.whole(), descent.is_done()
+  claim every level in 0..=descent.sheet.top_level(), row in 0..descent.sheet.at_level(level)
+      .rows() {
+    descent.has_passed(level, row)
+  }
+
+  prove every level in 0..descent.bands.size {
+    descent.bands[level].next_row == descent.sheet.at_level(level).rows()
+  }
+}

@@ -105,3 +105,23 @@ pub proof fn correction_gives_tile(file: Stored, spot: Spot, before: Tile, after
   require predicts(file, spot, before), corrects(file, spot, before, after)
   claim has_tile(file, spot, after)
 }
+
+// Whether a row of tiles has nothing that a reader would refuse.
+pub spec fn is_row_intact(file: Stored, level: Int, row: Int) -> Bool {
+  opaque
+
+  file.is_record_sound(level, row)
+    and every column in 0..file.header.extent.at_level(level).columns() {
+      file.is_tile_sound(level, row, column)
+        and tile_codec.is_well_formed(file.stream(level, row, column))
+    }
+}
+
+pub spec fn is_intact(file: Stored) -> Bool {
+  opaque
+
+  every level in 0..=file.header.extent.top_level(), row in 0..file.header.extent.at_level(level)
+      .rows() {
+    is_row_intact(file, level, row)
+  }
+}

@@ -1,5 +1,6 @@
 // The herbarium command. It exits with 1 if the work fails, and 2 if the command line is wrong.
 import cli
+import file_changes
 import io
 import sockets
 import system
@@ -22,6 +23,14 @@ table Mismatch | message: LogLine {
   size         | "the sheet and the scan are different sizes"
   pixels       | "some pixels are outside their limits"
 }
+
+// Apart from the scratch file, nothing is written but by a save that's all or nothing.
+claim never uses files except [
+  files.read,
+  io.save_or_print,
+  file_changes.create_unnamed,
+  pack.build_levels,
+]
 
 fn main() -> u8 {
   command = cli.read<Command>("herbarium") catch e { return cli.report(e) }
@@ -57,6 +66,8 @@ fn run(command: Command) {
 }
 
 fn run_pack(input: Path, output: Path?, settings: Pack) {
+  claim before io.save_or_print(saved, _) { refuse_to_overwrite(input, saved) returned _ }
+
   refuse_to_overwrite(input, output)
   scan = Scan.open(input)
   labels = settings.labels.map(label => inside(scan.raster.extent, label, "--label"))
@@ -66,6 +77,7 @@ fn run_pack(input: Path, output: Path?, settings: Pack) {
 }
 
 fn run_extract(input: Path, output: Path?, view: Extract) {
+  claim before io.save_or_print(saved, _) { refuse_to_overwrite(input, saved) returned _ }
   claim never panics
 
   refuse_to_overwrite(input, output)

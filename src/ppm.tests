@@ -27,8 +27,22 @@ test "a header may have comments, and pixels may look like spaces or comments" {
 
 test "what isn't a whole 8-bit PPM is refused" {
   expect opened(each("", "II*", "P5 1 1 255 a", "P6 1 x 255 abc")) fails Problem.not_ppm
-  expect opened(each("P6 0 1 255 ", "P6 1 99999999999999999999 255 ")) fails Problem.bad_size
+  expect opened(
+    each("P6 0 1 255 ", "P6 1 0 255 ", "P6 1 99999999999999999999 255 ")
+  ) fails Problem.bad_size
   expect opened("P6 1 1 65535 aabbcc") fails Problem.not_8_bit
   expect opened(each("P6 1 1 #", "P6 1073741824 1073741824 255 ab")) fails Problem.cut_short
   expect opened("P6 1 1 255\r\nabc") fails Problem.extra_bytes
+}
+
+test "a scan that shrinks or grows after it was opened is refused" {
+  scan = opened(header(1, 2) + "aaabbb")
+  expect scan.fail_if_changed() succeeds
+
+  io.open_to_write("scan").add("c")
+  expect scan.fail_if_changed() fails io.Error { reason: :changed, .. }
+
+  io.open_to_write("scan").resize(scan.raster.end() - 1)
+  expect scan.fail_if_changed() fails io.Error { reason: :changed, .. }
+  expect pixels(scan, scan.raster.extent.whole()) fails io.Error { reason: :changed, .. }
 }

@@ -98,3 +98,9 @@ test "impossible numbers are refused even under a good checksum" {
     expect all_tiles(forged(end - 15 + at, u8(byte), end - 15, end)) fails Problem.damaged
   }
 }
+
+test "a sheet that's cut short after it was opened is refused" {
+  var sheet = opened(written())
+  io.open_to_write("sheet").resize(written().size - 1)
+  expect sheet.tiles(top) fails Problem.damaged
+}

@@ -7,6 +7,7 @@ test "a decoded tile is the encoder's, and is within the limit" (
   limit: Limit,
   seeds: (u32, u32),
 ) {
+  set_time_limit(120s)  // With --coverage, each run also tries the claims.
   actual = noisy_tile(width, height, seeds.0)
   var encoded = noisy_tile(width, height, seeds.1), decoded = copy encoded
   stream = encode(actual, limit, edit encoded)

@@ -89,19 +89,27 @@ pub type Writer {
 }
   claim 0 <= @count < 8 and 0 <= @start <= @buffer.size
 
+// How many more bits it can take.
+pub spec fn Writer.room(self) -> Int { 8 * (@start - 8) - @count }
+
+// The most that `finish` adds, apart from its padding.
+pub const closing_bits = lanes * precision + 1
+
 // Makes room for this many values, in blocks or alone.
 pub fn Writer.new(max_values: Size) -> Writer {
-  claim result.stack() == Stack.empty()
+  claim result.stack() == Stack.empty() and result.room() >= max_values * precision + closing_bits
 
-  size = ((max_values + lanes) * precision + 1).ceil_div(8) + 8
+  size = (max_values * precision + closing_bits).ceil_div(8) + 8
   Writer { buffer: List.filled(size, u8(0)), start: size }
 }
 
 // Writes a value as it is.
 pub fn Writer.put_bits(edit self, value: Size, bits: BitCount) {
   require value < 1 << bits
+  proved require @room() >= 0
   claim @stack().number(bits) == value and @stack().after_number(bits) == (old self).stack()
-  claim @count == (old @count + bits) % 8
+  claim @count == (old @count + bits) % 8 and @room() == (old self).room() - bits
+  claim never panics
 
   proof bit_list.shift_prepends(@pending, @count, u64(value), bits)
   proof bit_list.word_is_read(u64(value), bits, @stack().bits)
@@ -114,7 +122,7 @@ inline fn flush(edit buffer: [u8], edit start: Int, pending: u64, edit count: In
   proved require 0 <= count < 64
   claim written_bits(buffer, start, pending, count)
     == written_bits(old buffer, old start, pending, old count)
-  claim count == old count % 8 and 0 <= start <= buffer.size
+  claim count == old count % 8 and start == old start - old count / 8 and 0 <= start <= buffer.size
 
   buffer.store_le64(start - 8, pending.rotate_right(count))
   proof bit_list.store_keeps_bits(old buffer, buffer, start, pending, count)
@@ -124,6 +132,9 @@ inline fn flush(edit buffer: [u8], edit start: Int, pending: u64, edit count: In
 
 pub simd fn Writer.put_block(edit self, block: Block, distribution: Distribution) {
   proved require every value in block { distributions.can_code(distribution, value) }
+  proved require @room() >= block_size * precision
+  claim @room() >= (old self).room() - block_size * precision
+  claim never panics
   claim @stack().block(distribution) == block
   claim @stack().after_block(distribution) == (old self).stack()
 
@@ -136,6 +147,8 @@ pub simd fn Writer.put_block(edit self, block: Block, distribution: Distribution
   var [a, b, c, d] = @states
   for group in reverse 0..block_size / lanes {
     invariant 0 <= count < 8 and 0 <= start <= @buffer.size
+    invariant 8 * (start - 8) - count
+      >= (old self).room() - (block_size - group * lanes) * precision
     invariant gives(
       stack_of(written_bits(@buffer, start, pending, count), [a, b, c, d]),
       goal,
@@ -167,9 +180,12 @@ inline fn Table.put(self, value: u8, state: State, edit pending: u64, edit count
 }
 
 pub fn Writer.finish(edit self) -> List<u8> {
+  proved require @room() >= closing_bits
+  claim never panics
   claim Stack.of_stream(result) == (old self).stack() and result.size > 0
 
   for lane in reverse 0..lanes {
+    invariant @room() > lane * precision
     invariant @states == old @states and has_states(@stack(), lane, (old self).stack())
 
     @put_bits(@states[lane], precision)

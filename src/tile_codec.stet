@@ -20,6 +20,10 @@ const stream_order = [green, 0, 2]
 const block_side = 8
 const distribution_bits = 4
 
+// The most bits that a block can take, and a plane with all that comes before its blocks.
+const block_bits = block_size * distributions.precision
+const plane_bits = 1 + distribution_bits + (1 + block_size) * block_bits
+
 type BlockNumber = Int where 0 <= it < block_size
 
 pub type Malformed {}
@@ -31,6 +35,7 @@ pub fn encode(actual: Tile, limit: Limit, edit predicted: Tile) -> List<u8> {
   }
 
   claim is_well_formed(result) and decodes_to(result, limit, old predicted, predicted)
+  claim never panics
 
   if is_within(actual, predicted, limit) { return [] }
 
@@ -67,6 +72,7 @@ fn write_planes(corrections: [Plane; channels]) -> List<u8> {
 
   var writer = entropy.Writer.new(channels * (plane_size + block_size + 2))
   for turn, channel in reverse stream_order {
+    invariant writer.room() >= turn * plane_bits + entropy.closing_bits
     invariant planes_in(
       writer.stack(),
       turn,
@@ -93,7 +99,7 @@ pub fn decode(stream: [u8], limit: Limit, edit predicted: Tile) {
   var reader = entropy.Reader.new(stream), greens: Plane = [0; plane_size]
   spec var read: List<Plane> = []
   for turn, channel in stream_order {
-    invariant read.size == turn and reader.position <= 1000 + turn * 50_000
+    invariant read.size == turn and reader.position <= (turn + 1) * plane_bits
     invariant match planes_in(reader.stack(), turn, greens) {
       some(rest) => corrections_in(stream) is some(all) and all == read + rest
       none => corrections_in(stream) is none
@@ -189,10 +195,14 @@ simd fn add(other: Plane, edit plane: Plane) {
 }
 
 simd fn write_plane(plane: Plane, edit writer: entropy.Writer) {
+  proved require writer.room() >= plane_bits
+  claim writer.room() > (old writer).room() - plane_bits
+  claim never panics
   claim plane_in(writer.stack()) == ParsedPlane { plane, rest: (old writer).stack() }
 
   var chosen: Block = [0; block_size]
   for number in reverse 0..block_size {
+    invariant writer.room() >= (old writer).room() - (block_size - number) * block_bits
     invariant blocks_in(writer.stack(), chosen[number..]) is some(parsed)
       and parsed.rest == (old writer).stack()
       and every later in number..block_size {
@@ -219,7 +229,7 @@ simd fn write_plane(plane: Plane, edit writer: entropy.Writer) {
 
 simd fn read_plane(edit reader: entropy.Reader) -> Plane {
   proved require reader.position <= 1 << 20
-  claim reader.position < old reader.position + 50_000
+  claim reader.position < old reader.position + plane_bits
   claim never panics
   claim succeeds == (plane_in((old reader).stack()) is not none)
   claim if succeeds {
@@ -232,7 +242,7 @@ simd fn read_plane(edit reader: entropy.Reader) -> Plane {
   spec totals = running_totals(changes)
   spec whole = blocks_in(reader.stack(), totals)
   for number in 0..block_size {
-    invariant reader.position <= old reader.position + 1000 + number * 704
+    invariant reader.position <= old reader.position + distribution_bits + (1 + number) * block_bits
     invariant chosen == if number == 0 { 0 } else { totals[number - 1] }
     invariant match blocks_in(reader.stack(), totals[number..]) {
       some(later) =>

@@ -30,8 +30,6 @@ pub fn extract<E>(edit packed: Sheet, zoom: Size, window: Rect, emit: fn([u8]) f
   var descent = Descent.new(packed.header.extent, packed.header.classifier.paper, zoom, window)
   var rgb = List<u8>()
   while not descent.is_done() {
-    invariant packed.is_same_as(old packed) and descent.sheet == packed.header.extent
-    invariant descent.zoom == zoom and descent.window == window
     invariant descent.next_row() == window.first_row() + deliver.calls.size
     invariant every file: Stored {
       if (old packed).holds(file) { descent.shows(file) }

@@ -54,7 +54,6 @@ pub fn Extent.levels(self) -> List<Extent> {
     invariant 1 <= levels.size <= max_levels and level == @at_level(levels.size - 1)
     invariant max(level.width, level.height) <= max_side >> (levels.size - 1)
     invariant levels.size + level.top_level() == @top_level() + 1
-    invariant every i, earlier in levels { earlier == @at_level(i) }
 
     level = level.halved()
     levels.push(level)
@@ -129,9 +128,6 @@ pub fn Rect.at_level(self, level: Size) -> Rect {
     invariant rect.x == zoomed_out(@x, done) and rect.right() - 1 == zoomed_out(@right() - 1, done)
     invariant rect.y == zoomed_out(@y, done)
       and rect.bottom() - 1 == zoomed_out(@bottom() - 1, done)
-    invariant every x: Coordinate, y: Coordinate {
-      if @has(x, y) { rect.has(zoomed_out(x, done), zoomed_out(y, done)) }
-    }
 
     rect = rect.halved()
   }

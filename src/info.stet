@@ -29,9 +29,6 @@ fn describe_level(edit packed: Sheet, level: Size) -> Text {
   extent = packed.levels[level]
   var blank = 0, plant = 0, label = 0, bytes = 0
   for row in 0..extent.rows() {
-    invariant packed.levels == old packed.levels
-    invariant blank >= 0 and plant >= 0 and label >= 0 and blank + plant + label <= row * (1 << 24)
-
     for column, entry in packed.entries(level, row) {
       invariant blank >= 0
         and plant >= 0

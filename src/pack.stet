@@ -192,12 +192,6 @@ fn write_strip(
   } by {
     row_is_intact(file, strip, tiles)
   }
-
-  prove every file: Stored {
-    if file.has_bytes(0, written) {
-      file.has_bytes(0, old written) and file.has_bytes(old writer.position, bytes)
-    }
-  }
 }
 
 // Returns what's stored for a strip.
@@ -289,8 +283,8 @@ fn pack_column(
     } by {
       color = actual.pixel(x - place.x, y - place.y)
       prove color == tile.color_in(rgb, extent.width, x, y % tile_side)
-      prove classifier.class_of(color, x, y)
-        == file.header.classifier.class_at(strip.level, color, x, y)
+
+      // A reader gets the packer's own copy of the pixel.
       prove every channel in 0..3 {
         whole.sample(file, strip.level, x, y, channel)
           == predicted.pixel(x - place.x, y - place.y)[channel]
@@ -344,7 +338,6 @@ fn build_levels(scan: Scan, scratch: io.File) -> List<Raster> {
   var levels: List<Raster> = [scan.raster], start = 0
   for below, extent in scan.raster.extent.levels()[1..] {
     invariant levels.size == below + 1 and levels[0] == scan.raster
-    invariant every i, level in levels { level.extent == scan.raster.extent.at_level(i) }
 
     (source, target) = (levels[below], Raster { start, extent })
     rows = List.filled_by(source.extent.rows(), row => row)

@@ -108,8 +108,6 @@ pub fn Descent.new(sheet: Extent, paper: Color, zoom: Size, window: Rect) -> Des
         and band.next_row == band.window.first_row()
     }
 
-    invariant every i in 1..bands.size { bands[i].can_serve(bands[i - 1]) }
-
     invariant if window == sheet.at_level(zoom).whole() {
       every band in bands { band.window == band.extent.whole() }
     }
@@ -165,9 +163,6 @@ pub fn Descent.next_strip(self) -> Strip {
 
   var band: Size = 0
   while band + 1 < @bands.size and @bands[band + 1].is_awaited_by(@bands[band].next_row) {
-    invariant band < @bands.size
-    invariant band == 0 or @bands[band].is_awaited_by(@bands[band - 1].next_row)
-
     band += 1
   }
 
@@ -252,17 +247,6 @@ fn predict(bands: [Band], band: Int, paper: Color, column: Size, edit predicted:
   (predicted.width, predicted.height) = (place.width, place.height)
   above = bands.get(band + 1) else return predicted.fill(paper)
   for channel, patch in above.patches(column * half_side, row * half_side) {
-    invariant every file: Stored, level: Size, done: Channel {
-      if done < channel and is_predicted_by(file, level, bands, band, paper) {
-        whole.predicts_plane(
-          file,
-          bands[band].spot(level, column, row),
-          done,
-          predicted.planes[done],
-        )
-      }
-    }
-
     resample.enlarge(patch, edit predicted.planes[channel])
     prove every file: Stored, level: Size {
       if is_predicted_by(file, level, bands, band, paper) {

@@ -57,29 +57,7 @@ fn read_bytes(file: io.File, at: Int, edit into: [u8]) {
 pub fn Raster.read_strip(self, file: io.File, row: Int, edit rgb: List<u8>) {
   claim every bytes: List<u8> {
     if succeeds and io.holds(file.name, bytes) { @has_strip(bytes, row, rgb) }
-  } by {
-    bytes_are_strip(self, bytes, row, rgb)
   }
 
   @read(file, @extent.whole().part_in(row), edit rgb)
-}
-
-proof fn bytes_are_strip(raster: Raster, bytes: [u8], row: Int, rgb: [u8]) {
-  spec width = raster.extent.width
-
-  require 0 <= row < raster.extent.rows()
-  require rgb.size == raster.extent.whole().part_in(row).height * width * channels
-  require appears_at(bytes, rgb, raster.offset(0, row * tile_side))
-
-  claim raster.has_strip(bytes, row, rgb)
-
-  prove every y in 0..raster.extent.height, x in 0..width {
-    if y / tile_side == row {
-      color_in(rgb, width, x, y % tile_side) == raster.color(bytes, x, y)
-    }
-  } by {
-    at = (y % tile_side * width + x) * channels
-    prove 0 <= at <= rgb.size - channels
-    prove raster.offset(0, row * tile_side) + at == raster.start + (y * width + x) * channels
-  }
 }

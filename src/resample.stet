@@ -47,12 +47,8 @@ pub fn halve(rows: [u8], width: geometry.Side) -> List<u8> {
   for y in 0..(height + 1) / 2 {
     invariant every done in 0..y { is_row_halved(rows, width, halved, done) }
 
-    spec before = halved
     lower = rows.chunk(min(2 * y + 1, height - 1), row_size)
     halve_pair(rows.chunk(2 * y, row_size), lower, edit halved.chunk(y, half_size))
-    prove every done in 0..y {
-      line_of(halved, (width + 1) / 2, done) == line_of(before, (width + 1) / 2, done)
-    }
   }
 
   halved

@@ -127,7 +127,6 @@ fn lay_out(tiles: [CodedTile], position: Int) -> (List<u8>, List<u8>) {
   for done, coded in tiles {
     invariant is_layout(tiles[..done], position, bytes, record)
 
-    spec (old_bytes, old_record) = (bytes, record)
     start = bytes.size
     if not coded.stream.is_empty() {
       bytes.extend(coded.stream)
@@ -136,8 +135,6 @@ fn lay_out(tiles: [CodedTile], position: Int) -> (List<u8>, List<u8>) {
 
     record.push(coded.contents.bits())
     record.put_le16(u16(bytes.size - start))
-    proof layout_grows(tiles[..done], coded, position, old_bytes, old_record, bytes, record)
-    prove tiles[..done + 1] == tiles[..done] + [coded]
   }
 
   (bytes, record)
@@ -268,8 +265,6 @@ pub fn Sheet.entries(edit self, level: Size, row: Size) -> List<Entry> {
     invariant entries.size == column and are_in_order(entries) and are_listed(entries, record)
     invariant offset == offset_in(record, column)
     invariant every done in 0..column { classes_in(record, done) is 1..=7 }
-    invariant 0 <= offset <= (1 << 56) + 65_535 * column
-    invariant every entry in entries { entry.offset + entry.size <= offset }
 
     field = record[8 + 3 * column..]
     entry = Entry { contents: decode_contents(field[0]), offset, size: field.load_le16(1) }
@@ -314,9 +309,6 @@ pub fn Sheet.tiles(edit self, strip: Strip) -> List<CodedTile> {
     }
 
     sealed = bytes[entry.offset - start..][..entry.size]
-    prove every stored: Stored {
-      if @holds(stored) { stored.has_bytes(entry.offset, sealed) }
-    }
 
     stream = if sealed.is_empty() { sealed } else { checked(sealed, entry.offset) }
     tiles.push(CodedTile { contents: entry.contents, stream })
@@ -373,8 +365,6 @@ fn record_offset(levels: [Extent], level: Size, row: Size) -> Int {
   claim result == record_place(levels, level, row)
   claim 0 <= result and result + record_size(levels[level]) <= index_bytes(levels)
   claim never panics
-
-  proof record_is_in_its_level(levels, level, row, levels.size)
 
   index_size(levels[..level]) + row * record_size(levels[level])
 }
@@ -439,7 +429,6 @@ fn decode_header(bytes: [u8]) -> Header {
   var labels = List<Rect>()
   for done in 0..input.le32() {
     invariant labels.size == done and input.rest == bytes[fixed_header_size + done * label_size..]
-    invariant every i, label in labels { spells_label(bytes, i, label) }
 
     x = Coordinate.of(input.le32()) else fail Problem.damaged
     y = Coordinate.of(input.le32()) else fail Problem.damaged

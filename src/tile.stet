@@ -46,10 +46,6 @@ pub fn Tile.from_strip(strip: [u8], strip_width: geometry.Side, column: Int) -> 
 
   var padded = [u8(0); tile_side * channels]
   for y in 0..tile.height {
-    invariant every done in 0..y, x in 0..tile.width {
-      tile.pixel(x, done) == color_in(strip, strip_width, left + x, done)
-    }
-
     row = strip[(y * strip_width + left) * channels..][..tile.width * channels]
     if tile.width == tile_side {
       tile.set_row(y, row)
@@ -89,10 +85,6 @@ pub simd fn Tile.row(self, y: Int) -> [u8; tile_side * channels] {
 
   var rgb = [u8(0); tile_side * channels]
   for x in 0..tile_side {
-    invariant every at in 0..x * channels {
-      rgb[at] == @planes[at % channels][y * tile_side + at / channels]
-    }
-
     rgb[3 * x] = @planes[0][y * tile_side + x]
     rgb[3 * x + 1] = @planes[1][y * tile_side + x]
     rgb[3 * x + 2] = @planes[2][y * tile_side + x]

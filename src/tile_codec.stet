@@ -41,14 +41,6 @@ pub fn encode(actual: Tile, limit: Limit, edit predicted: Tile) -> List<u8> {
 
   var corrections = Tile { width: actual.width, height: actual.height }
   for channel in 0..channels {
-    invariant every later in channel..channels {
-      predicted.planes[later] == (old predicted).planes[later]
-    }
-
-    invariant every done in 0..channel {
-      is_close(actual, actual.planes[done], predicted.planes[done], limit)
-    }
-
     invariant every done in 0..channel, at in 0..plane_size {
       predicted.planes[done][at]
         == quantize.corrected((old predicted).planes[done][at], corrections.planes[done][at], limit)
@@ -99,7 +91,6 @@ pub fn decode(stream: [u8], limit: Limit, edit predicted: Tile) {
   var reader = entropy.Reader.new(stream), greens: Plane = [0; plane_size]
   spec var read: List<Plane> = []
   for turn, channel in stream_order {
-    invariant read.size == turn and reader.position <= (turn + 1) * plane_bits
     invariant match planes_in(reader.stack(), turn, greens) {
       some(rest) => corrections_in(stream) is some(all) and all == read + rest
       none => corrections_in(stream) is none
@@ -212,9 +203,7 @@ simd fn write_plane(plane: Plane, edit writer: entropy.Writer) {
     block = get_block(plane, number)
     distribution = distributions.choose(block)
     writer.put_block(block, distribution)
-    spec later = chosen[number + 1..]
     chosen[number] = u8(distribution)
-    prove chosen[number..][1..] == later
   }
 
   prove blocks_in(writer.stack(), chosen) is some(parsed) and joined(parsed.blocks) == plane
@@ -278,7 +267,6 @@ inline fn get_block(plane: Plane, number: BlockNumber) -> Block {
     }
 
     block.store_le64(y * block_side, plane.load_le64(row_at(number, y)))
-    proof loads_same(plane, row_at(number, y), block, y * block_side)
   }
 
   block
@@ -296,7 +284,6 @@ inline fn set_block(edit plane: Plane, number: BlockNumber, block: Block) {
     }
 
     plane.store_le64(row_at(number, y), block.load_le64(y * block_side))
-    proof loads_same(plane, row_at(number, y), block, y * block_side)
   }
 }
 

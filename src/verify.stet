@@ -21,7 +21,6 @@ pub fn compare(edit packed: Sheet, scan: Scan) -> Findings {
   var descent = Descent.new(scan.raster.extent, classifier.paper, 0, whole)
   var findings = Findings {}, actual = List<u8>(), decoded = List<u8>()
   for strip in 0..scan.raster.extent.rows() {
-    invariant descent.sheet == packed.header.extent and descent.window == whole
     invariant descent.next_row() == strip and findings.fits_rows(strip * geometry.tile_side)
 
     extract.read_strip(edit packed, edit descent, edit decoded)

@@ -37,10 +37,7 @@ pub proof fn bytes_are_read(data: [u8], position: Int, count: Int) {
   claim number(from_bytes(data, position), count) == number_at(data, position, count)
   claim skip(from_bytes(data, position), count) == from_bytes(data, position + count)
 
-  if count > 0 {
-    bytes_are_read(data, position + 1, count - 1)
-    prove skip(from_bytes(data, position), 1) == from_bytes(data, position + 1)
-  }
+  if count > 0 { bytes_are_read(data, position + 1, count - 1) }
 }
 
 pub proof fn word_is_read(word: u64, count: Int, rest: [Bool]) {
@@ -51,9 +48,7 @@ pub proof fn word_is_read(word: u64, count: Int, rest: [Bool]) {
 
   if count > 0 {
     word_is_read(word >> 1, count - 1, rest)
-    prove every i in 0..63 { has_bit(word >> 1, i) == has_bit(word, i + 1) }
     prove (from_word(word, count) + rest)[1..] == from_word(word >> 1, count - 1) + rest
-    prove word == Int(has_bit(word, 0)) + 2 * (word >> 1)
   }
 }
 
@@ -63,7 +58,6 @@ pub proof fn shift_prepends(word: u64, count: Int, value: u64, added: Int) {
   claim from_word((word <<% added) | value, count + added)
     == from_word(value, added) + from_word(word, count)
 
-  prove every i in 0..added { has_bit((word <<% added) | value, i) == has_bit(value, i) }
   prove every i in added..64 {
     has_bit((word <<% added) | value, i) == has_bit(word, i - added)
   }
@@ -82,8 +76,6 @@ pub proof fn store_keeps_bits(before: [u8], after: [u8], start: Int, word: u64, 
   } by {
     prove has_bit(word, i) == has_bit(word.rotate_right(count), 64 - count + i)
   }
-
-  prove every at in 8 * start..8 * after.size { bit_at(after, at) == bit_at(before, at) }
 }
 
 pub proof fn slice_has_same_bits(data: [u8], start: Int) {

@@ -151,14 +151,6 @@ fn Table.is_sound(self, value: u8) -> Bool {
         state_is_rejoined(state, bits, decoding.base)
       }
     }
-
-    prove every state: State {
-      if (Int(state) + bias) >> 12 == bits {
-        first <= (Int(state) + total_frequency) >> bits <= last
-      }
-    } by {
-      cases bits
-    }
   }
 
   true
@@ -193,8 +185,6 @@ proof fn state_is_rejoined(state: State, bits: Int, base: State) {
   require 0 <= bits <= precision
   require Int(base) + total_frequency == ((Int(state) + total_frequency) >> bits) << bits
   claim (base | u16.wrap(u64(state) & low_bits.low_mask(bits))) == state
-
-  cases bits
 }
 
 // A block that's being written on top of a stack.
@@ -231,7 +221,6 @@ proof fn put_is_undone(
       at,
     )
 
-  prove tables.all[goal.distribution].undoes(goal.block[at])
   prove tables.all[goal.distribution].undoes_at(goal.block[at], states[at % lanes])
 
   if tables.all[goal.distribution].step(goal.block[at], states[at % lanes]) is some(step) {
@@ -284,7 +273,6 @@ proof fn start_is_read(stream: [u8], padding: Int, below: Stack) {
   bit_list.bytes_are_read(stream, padding, 1)
   low_bits.word_at_matches(stream, 0)
   low_bits.field_is_number(word, stream, 0, 0, padding)
-  low_bits.field_is_number(word, stream, 0, padding, 1)
   prove word.trailing_zeros() == padding
   prove every lane in 0..=lanes {
     has_states(unread(stream, padding + 1 + lane * precision, below.states), lane, below)
@@ -298,6 +286,4 @@ proof fn start_is_read(stream: [u8], padding: Int, below: Stack) {
     prove has_states(unread(stream, padding + 1 + lane * precision, below.states), lane, below)
     bit_list.bytes_are_read(stream, padding + 1 + lane * precision, precision)
   }
-
-  prove has_states(unread(stream, padding + 1 + lanes * precision, below.states), lanes, below)
 }

@@ -67,7 +67,6 @@ proof fn strip_is_row(file: Stored, strip: Strip, rgb: [u8], raster: Raster, sou
     }
   } by {
     prove keeps_tile(file, strip, x / tile_side, rgb)
-    prove raster.color(source, x, y) == tile.color_in(rgb, raster.extent.width, x, y % tile_side)
   }
 }
 
@@ -134,13 +133,6 @@ proof fn row_is_intact(file: Stored, strip: Strip, tiles: [CodedTile]) {
   require file.is_strip_sound(strip), file.has_tiles(strip, tiles)
   require every coded in tiles { is_readable(coded) }
   claim whole.is_row_intact(file, strip.level, strip.row)
-
-  prove every column in 0..strip.columns {
-    tile_codec.is_well_formed(file.stream(strip.level, strip.row, column))
-  } by {
-    prove file.has_tile(strip.level, strip.row, column, tiles[column])
-    prove file.stream(strip.level, strip.row, column) == tiles[column].stream
-  }
 }
 
 proof fn rows_are_level(file: Stored, level: Size, raster: Raster, source: [u8]) {

@@ -96,12 +96,6 @@ proof fn band_has_sample(
 ) {
   require band.is_sound(), band.shows(file, level), band.window.has(x, y), band.holds(y / tile_side)
   claim band.sample(x, y, channel) == whole.sample(file, level, x, y, channel)
-
-  (column, row) = (x / tile_side, y / tile_side)
-  pixels = band.strips[row % 2][column - band.window.first_column()]
-  prove whole.has_tile(file, band.spot(level, column, row), pixels)
-  prove pixels.planes[channel][y % tile_side * tile_side + x % tile_side]
-    == whole.sample(file, level, x, y, channel)
 }
 
 // A patch repeats the window's edge, and the whole sheet repeats the picture's. For the parents of
@@ -143,15 +137,10 @@ proof fn patch_predicts(
     } by {
       parent_x = (left + i - 1).clamp(0, above.extent.width - 1)
       parent_y = (top + line - 1).clamp(0, above.extent.height - 1)
-      prove above.window.has(parent_x, parent_y) and parent_y == above.nearest_y(top + line - 1)
-      prove above.has_line(patch[line], left, top + line - 1, channel)
-      prove patch[line][i] == above.sample(parent_x, parent_y, channel)
-      band_has_sample(file, spot.level + 1, above, parent_x, parent_y, channel)
-    }
 
-    prove every line in y / 2..y / 2 + 3 {
-      resample.widened(patch[line], x)
-        == whole.widened(file, spot.level + 1, 2 * left + x, top + line - 1, channel)
+      // The nearest pixel of the picture is in the window, so it's the nearest there too.
+      prove above.window.has(parent_x, parent_y) and parent_y == above.nearest_y(top + line - 1)
+      band_has_sample(file, spot.level + 1, above, parent_x, parent_y, channel)
     }
   }
 }
@@ -180,9 +169,6 @@ proof fn lines_are_area(file: Stored, level: Size, band: Band, rgb: [u8]) {
     rgb.get((y * part.width + x) * channels + channel)
       == whole.sample(file, level, part.x + x, part.y + y, channel)
   } by {
-    line = rgb[y * line_size..(y + 1) * line_size]
-    prove is_line(band.strips[row % 2], part.x % tile_side, part.y % tile_side + y, line)
-    prove line[x * channels + channel] == band.sample(part.x + x, part.y + y, channel)
     band_has_sample(file, level, band, part.x + x, part.y + y, channel)
   }
 }

@@ -44,10 +44,6 @@ proof fn record_is_in_its_level(levels: [Extent], level: Int, row: Int, later: I
   require 0 <= level < later <= levels.size, 0 <= row < levels[level].rows()
   claim record_place(levels, level, row) + record_size(levels[level])
     <= index_bytes(levels[..later])
-
-  prove every end in level + 1..=levels.size {
-    index_bytes(levels[..level]) + level_bytes(levels[level]) <= index_bytes(levels[..end])
-  }
 }
 
 proof fn records_are_apart(levels: [Extent], level: Int, row: Int, other: Int, other_row: Int) {
@@ -82,43 +78,6 @@ spec fn is_layout(tiles: [CodedTile], position: Int, bytes: [u8], record: [u8]) 
     and every column, coded in tiles { is_laid_out(coded, column, position, bytes, record) }
 }
 
-proof fn layout_grows(
-  tiles: [CodedTile],
-  coded: CodedTile,
-  position: Int,
-  old_bytes: [u8],
-  old_record: [u8],
-  bytes: [u8],
-  record: [u8],
-) {
-  spec added = bytes[old_bytes.size..]
-
-  require is_layout(tiles, position, old_bytes, old_record)
-  require old_bytes.is_prefix_of(bytes),
-    old_record.is_prefix_of(record),
-    record.size == old_record.size + 3
-  require classes_in(record, tiles.size) == coded.contents.bits(),
-    size_in(record, tiles.size) == added.size
-  require unsealed(added) == coded.stream,
-    added.size == 0 or is_sealed_at(added, position + old_bytes.size)
-
-  claim is_layout(tiles + [coded], position, bytes, record)
-
-  prove record[..8] == old_record[..8]
-  prove every column in 0..=tiles.size {
-    offset_in(record, column) == offset_in(old_record, column)
-  }
-
-  prove every column, earlier in tiles {
-    is_laid_out(earlier, column, position, bytes, record)
-  } by {
-    prove is_laid_out(earlier, column, position, old_bytes, old_record)
-    (start, size) = (offset_in(record, column) - position, size_in(record, column))
-    prove size == size_in(old_record, column)
-    prove bytes[start..start + size] == old_bytes[start..start + size]
-  }
-}
-
 proof fn strip_reads_back(
   stored: Stored,
   strip: Strip,
@@ -141,9 +100,5 @@ proof fn strip_reads_back(
     stored.is_tile_sound(strip.level, strip.row, column)
       and stored.has_tile(strip.level, strip.row, column, tiles[column])
       and classes_in(record, column) is 1..=7
-  } by {
-    prove is_laid_out(tiles[column], column, position, bytes, record)
-    (start, size) = (offset_in(record, column) - position, size_in(record, column))
-    prove stored.bytes[position + start..position + start + size] == bytes[start..start + size]
   }
 }

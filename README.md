@@ -41,16 +41,23 @@ A 1920 by 1080 window of the larger one reads 1.3 MB, and takes 20 ms.
 
 ## What's proved
 
-- Packing a tile leaves each of its pixels within the limit for its class, whatever the limits and the prediction are. That's the packer's own copy of the tile. That `extract` gets the same pixels back from the file is only tested.
-- A tile with any pixel that clearly differs from the paper is never classed as blank. Learning the paper's color, cutting the scan into tiles and telling plant from label are only tested.
-- The area that a window asks of the level above includes each pixel's parent and that parent's neighbors.
+src/proofs/whole.stet defines the whole sheet: each pixel at each zoom, from the bytes of a file. `pack` and `extract` are both proved against it. The proofs suppose that a file doesn't change while it's read, and they say nothing of running out of memory or time.
+
+- **Every pixel meets its limit.** In the bytes that a successful `pack` writes, each pixel at full zoom is within the limit for its class, as the table above defines the classes. Reading the options and the PPM header, learning the paper's color and saving those bytes are only tested.
+- **So does every pixel when zoomed out,** where limits are at most 6, 3, 1 and then 0, and a marked label keeps its own. That's measured against the halved scan in the scratch file. Halving a strip is proved, but putting each one in its place in that file is only tested.
+- **A tile with any pixel that clearly differs from the paper is never stored as blank.**
+- **Any window at any zoom is exactly that part of the whole sheet,** with its rows in order and none left out. So a reader gets the pixels that the rules above are about. Reading `--zoom` and `--window`, and saving the rows as a PPM, are only tested.
+- **A sheet that `pack` wrote is never refused as damaged** when it's opened or extracted, and gives back its size, paper, labels and limits.
+- **No header, index record or tile is used unless its checksum is right,** and a tile that doesn't decode exactly to its end is refused. The checksums are tested at run time, on the parts that are read. That they catch flipped, lost and added bytes is only tested, and a forgery that's well formed in every way is just another sheet.
+- **No sheet can make `extract`, `verify` or `info` panic,** whatever its bytes and its checksums are.
+
+The entropy coder's tables aren't proved. A proved check tries them as the program is built, and stops the build if one is wrong.
 
 ## What's only tested
 
-- Through the file and back, every pixel meets the limit for its class, at every zoom. `verify` checks that at full zoom for any sheet of yours.
-- A window decoded alone exactly matches the same part of the whole sheet, and a plain model that works on whole pictures.
-- A window reads a small part of the sheet, and memory stays far below the scan's size.
-- Damage is refused. Checksums are checked at run time on every part that's read, so windows that don't depend on a damaged part still work.
-- A pack that fails or loses power leaves the old sheet or the new one.
-
-Indexes and sums that the compiler can't prove safe are checked at run time.
+- That `pack` succeeds on a good scan, and that each command ends. Coding a tile is proved not to panic. Elsewhere in `pack`, and in opening a scan, the indexes and sums that the compiler can't prove safe are checked at run time.
+- A scan that changes while it's being packed is refused. The test changes it before each file operation in turn. It's proved only that the check comes after the last read of a pixel, and before the index is written.
+- Ctrl-C, SIGTERM and SIGHUP leave the whole output or no file, and a pack that fails or loses power leaves the old sheet or the new one.
+- An output never replaces its input. It's proved only that the check comes first.
+- A window reads a small part of the sheet, and still works if another part is damaged. Memory stays far below the scan's size.
+- What `verify` and `info` report, and that the same scan always gives the same sheet.

@@ -44,6 +44,7 @@ pub type Descent {
   claim every i, band in @bands {
     band.extent == @sheet.at_level(@zoom + i) and band.is_sound()
   }
+  // The two strips that each level keeps are enough for the level below.
   claim every i in 1..@bands.size { @bands[i].can_serve(@bands[i - 1]) }
   claim if @window == @bands[0].extent.whole() {
     every band in @bands { band.window == band.extent.whole() }

@@ -33,6 +33,11 @@ expect_exit 0 "$PROGRAM" pack scan.ppm exact.herb --paper-limit 0 --plant-limit 
 expect_exit 0 "$PROGRAM" extract exact.herb -
 cmp out scan.ppm
 
+# A pack that's printed onto its own scan leaves the scan alone.
+cp scan.ppm input
+expect_exit 2 sh -c '"$PROGRAM" pack input - >> input'
+cmp input scan.ppm
+
 expect_exit 1 "$PROGRAM" pack missing.ppm sheet.herb
 expect_text err 'no such file or folder'
 

@@ -32,6 +32,10 @@ claim never uses files except [
   pack.build_levels,
 ]
 
+// No command opens a scan or a sheet until the system has said that it isn't the output.
+claim before Scan.open(input) { io.is_same_file(input, _) returned false }
+claim before Sheet.open(input) { io.is_same_file(input, _) returned false }
+
 fn main() -> u8 {
   command = cli.read<Command>("herbarium") catch e { return cli.report(e) }
 

@@ -18,6 +18,14 @@ expect_text() {
   grep -qF -- "$2" "$1" || { echo "expected '$2' in $1, but got: $(cat "$1")"; exit 1; }
 }
 
+# Copies a file to `input`, and checks that a command line is refused and leaves that as it was.
+expect_unharmed() {
+  cp "$1" input
+  expect_exit 2 sh -c "\"\$PROGRAM\" $2"
+  expect_text err 'the output would overwrite the input'
+  cmp input "$1"
+}
+
 python3 "$(dirname "$0")/specimen.py" 700 1000 > scan.ppm
 expect_exit 0 "$PROGRAM" pack scan.ppm sheet.herb
 expect_exit 0 "$PROGRAM" verify sheet.herb scan.ppm
@@ -33,10 +41,17 @@ expect_exit 0 "$PROGRAM" pack scan.ppm exact.herb --paper-limit 0 --plant-limit 
 expect_exit 0 "$PROGRAM" extract exact.herb -
 cmp out scan.ppm
 
-# A pack that's printed onto its own scan leaves the scan alone.
-cp scan.ppm input
-expect_exit 2 sh -c '"$PROGRAM" pack input - >> input'
-cmp input scan.ppm
+# No command writes to a file that it reads, however its output leads there.
+touch input
+ln input hard_link
+ln -s input soft_link
+for output in input hard_link soft_link '- >> input' '- 1<> input' '/dev/stdout >> input'; do
+  expect_unharmed scan.ppm "pack input $output"
+  expect_unharmed sheet.herb "extract input $output"
+done
+expect_unharmed scan.ppm 'verify sheet.herb input >> input'
+expect_unharmed sheet.herb 'verify input scan.ppm >> input'
+expect_unharmed sheet.herb 'info input >> input'
 
 expect_exit 1 "$PROGRAM" pack missing.ppm sheet.herb
 expect_text err 'no such file or folder'

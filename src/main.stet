@@ -64,8 +64,8 @@ fn run(command: Command) {
   match command {
     :pack(scan, output, settings) => run_pack(scan.path(), output.path(), settings)
     :extract(packed, output, view) => run_extract(packed.path(), output.path(), view)
-    :verify(packed, scan) => run_verify(Sheet.open(packed.path()), Scan.open(scan.path()))
-    :info(packed) => io.write_stdout(info.describe(Sheet.open(packed.path())))
+    :verify(packed, scan) => run_verify(packed.path(), scan.path())
+    :info(packed) => run_info(packed.path())
   }
 }
 
@@ -100,7 +100,13 @@ fn run_extract(input: Path, output: Path?, view: Extract) {
   }
 }
 
-fn run_verify(take packed: Sheet, scan: Scan) {
+fn run_verify(packed: Path, scan: Path) {
+  refuse_to_overwrite(packed, none)
+  refuse_to_overwrite(scan, none)
+  report_differences(Sheet.open(packed), Scan.open(scan))
+}
+
+fn report_differences(take packed: Sheet, scan: Scan) {
   claim never panics
 
   if packed.header.extent != scan.raster.extent { fail Mismatch.size }
@@ -109,8 +115,14 @@ fn run_verify(take packed: Sheet, scan: Scan) {
   if not findings.meet(packed.header.limits) { fail Mismatch.pixels }
 }
 
+fn run_info(input: Path) {
+  refuse_to_overwrite(input, none)
+  io.write_stdout(info.describe(Sheet.open(input)))
+}
+
+// An output of none is standard output, which a shell may have opened on the input.
 fn refuse_to_overwrite(input: Path, output: Path?) {
-  if output is some(path) and io.is_same_file(input, path) {
+  if io.is_same_file(input, output else "/dev/stdout") {
     fail Misuse { message: "the output would overwrite the input" }
   }
 }

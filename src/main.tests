@@ -264,6 +264,20 @@ test "damage stops the windows that depend on it, and no others" with scenarios 
   })
 }
 
+fn packed(picture: Picture, options: Str = "") -> List<u8> {
+  write_file("scan", picture.ppm())
+  expect run_command("pack scan sheet {options}") == CommandResult {}
+  contents_of("sheet")
+}
+
+test "a download that's resumed after the sheet was packed again is refused" with scenarios {
+  picture = specimen(130, 20, 1)
+  with_scan(picture, () => {
+    write_file("sheet", packed(picture, "--plant-limit 5")[..64] + packed(picture)[64..])
+    expect run_command("extract sheet out") == refusal(1, "the sheet is damaged or cut short")
+  })
+}
+
 // A sheet of one tile whose checksums are all good, whatever its stream is.
 fn sheet_with(stream: [u8]) -> List<u8> {
   var (writer, bytes) = sheet.Writer.start(Header {

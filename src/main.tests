@@ -278,6 +278,38 @@ test "a download that's resumed after the sheet was packed again is refused" wit
   })
 }
 
+// Plain paper with a speck in each tile. Moving them seldom changes a tile's size, so two such
+// sheets have their parts at the same offsets.
+fn specks(width: Int, height: Int, left: Int) -> Picture {
+  Picture.drawn(width, height, (x, y, channel) => {
+    [230, 220, 195][channel] - if (x % 64, y % 64) == (left, 0) { 30 } else { 0 }
+  })
+}
+
+test "a file that has parts of two sheets is refused, wherever they meet" with scenarios {
+  (width, height) = each((70, 2), (6, 66))
+  (left, options) = each(
+    (3, ""),
+    (2, "--paper-limit 11"),
+    (2, "--plant-limit 4"),
+    (2, "--label-limit 1"),
+    (2, "--tolerance 30"),
+    (2, "--paper-color 230,220,196"),
+    (2, "--label 0,0,1,1"),
+  )
+
+  picture = specks(width, height, 2)
+  with_scan(picture, () => {
+    (first, second) = (packed(picture), packed(specks(width, height, left), options))
+    for cut in 0..min(first.size, second.size) {
+      mixed = first[..cut] + second[cut..]
+      if mixed == first or mixed == second { continue }
+      write_file("sheet", mixed)
+      expect run_command("extract sheet out") == refusal(1, "the sheet is damaged or cut short")
+    }
+  })
+}
+
 // A sheet of one tile whose checksums are all good, whatever its stream is.
 fn sheet_with(stream: [u8]) -> List<u8> {
   var (writer, bytes) = sheet.Writer.start(Header {

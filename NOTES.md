@@ -23,5 +23,6 @@
 - A scan with bytes after its last pixel is refused, and so is one that changes while it's being packed. A change is seen by the file's size or modification time, from when it's opened until its last pixel is read.
 - An existing output is replaced, unless it's the input. A command whose standard output is one of its inputs is refused too. Output to `-` or a pipe may stop partway, with a nonzero exit code.
 - Ctrl-C leaves no file behind, unless it comes so late that the whole output is saved. A kill or a power cut may leave a hidden temporary file beside the output.
+- A file with parts of two sheets, as from a download that's resumed after a repack, counts as damaged. Sheets in version 1 of the format are still read, but a mix of two of those may not be noticed.
 - The same scan and options give the same sheet, on any number of cores.
 - A sheet can be larger than its scan: pure noise with limits of 0 grows by about 30%.

@@ -48,7 +48,7 @@ src/proofs/whole.stet defines the whole sheet: each pixel at each zoom, from the
 - **A tile with any pixel that clearly differs from the paper is never stored as blank.**
 - **Any window at any zoom is exactly that part of the whole sheet,** with its rows in order and none left out. So a reader gets the pixels that the rules above are about. Reading `--zoom` and `--window`, and saving the rows as a PPM, are only tested.
 - **A sheet that `pack` wrote is never refused as damaged** when it's opened or extracted, and gives back its size, paper, labels and limits.
-- **No header, index record or tile is used unless its checksum is right,** and a tile that doesn't decode exactly to its end is refused. The checksums are tested at run time, on the parts that are read. That they catch flipped, lost and added bytes is only tested, and a forgery that's well formed in every way is just another sheet.
+- **No header, index record or tile is used unless its checksum is right,** and a tile that doesn't decode exactly to its end is refused. The checksums are tested at run time, on the parts that are read. That they catch flipped, lost and added bytes, and parts of another sheet, is only tested, and a forgery that's well formed in every way is just another sheet.
 - **No sheet can make `extract`, `verify` or `info` panic,** whatever its bytes and its checksums are.
 
 The entropy coder's tables aren't proved. A proved check tries them as the program is built, and stops the build if one is wrong.

@@ -4,7 +4,7 @@ import ./sheet { Header, Sheet }
 pub fn describe(take packed: Sheet) -> Text {
   claim never panics
 
-  Header { extent, classifier, limits } = copy packed.header
+  Header { extent, classifier, limits, .. } = copy packed.header
   [red, green, blue] = classifier.paper
   var text = "{extent.width} x {extent.height} pixels in {packed.size.with_commas()} bytes\n"
   text.add("paper color {red},{green},{blue}, tolerance {classifier.tolerance}\n")

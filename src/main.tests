@@ -28,7 +28,7 @@ fn refusal(exit_code: Int, message: Str) -> CommandResult {
 test "blank paper packs to no more than a header and an index" with scenarios {
   with_scan(Picture.drawn(130, 70, (x, y, _) => 200 + (x * y) % 9), () => {
     expect run_command("pack scan sheet") == CommandResult {}
-    expect contents_of("sheet").size == 31 + 2 * 21 + 18 + 15
+    expect contents_of("sheet").size == 35 + 2 * 21 + 18 + 15
   })
 }
 
@@ -316,6 +316,7 @@ fn sheet_with(stream: [u8]) -> List<u8> {
     extent: Extent { width: 9, height: 9 },
     classifier: Classifier { paper: [0; 3], tolerance: 0 },
     limits: Limits { paper: 0, plant: 0, label: 0 },
+    stamp: 1,
   })
 
   strip = Strip { level: 0, row: 0, first_column: 0, columns: 1 }
@@ -397,7 +398,7 @@ test "one speck that clearly differs from the paper keeps its tile from being bl
   with_scan(picture, () => {
     expect run_command("pack scan sheet --label 0,0,5,5") == CommandResult {}
     expect run_command("info sheet").stdout == """
-      130 x 70 pixels in 185 bytes
+      130 x 70 pixels in 189 bytes
       paper color 230,220,195, tolerance 20
       limits: paper 12, plant 3, label 2
       marked label 0,0,5,5
@@ -424,6 +425,20 @@ test "a specimen packs to the same bytes as it always has" with scenarios {
   with_scan(specimen(600, 70, 7), () => {
     expect run_command("pack scan sheet --label 1,2,3,4") == CommandResult {}
     expect (contents_of("sheet").size, codec.hex(sha256.sha256(contents_of("sheet"))[..8]))
-      == (30_074, "392ced62fdbbc16a")
+      == (30_078, "d89074a1475c4a78")
+  })
+}
+
+test "a sheet in version 1 of the format is still read" with scenarios {
+  hex = """
+    48455242505952014600000002000000e6dcc3140c00020100000000000000000000000100000001000000cea1ca502c
+    4f1d60042302a20a1e0f76087633062b60ff04b8993b28fbd8e707789c2d762d6bf0b46db656fd3fc03f40d5abaaaa42
+    08c8cb165160ff04b8993b28fbd8e707789c2d762d6bf0b46db656fd3fc03f40d5abaaaa4208d219c9d4400000000000
+    00000725000325003d45d73f2f000000000000000511009548fcf8
+    """
+  picture = specks(70, 2, 2)
+  with_scan(picture, () => {
+    write_file("sheet", codec.from_hex(hex.replace("\n", "")) else panic("that isn't hex"))
+    expect extracted("", 70, 2) == picture
   })
 }

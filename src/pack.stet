@@ -1,6 +1,7 @@
 // Packs a scan in two passes. The first goes up, and halves the scan into a scratch file until it
 // fits one tile. The second comes down, and stores what each level's prediction gets wrong.
 import cores
+import crc
 import file_changes
 import io
 import ./classes { Classifier, Contents, Limits }
@@ -19,18 +20,21 @@ part proofs/pack
 // A job halves this many strips in turn, so that they share one buffer.
 const strips_per_job = 8
 
-// For its claims, it returns all the bytes that it has passed to `write`.
+// For its claims, it returns the header, and all the bytes that it has passed to `write`.
 pub fn pack(
   scan: Scan,
   classifier: Classifier,
   limits: Limits,
   write: fn([u8]) fails io.Error,
-) -> ProofOnly<List<u8>> {
-  spec wanted = Header { extent: scan.raster.extent, classifier, limits }
+) -> (Header, ProofOnly<List<u8>>) {
+  spec wanted = Header { extent: scan.raster.extent, classifier, limits, stamp: none }
+  claim if succeeds {
+    result.0.stamp is some(stamp) and identical(result.0, Header { ..wanted, stamp })
+  }
 
   // A reader accepts the file, and finds every pixel of the scan there within its limit.
   claim every file: Stored {
-    if succeeds and identical(file.header, wanted) and file.bytes == result {
+    if succeeds and identical(file.header, result.0) and file.bytes == result.1 {
       file.has_header() and whole.is_intact(file) and every scanned: List<u8> {
         if io.holds(scan.file.name, scanned) { keeps_level(file, 0, scan.raster, scanned) }
       }
@@ -44,14 +48,11 @@ pub fn pack(
   }
 
   scratch = file_changes.create_unnamed(io.temp_folder())
-  levels = build_levels(scan, scratch)
-  write_sheet(
-    scan,
-    scratch,
-    levels,
-    Header { extent: scan.raster.extent, classifier, limits },
-    write,
-  )
+  levels = place_levels(scan)
+  checksums = build_levels(scan, scratch, levels)
+  header = Header.new(scan.raster.extent, classifier, limits, checksums[0])
+  written = write_sheet(scan, scratch, levels, header, write)
+  (header, written)
 }
 
 // The second pass.
@@ -330,29 +331,42 @@ fn pack_tile(
 }
 
 // Returns where each level is: the first in the scan's file, and the others in the scratch file.
-fn build_levels(scan: Scan, scratch: io.File) -> List<Raster> {
-  claim if succeeds {
-    result.size > 0 and result[0] == scan.raster and are_levels(result, scan.raster.extent)
-  }
+fn place_levels(scan: Scan) -> List<Raster> {
+  claim result.size > 0 and result[0] == scan.raster and are_levels(result, scan.raster.extent)
 
   var levels: List<Raster> = [scan.raster], start = 0
   for below, extent in scan.raster.extent.levels()[1..] {
     invariant levels.size == below + 1 and levels[0] == scan.raster
 
-    (source, target) = (levels[below], Raster { start, extent })
-    rows = List.filled_by(source.extent.rows(), row => row)
-    _ = cores.map(rows.chunks(strips_per_job).list(), job => {
-      var rgb = List<u8>()
-      for row in job {
-        source.read_strip(if below == 0 { scan.file } else { scratch }, row, edit rgb)
-        halved = resample.halve(rgb, source.extent.width)
-        scratch.write_at(target.offset(0, row * resample.half_side), halved)
-      }
-    })
-
-    levels.push(target)
-    start = target.end()
+    level = Raster { start, extent }
+    levels.push(level)
+    start = level.end()
   }
 
   levels
+}
+
+// The first pass. For each level, it returns the checksum of each strip's pixels.
+fn build_levels(scan: Scan, scratch: io.File, levels: [Raster]) -> List<List<u32>> {
+  var checksums = List<List<u32>>()
+  for level, source in levels {
+    rows = List.filled_by(source.extent.rows(), row => row)
+    by_job = cores.map(rows.chunks(strips_per_job).list(), job => {
+      var rgb = List<u8>(), sums = List<u32>()
+      for row in job {
+        source.read_strip(if level == 0 { scan.file } else { scratch }, row, edit rgb)
+        sums.push(crc.crc32(0, rgb))
+        if levels.get(level + 1) is some(target) {
+          halved = resample.halve(rgb, source.extent.width)
+          scratch.write_at(target.offset(0, row * resample.half_side), halved)
+        }
+      }
+
+      sums
+    })
+
+    checksums.push(by_job.flat_map(sums => sums))
+  }
+
+  checksums
 }

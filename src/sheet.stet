@@ -2,7 +2,7 @@
 //
 //   header  "HERBPYR", a version byte, width and height (4 bytes each), the paper's red, green and
 //           blue, the tolerance, the limits for paper, plant and label (1 each), a count of marked
-//           labels (4), and each one's x, y, width and height (4 each)
+//           labels (4), each one's x, y, width and height (4 each), and the sheet's stamp (4)
 //   tiles   each strip's tiles from left to right, as tile_codec writes them. Strips may be in any
 //           order, and a tile that needs no correction is left out
 //   index   a record for each strip, from level 0 up and from the top row down: its first tile's
@@ -12,10 +12,14 @@
 // header, so a reader can go straight to any record.
 //
 // The header, each stored tile and each record end with a CRC-32 (4). It starts from their offset,
-// so that sound bytes in the wrong place are caught too.
+// so that sound bytes in the wrong place are caught too. For a tile or a record, the offset is
+// XORed with the stamp, which catches sound bytes from another sheet.
+//
+// That's version 2. Version 1 is the same without a stamp.
 import crc
 import cursor
 import io
+import sha256
 import tasks
 import ./classes { Classifier, Contents, Limits }
 import ./geometry { Coordinate, Extent, Rect, Side }
@@ -24,10 +28,11 @@ import ./pyramid { Strip }
 part proofs/sheet, proofs/sheet_writer
 
 const magic = "HERBPYR"
-const version = 1
 const fixed_header_size = 27
 const label_size = 16
 const checksum_size = 4
+
+type Version = u8 where 1 <= it <= 2
 
 pub table Problem | message: LogLine {
   not_a_sheet     | "this isn't a packed sheet"
@@ -35,7 +40,28 @@ pub table Problem | message: LogLine {
   damaged         | "the sheet is damaged or cut short"
 }
 
-pub data Header { extent: Extent, classifier: Classifier, limits: Limits }
+pub data Header { extent: Extent, classifier: Classifier, limits: Limits, stamp: u32? }
+
+// The stamp is a hash of the settings and the scan, so packing them again gives the same sheet.
+pub fn Header.new(
+  extent: Extent,
+  classifier: Classifier,
+  limits: Limits,
+  scan_checksums: [u32],
+) -> Header {
+  unstamped = Header { extent, classifier, limits, stamp: none }
+  var bytes = encode_header(unstamped)
+  for sum in scan_checksums { bytes.put_le32(sum) }
+  Header { ..unstamped, stamp: sha256.sha256(bytes).load_le32(0) }
+}
+
+fn Header.version(self) -> Version {
+  if @stamp is none { 1 } else { 2 }
+}
+
+fn stamp_size(version: Version) -> Size {
+  if version == 1 { 0 } else { 4 }
+}
 
 pub data CodedTile { contents: Contents, stream: List<u8> }
 
@@ -53,6 +79,7 @@ spec fn are_in_order(entries: [Entry]) -> Bool {
 pub type Writer {
   pub readonly levels: List<Extent>,
   pub readonly position: Int,
+  pub readonly stamp: u32?,
   index: List<u8>,
   pub readonly added: ProofOnly<List<Strip>> = proof_only([]),
 }
@@ -63,7 +90,7 @@ pub type Writer {
 // Also returns the file's first bytes.
 pub fn Writer.start(header: Header) -> (Writer, List<u8>) {
   claim result.0.levels == header.extent.all_levels() and result.0.position == result.1.size
-  claim result.0.added == []
+  claim result.0.added == [] and result.0.stamp == header.stamp
   claim every stored: Stored {
     if stored.header == header and stored.has_bytes(0, result.1) and result.0.leads_to(stored) {
       stored.has_header()
@@ -73,7 +100,7 @@ pub fn Writer.start(header: Header) -> (Writer, List<u8>) {
   bytes = encode_header(header)
   levels = header.extent.levels()
   index = List.filled(index_size(levels), u8(0))
-  (Writer { levels, position: bytes.size, index }, bytes)
+  (Writer { levels, position: bytes.size, stamp: header.stamp, index }, bytes)
 }
 
 pub fn Writer.add_strip(edit self, strip: Strip, tiles: [CodedTile]) -> List<u8> {
@@ -82,7 +109,7 @@ pub fn Writer.add_strip(edit self, strip: Strip, tiles: [CodedTile]) -> List<u8>
     and tiles.size == strip.columns == @levels[strip.level].columns()
   proved require every coded in tiles { coded.contents != Contents {} }
   claim @levels == old @levels and @position == old @position + result.size
-  claim @added == old @added + [strip]
+  claim @added == old @added + [strip] and @stamp == old @stamp
 
   // A file that has these bytes here, and ends with this Writer's index, has these tiles.
   claim every stored: Stored {
@@ -93,7 +120,7 @@ pub fn Writer.add_strip(edit self, strip: Strip, tiles: [CodedTile]) -> List<u8>
     }
   }
 
-  (bytes, record) = lay_out(tiles, @position)
+  (bytes, record) = lay_out(tiles, @position, @stamp)
   start = record_offset(@levels, strip.level, strip.row)
   @index[start..start + record.size].copy_from(record)
   @position += bytes.size
@@ -119,18 +146,18 @@ pub fn Writer.add_strip(edit self, strip: Strip, tiles: [CodedTile]) -> List<u8>
 }
 
 // Returns a strip's bytes for this position in the file, and its record without the checksum.
-fn lay_out(tiles: [CodedTile], position: Int) -> (List<u8>, List<u8>) {
-  claim is_layout(tiles, position, result.0, result.1)
+fn lay_out(tiles: [CodedTile], position: Int, stamp: u32?) -> (List<u8>, List<u8>) {
+  claim is_layout(tiles, position, stamp, result.0, result.1)
 
   var bytes = List<u8>(), record = List<u8>()
   record.put_le64(u64(position))
   for done, coded in tiles {
-    invariant is_layout(tiles[..done], position, bytes, record)
+    invariant is_layout(tiles[..done], position, stamp, bytes, record)
 
     start = bytes.size
     if not coded.stream.is_empty() {
       bytes.extend(coded.stream)
-      bytes.put_le32(checksum(coded.stream, position + start))
+      bytes.put_le32(checksum(coded.stream, position + start, stamp))
     }
 
     record.push(coded.contents.bits())
@@ -144,6 +171,7 @@ fn lay_out(tiles: [CodedTile], position: Int) -> (List<u8>, List<u8>) {
 pub fn Writer.finish(self) -> List<u8> {
   claim every stored: Stored {
     if stored.header.extent.all_levels() == @levels
+        and stored.header.stamp == @stamp
         and stored.has_bytes(@position, result)
         and stored.bytes.size == @position + result.size {
       @leads_to(stored)
@@ -162,7 +190,7 @@ pub fn Writer.finish(self) -> List<u8> {
       spec before = index
       start = record_offset(@levels, level, row)
       end = start + record_size(extent) - checksum_size
-      sum = checksum(index[start..end], @position + start)
+      sum = checksum(index[start..end], @position + start, @stamp)
       index.store_le32(end, sum)
       prove @is_record_in(before, level, row, false)
       prove @is_record_in(index, level, row, true)
@@ -211,13 +239,17 @@ pub fn Sheet.open(path: Path) -> Sheet {
   size = file.size()
   fixed = file.read_exact(0, min(size, fixed_header_size)) else fail Problem.damaged
   if not fixed.starts_with(magic) { fail Problem.not_a_sheet }
-  if fixed.get(magic.size) is some(found) and found != version { fail Problem.unknown_version }
+  version_byte = fixed.get(magic.size) else fail Problem.damaged
+  version = Version.of(version_byte) else fail Problem.unknown_version
 
   label_count = fixed.le32(fixed_header_size - 4) else fail Problem.damaged
-  header_size = fixed_header_size + Int(label_count) * label_size + checksum_size
+  header_size =
+    fixed_header_size + Int(label_count) * label_size + stamp_size(version) + checksum_size
   if header_size > size { fail Problem.damaged }
   bytes = file.read_exact(0, header_size) else fail Problem.damaged
-  header = decode_header(checked(bytes, 0)) catch cursor.Error(_) { fail Problem.damaged }
+  header = decode_header(checked(bytes, 0, none), version) catch cursor.Error(_) {
+    fail Problem.damaged
+  }
 
   levels = header.extent.levels()
   index_start = size - index_size(levels)
@@ -254,7 +286,7 @@ pub fn Sheet.entries(edit self, level: Size, row: Size) -> List<Entry> {
     if @holds(stored) { at == stored.record_start(level, row) }
   }
 
-  record = checked(bytes, at)
+  record = checked(bytes, at, @header.stamp)
   prove every stored: Stored {
     if @holds(stored) { record == stored.record(level, row) }
   }
@@ -310,7 +342,7 @@ pub fn Sheet.tiles(edit self, strip: Strip) -> List<CodedTile> {
 
     sealed = bytes[entry.offset - start..][..entry.size]
 
-    stream = if sealed.is_empty() { sealed } else { checked(sealed, entry.offset) }
+    stream = if sealed.is_empty() { sealed } else { checked(sealed, entry.offset, @header.stamp) }
     tiles.push(CodedTile { contents: entry.contents, stream })
   }
 
@@ -369,19 +401,21 @@ fn record_offset(levels: [Extent], level: Size, row: Size) -> Int {
   index_size(levels[..level]) + row * record_size(levels[level])
 }
 
-fn checksum(bytes: [u8], offset: Int) -> u32 { crc.crc32(u32.wrap(offset), bytes) }
+fn checksum(bytes: [u8], offset: Int, stamp: u32?) -> u32 {
+  crc.crc32(u32.wrap(offset) ^ (stamp else 0), bytes)
+}
 
 // Returns the bytes without their checksum, if it's right.
-fn checked(bytes: [u8], offset: Int) -> [u8] {
+fn checked(bytes: [u8], offset: Int, stamp: u32?) -> [u8] {
   claim every stored: Stored {
     if stored.has_bytes(offset, bytes) {
-      succeeds == stored.is_sealed(offset, bytes.size)
+      succeeds == stored.is_sealed_with(offset, bytes.size, stamp)
         and if succeeds { result == stored.body(offset, bytes.size) }
     }
   }
 
   body = bytes.slice(0, bytes.size - checksum_size) else fail Problem.damaged
-  if bytes.le32(body.size) != checksum(body, offset) { fail Problem.damaged }
+  if bytes.le32(body.size) != checksum(body, offset, stamp) { fail Problem.damaged }
   body
 }
 
@@ -392,11 +426,11 @@ fn decode_contents(byte: u8) -> Contents {
 
 fn encode_header(header: Header) -> List<u8> {
   claim result.size >= checksum_size and spells(result[..result.size - checksum_size], header)
-  claim is_sealed_at(result, 0)
+  claim is_sealed_at(result, 0, none)
 
-  Header { extent, classifier, limits } = header
+  Header { extent, classifier, limits, .. } = header
   var bytes = copy magic.bytes
-  bytes.push(version)
+  bytes.push(header.version())
   for side in [extent.width, extent.height] { bytes.put_le32(u32(side)) }
   bytes.extend(classifier.paper)
   bytes.extend([classifier.tolerance, limits.paper, limits.plant, limits.label])
@@ -408,17 +442,21 @@ fn encode_header(header: Header) -> List<u8> {
     for number in [Int(label.x), label.y, label.width, label.height] { bytes.put_le32(u32(number)) }
   }
 
-  bytes.put_le32(checksum(bytes, 0))
+  if header.stamp is some(stamp) { bytes.put_le32(stamp) }
+  bytes.put_le32(checksum(bytes, 0, none))
   bytes
 }
 
-fn decode_header(bytes: [u8]) -> Header {
+fn decode_header(bytes: [u8], version: Version) -> Header {
   spec is_framed = bytes.starts_with(magic)
     and bytes.get(magic.size) == version
-    and bytes.size == fixed_header_size + number_at(bytes, fixed_header_size - 4) * label_size
+    and bytes.size
+      == fixed_header_size
+        + number_at(bytes, fixed_header_size - 4) * label_size
+        + stamp_size(version)
   claim if succeeds and is_framed { spells(bytes, result) }
   claim every header: Header {
-    if spells(bytes, header) { succeeds and result == header }
+    if spells(bytes, header) and header.version() == version { succeeds and result == header }
   }
 
   var input = cursor.new(bytes[magic.size + 1..])
@@ -435,7 +473,8 @@ fn decode_header(bytes: [u8]) -> Header {
     labels.push(Rect { x, y, width: to_side(input.le32()), height: to_side(input.le32()) })
   }
 
-  Header { extent, classifier: Classifier { paper, tolerance, labels }, limits }
+  stamp: u32? = if version == 1 { none } else { input.le32() }
+  Header { extent, classifier: Classifier { paper, tolerance, labels }, limits, stamp }
 }
 
 fn to_side(number: u32) -> Side { Side.of(number) else fail Problem.damaged }

@@ -10,6 +10,7 @@ const header = Header {
     labels: [Rect { x: 5, y: 6, width: 7, height: 3 }],
   },
   limits: Limits { paper: 12, plant: 8, label: 0 },
+  stamp: 0x1234_5678,
 }
 
 const top = Strip { level: 1, row: 0, first_column: 0, columns: 1 }
@@ -76,24 +77,28 @@ test "a sheet that's cut short anywhere, or has lost or gained a byte, is refuse
 fn forged(at: Int, byte: u8, start: Int, end: Int) -> List<u8> {
   var bytes = written()
   bytes[at] = byte
-  sum = checksum(bytes[start..end - 4], start)
+  sum = checksum(bytes[start..end - 4], start, if start == 0 { none } else { header.stamp })
   bytes.store_le32(end - 4, sum)
   bytes
 }
 
 test "impossible numbers are refused even under a good checksum" {
+  // Possible ones are accepted, which shows that the checksums are good.
+  end = written().size
+  expect all_tiles(forged(16, 9, 0, 51)) succeeds
+  expect all_tiles(forged(end - 7, 7, end - 15, end)) succeeds
+
   // In the header: a width of 0, a width past the largest, and a height that the file can't hold.
   for (at, byte) in [(8, 0), (11, 255), (15, 63)] {
-    expect all_tiles(forged(at, u8(byte), 0, 47)) fails Problem.damaged
+    expect all_tiles(forged(at, u8(byte), 0, 51)) fails Problem.damaged
   }
 
   // In a marked label: a corner that's too far out, and a side of 0 or past the largest.
   for (at, byte) in [(30, 64), (34, 64), (35, 0), (42, 255)] {
-    expect all_tiles(forged(at, u8(byte), 0, 47)) fails Problem.damaged
+    expect all_tiles(forged(at, u8(byte), 0, 51)) fails Problem.damaged
   }
 
   // In the last record: two offsets past the end, no class, an unknown class and two wrong sizes.
-  end = written().size
   for (at, byte) in [(7, 255), (2, 1), (8, 0), (8, 8), (9, 3), (10, 255)] {
     expect all_tiles(forged(end - 15 + at, u8(byte), end - 15, end)) fails Problem.damaged
   }

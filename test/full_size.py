@@ -54,7 +54,7 @@ def check_forged_width():
     """A header that lies about the width is refused before memory is set aside for that width."""
     shutil.copy("sheet.herb", "forged.herb")
     with open("forged.herb", "r+b") as file:
-        header = bytearray(file.read(27))
+        header = bytearray(file.read(31))
         struct.pack_into("<II", header, 8, 1 << 19, 1)
         file.seek(0)
         file.write(header + struct.pack("<I", zlib.crc32(header)))

@@ -110,6 +110,7 @@ spec fn is_whole(descent: Descent, header: Header) -> Bool {
 spec fn are_in_step(header: Header, descent: Descent, writer: sheet.Writer, written: [u8]) -> Bool {
   is_whole(descent, header)
     and writer.levels == header.extent.all_levels()
+    and writer.stamp == header.stamp
     and writer.position == written.size
     and every level: Size, row: Size {
       writer.has_added(level, row) == descent.has_passed(level, row)

@@ -28,14 +28,21 @@ pub spec fn Stored.has_bytes(self, at: Int, part: [u8]) -> Bool {
   0 <= at <= @bytes.size - part.size and @bytes[at..at + part.size] == part
 }
 
-// Whether a part ends with the right checksum for this offset.
-spec fn is_sealed_at(part: [u8], at: Int) -> Bool {
+// Whether a part ends with the right checksum for this offset and stamp.
+spec fn is_sealed_at(part: [u8], at: Int, stamp: u32?) -> Bool {
   end = part.size - checksum_size
-  end >= 0 and 0 <= at <= Int.max_value() and part.load_le32(end) == checksum(part[..end], at)
+  end >= 0
+    and 0 <= at <= Int.max_value()
+    and part.load_le32(end) == checksum(part[..end], at, stamp)
 }
 
+spec fn Stored.is_sealed_with(self, at: Int, size: Int, stamp: u32?) -> Bool {
+  0 <= at <= at + size <= @bytes.size and is_sealed_at(@bytes[at..at + size], at, stamp)
+}
+
+// Whether a tile or a record ends with the right checksum for its place in this sheet.
 spec fn Stored.is_sealed(self, at: Int, size: Int) -> Bool {
-  0 <= at <= at + size <= @bytes.size and is_sealed_at(@bytes[at..at + size], at)
+  @is_sealed_with(at, size, @header.stamp)
 }
 
 spec fn number_at(bytes: [u8], at: Int) -> Int {
@@ -43,10 +50,10 @@ spec fn number_at(bytes: [u8], at: Int) -> Int {
 }
 
 spec fn spells_fields(bytes: [u8], header: Header) -> Bool {
-  Header { extent, classifier, limits } = header
+  Header { extent, classifier, limits, .. } = header
   bytes.size >= fixed_header_size
     and bytes[..7] == magic.bytes
-    and bytes[7] == version
+    and bytes[7] == header.version()
     and number_at(bytes, 8) == extent.width
     and number_at(bytes, 12) == extent.height
     and bytes[16..19] == classifier.paper
@@ -65,8 +72,10 @@ spec fn spells_label(bytes: [u8], i: Int, label: Rect) -> Bool {
 // Whether these bytes are this header, without its checksum.
 spec fn spells(bytes: [u8], header: Header) -> Bool {
   labels = header.classifier.labels
-  bytes.size == fixed_header_size + labels.size * label_size
+  labels_end = fixed_header_size + labels.size * label_size
+  bytes.size == labels_end + stamp_size(header.version())
     and spells_fields(bytes, header)
+    and (if header.stamp is some(stamp) { number_at(bytes, labels_end) == stamp })
     and every i, label in labels { spells_label(bytes, i, label) }
 }
 
@@ -74,8 +83,11 @@ spec fn spells(bytes: [u8], header: Header) -> Bool {
 pub spec fn Stored.has_header(self) -> Bool {
   opaque
 
-  size = fixed_header_size + @header.classifier.labels.size * label_size + checksum_size
-  size <= @index_start() and @is_sealed(0, size) and spells(@body(0, size), @header)
+  size = fixed_header_size
+    + @header.classifier.labels.size * label_size
+    + stamp_size(@header.version())
+    + checksum_size
+  size <= @index_start() and @is_sealed_with(0, size, none) and spells(@body(0, size), @header)
 }
 
 spec fn Stored.record(self, level: Int, row: Int) -> [u8] {

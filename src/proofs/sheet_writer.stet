@@ -23,6 +23,7 @@ pub spec fn Writer.leads_to(self, stored: Stored) -> Bool {
   opaque
 
   stored.header.extent.all_levels() == @levels
+    and stored.header.stamp == @stamp
     and @position <= stored.index_start()
     and every level in 0..@levels.size, row in 0..@levels[level].rows() {
       if @has_added(level, row) {
@@ -36,7 +37,7 @@ spec fn Writer.is_record_in(self, index: [u8], level: Int, row: Int, is_sealed: 
   part = slot(index, @levels, level, row)
   unsealed(part) == @record(level, row)
     and if is_sealed {
-      is_sealed_at(part, @position + record_place(@levels, level, row))
+      is_sealed_at(part, @position + record_place(@levels, level, row), @stamp)
     }
 }
 
@@ -62,6 +63,7 @@ spec fn is_laid_out(
   coded: CodedTile,
   column: Int,
   position: Int,
+  stamp: u32?,
   bytes: [u8],
   record: [u8],
 ) -> Bool {
@@ -69,13 +71,19 @@ spec fn is_laid_out(
   classes_in(record, column) == coded.contents.bits()
     and 0 <= start <= bytes.size - size
     and unsealed(bytes[start..start + size]) == coded.stream
-    and (size == 0 or is_sealed_at(bytes[start..start + size], position + start))
+    and (size == 0 or is_sealed_at(bytes[start..start + size], position + start, stamp))
 }
 
-spec fn is_layout(tiles: [CodedTile], position: Int, bytes: [u8], record: [u8]) -> Bool {
+spec fn is_layout(
+  tiles: [CodedTile],
+  position: Int,
+  stamp: u32?,
+  bytes: [u8],
+  record: [u8],
+) -> Bool {
   record.size == 8 + 3 * tiles.size
     and offset_in(record, tiles.size) == position + bytes.size
-    and every column, coded in tiles { is_laid_out(coded, column, position, bytes, record) }
+    and every column, coded in tiles { is_laid_out(coded, column, position, stamp, bytes, record) }
 }
 
 proof fn strip_reads_back(
@@ -90,7 +98,8 @@ proof fn strip_reads_back(
 
   require strip.first_column == 0, tiles.size == strip.columns == extent.columns()
   require every coded in tiles { coded.contents != Contents {} }
-  require is_layout(tiles, position, bytes, record), stored.record(strip.level, strip.row) == record
+  require is_layout(tiles, position, stored.header.stamp, bytes, record),
+    stored.record(strip.level, strip.row) == record
   require stored.has_bytes(position, bytes), position + bytes.size <= stored.index_start()
   require stored.is_sealed(stored.record_start(strip.level, strip.row), record_size(extent))
 

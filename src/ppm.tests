@@ -1,3 +1,4 @@
+import file_details
 import system { FakeDisk }
 import ./geometry { Rect }
 
@@ -45,4 +46,12 @@ test "a scan that shrinks or grows after it was opened is refused" {
   io.open_to_write("scan").resize(scan.raster.end() - 1)
   expect scan.fail_if_changed() fails io.Error { reason: :changed, .. }
   expect pixels(scan, scan.raster.extent.whole()) fails io.Error { reason: :changed, .. }
+}
+
+test "a scan that's rewritten and given its old modification time is refused" {
+  scan = opened(header(1, 2) + "aaabbb")
+  modified = scan.file.stat().modified
+  io.open_to_write("scan").write_at(scan.raster.start, "ccc")
+  file_details.set_times("scan", modified, modified)
+  expect scan.fail_if_changed() fails io.Error { reason: :changed, .. }
 }

@@ -1,5 +1,6 @@
 // These tests run the real main on a simulated machine.
 import codec
+import file_details
 import sha256
 import sim
 import unix
@@ -61,40 +62,76 @@ fn all_files() -> List<Text> {
 // More file operations than any command makes on these tests' small pictures.
 const many_operations = 60
 
+// A write through a memory mapping may change none of a file's times.
+type Rewrite = ordinary | time_put_back | mapped
+
+fn rewrite_scan(picture: Picture, how: Rewrite) {
+  host = scenarios.main_host()
+  match how {
+    :ordinary => write_file("scan", picture.ppm())
+    :mapped => host.edit_disk(disk => { disk.files["scan"] = picture.ppm() })
+    :time_put_back => host.run_function(() => {
+      file = io.open_to_write("scan")
+      modified = file.stat().modified
+      file.write_at(0, picture.ppm())
+      file_details.set_times("scan", modified, modified)
+    })
+  }
+}
+
+// Changes the scan before each of a command's file operations in turn. The command has to act as if
+// it had only one scan or the other, unless the change comes while that's being read.
+fn expect_change_refused(command: Str, before: Picture, after: Picture, how: Rewrite) {
+  undisturbed = [before, after].map(picture => {
+    write_file("scan", picture.ppm())
+    write_file("out", "old")
+    (run_command(command), contents_of("out"))
+  })
+
+  files = all_files()
+  var outcomes = List<(CommandResult, List<u8>)>()
+  for operation in 1..=many_operations {
+    write_file("scan", before.ppm())
+    write_file("out", "old")
+    (ended, change) = sim.pause_at_file_operation(
+      operation,
+      1m,
+      () => run_command(command),
+      _ => rewrite_scan(after, how),
+    )
+
+    if operation == many_operations { expect change is none }
+    expect all_files() == files
+    outcomes.push((ended, contents_of("out")))
+  }
+
+  outcomes.dedup()
+  refused = refusal(1, "\"scan\": it has changed since it was read")
+  expect outcomes.map(outcome => outcome.0) == [undisturbed[1].0, refused, undisturbed[0].0]
+  expect outcomes.map(outcome => outcome.1)
+    == [undisturbed[1].1, copy "old".bytes, undisturbed[0].1]
+}
+
 test "a scan that changes between any two of pack's reads is refused" with scenarios {
   // The new scan is as many bytes, and has other paper and perhaps another shape. So it shows if
   // a sheet mixes one's header or margins with the other's pixels.
   (width, height) = each((66, 2), (2, 66))
+  how = each(Rewrite.ordinary, :time_put_back)
   (before, after) = (specimen(66, 2, 1), Picture.drawn(width, height, (x, _, _) => 100 + x))
-  command = "pack scan sheet"
-  with_scan(after, () => {
-    sheets = [before, after].map(picture => {
-      write_file("scan", picture.ppm())
-      expect run_command(command) == CommandResult {}
-      contents_of("sheet")
-    })
+  with_scan(before, () => expect_change_refused("pack scan out", before, after, how))
+}
 
-    var outcomes = List<(CommandResult, List<u8>)>()
-    for operation in 1..=many_operations {
-      write_file("scan", before.ppm())
-      write_file("sheet", "old")
-      (ended, change) = sim.pause_at_file_operation(
-        operation,
-        1m,
-        () => run_command(command),
-        _ => write_file("scan", after.ppm()),
-      )
+test "pack never mixes two scans' pixels, even if the file's times don't change" with scenarios {
+  (before, after) = (specks(2, 66, 0), specks(2, 66, 1))
+  with_scan(before, () => expect_change_refused("pack scan out", before, after, :mapped))
+}
 
-      if operation == many_operations { expect change is none }
-      expect all_files() == ["scan", "sheet"]
-      outcomes.push((ended, contents_of("sheet")))
-    }
-
-    // The change comes before the scan is read, while it is, or afterward.
-    outcomes.dedup()
-    refused = refusal(1, "\"scan\": it has changed since it was read")
-    expect outcomes.map(outcome => outcome.0) == [CommandResult {}, refused, CommandResult {}]
-    expect outcomes.map(outcome => outcome.1) == [sheets[1], copy "old".bytes, sheets[0]]
+test "a scan that changes between any two of verify's reads is refused" with scenarios {
+  how = each(Rewrite.ordinary, :time_put_back)
+  (before, after) = (specks(2, 66, 0), specks(2, 66, 1))
+  with_scan(before, () => {
+    expect run_command("pack scan sheet") == CommandResult {}
+    expect_change_refused("verify sheet scan", before, after, how)
   })
 }
 

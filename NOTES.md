@@ -20,7 +20,7 @@
 - The furthest zoom is the first at which the sheet fits in 64 by 64 pixels. A zoom beyond it is refused.
 - A window or a `--label` that reaches outside the picture is refused, not trimmed.
 - A side can be up to 2^30 pixels. Memory grows with the width, at about 1.5 KB for each pixel of it, and `pack` also keeps 3 bytes for each tile.
-- A scan with bytes after its last pixel is refused, and so is one that changes while it's being packed. A change is seen by the file's size or modification time, from when it's opened until its last pixel is read.
+- A scan with bytes after its last pixel is refused, and so is one that changes while it's being packed or verified. Renaming it or changing its permissions meanwhile may count as a change. If neither its size nor its times change, as with a write through a memory mapping, only `pack` notices, and only in the pixels.
 - An existing output is replaced, unless it's the input. A command whose standard output is one of its inputs is refused too. Output to `-` or a pipe may stop partway, with a nonzero exit code.
 - Ctrl-C leaves no file behind, unless it comes so late that the whole output is saved. A kill or a power cut may leave a hidden temporary file beside the output.
 - A file with parts of two sheets, as from a download that's resumed after a repack, counts as damaged. Sheets in version 1 of the format are still read, but a mix of two of those may not be noticed.

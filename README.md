@@ -56,7 +56,7 @@ The entropy coder's tables aren't proved. A proved check tries them as the progr
 ## What's only tested
 
 - That `pack` succeeds on a good scan, and that each command ends. Coding a tile is proved not to panic. Elsewhere in `pack`, and in opening a scan, the indexes and sums that the compiler can't prove safe are checked at run time.
-- A scan that changes while it's being packed is refused. The test changes it before each file operation in turn. It's proved only that the check comes after the last read of a pixel, and before the index is written.
+- A scan that changes while it's being packed or verified is refused. The tests change it before each file operation in turn. It's proved only that `pack`'s check comes after the last read of a pixel, and before the index is written.
 - Ctrl-C, SIGTERM and SIGHUP leave the whole output or no file, and a pack that fails or loses power leaves the old sheet or the new one.
 - No command writes to its own input, even through a link or `>>`. It's proved only that each input is compared with another file before it's opened. A shell's `>` empties a file before the command can refuse.
 - A window reads a small part of the sheet, and still works if another part is damaged. Memory stays far below the scan's size.

@@ -51,7 +51,7 @@ pub fn pack(
   levels = place_levels(scan)
   checksums = build_levels(scan, scratch, levels)
   header = Header.new(scan.raster.extent, classifier, limits, checksums[0])
-  written = write_sheet(scan, scratch, levels, header, write)
+  written = write_sheet(scan, scratch, levels, checksums, header, write)
   (header, written)
 }
 
@@ -60,6 +60,7 @@ fn write_sheet(
   scan: Scan,
   scratch: io.File,
   levels: [Raster],
+  checksums: [List<u32>],
   header: Header,
   write: fn([u8]) fails io.Error,
 ) -> ProofOnly<List<u8>> {
@@ -109,7 +110,11 @@ fn write_sheet(
 
     strip = descent.next_strip()
     raster = levels[strip.level]
-    raster.read_strip(if strip.level == 0 { scan.file } else { scratch }, strip.row, edit rgb)
+    input = if strip.level == 0 { scan.file } else { scratch }
+    raster.read_strip(input, strip.row, edit rgb)
+
+    // A file's times don't show every change, so the pixels have to match the first pass's too.
+    if crc.crc32(0, rgb) != checksums[strip.level][strip.row] { fail input.error(:changed) }
     write_strip(rgb, strip, header, write, edit descent, edit writer, edit written)
     prove every file: Stored, source: List<u8> {
       if could_be(file, header, writer, written) and is_source(source, strip.level, scan, scratch) {

@@ -1,5 +1,7 @@
 // Binary PPM (P6), which is a short text header and then raw RGB rows.
+import file_details
 import io
+import unix
 import ./geometry { Extent, Side }
 import ./raster { Raster }
 
@@ -11,11 +13,15 @@ pub table Problem | message: LogLine {
   extra_bytes     | "the scan has more bytes than its width and height call for"
 }
 
-pub type Scan { pub readonly file: io.File, pub readonly raster: Raster, when_opened: io.Stat }
+pub type Scan {
+  pub readonly file: io.File,
+  pub readonly raster: Raster,
+  when_opened: unix.Metadata,
+}
 
 pub fn Scan.open(path: Path) -> Scan {
   file = io.open(path)
-  when_opened = file.stat()
+  when_opened = file_details.metadata_of(file)
   var reader = file.reader()
   extent = read_header(edit reader)
   pixels = Raster { start: reader.position(), extent }
@@ -25,10 +31,11 @@ pub fn Scan.open(path: Path) -> Scan {
   Scan { file, raster: pixels, when_opened }
 }
 
-// Fails if the file's size or modification time isn't what it was before its header was read.
+// Fails if the file's size or times aren't what they were before its header was read. A program can
+// put `modified` back, but not `changed`.
 pub fn Scan.fail_if_changed(self) {
-  now = @file.stat()
-  if now.size != @when_opened.size or now.modified != @when_opened.modified {
+  (then, now) = (@when_opened, file_details.metadata_of(@file))
+  if now.size != then.size or now.modified != then.modified or now.changed != then.changed {
     fail @file.error(:changed)
   }
 }

@@ -29,6 +29,7 @@ pub fn compare(edit packed: Sheet, scan: Scan) -> Findings {
     findings.add(compare_strip(actual, decoded, classifier, part))
   }
 
+  scan.fail_if_changed()
   findings
 }
 

@@ -1,10 +1,13 @@
 # Notes
 
 ## Open questions about the spec
-- **What makes a pixel a label's?** The spec doesn't say. Here it's a pixel that clearly differs from the paper and is black, gray, white or blue, like ink and label stock, or any pixel in a rectangle given by `--label`. Sepia ink and red stamps look like plant, so they need `--label`.
-- **How much is "clearly differs"?** Here it's more than 20 of 255 in red, green or blue. `--tolerance` changes that.
+- **What makes a pixel a label's?** The spec doesn't say. Here it's a pixel that clearly differs from the paper and is black, gray, white or blue, like ink and label stock, or any pixel in a rectangle given by `--label`. Sepia ink and red stamps look like plant, so they need `--label`. Blue, white and blackened parts of a plant look like label, so `--plant-limit 0` alone leaves a blue petal off by 2. The alternative is to give every unmarked pixel that isn't paper the stricter of the two limits.
+- **How much is "clearly differs"?** Here it's more than 20 of 255 in red, green or blue. `--tolerance` changes that. A fainter hair gets the paper's limit, so one within 12 of the paper can vanish.
+- **What if the margins aren't paper?** A black backdrop is learned as the paper, with no warning, and a dark plant then gets the paper's limit and still passes `verify`. `--paper-color` avoids that. The alternative is to refuse dark margins unless it's given.
 - **What do the scans come as?** Here they're binary PPM with 8 bits a channel. TIFF has to be converted first, and a 16-bit scan is refused, not rounded.
 - **Who does the downloading?** The command reads only the byte ranges that a window needs, from a local or mounted file. It doesn't use the network.
+- **May an output replace another scan?** Here it does, without asking. So `pack *.ppm` in a folder of two scans destroys the second, and `extract sheet.herb scan.ppm` replaces an original with its lossy copy. The alternative is to require a `--force`.
+- **Do sheets come from strangers?** Memory has no cap here. A valid sheet of 200 KB that's 2 million pixels wide takes 800 MB to extract, and a damaged count of labels can cost as much memory as the sheet's size before it's refused. The alternative is to limit the width and the labels.
 
 ## Rules that must always hold
 1. At full zoom, no pixel is further from my scan than the limit for its class.

@@ -60,4 +60,5 @@ The entropy coder's tables aren't proved. A proved check tries them as the progr
 - Ctrl-C, SIGTERM and SIGHUP leave the whole output or no file, and a pack that fails or loses power leaves the old sheet or the new one.
 - No command writes to its own input, even through a link or `>>`. It's proved only that each input is compared with another file before it's opened. A shell's `>` empties a file before the command can refuse.
 - A window reads a small part of the sheet, and still works if another part is damaged. Memory stays far below the scan's size.
+- That blank paper goes coarse, and a sheet is small. The proofs only limit the errors, so they'd hold for a lossless sheet too.
 - What `verify` and `info` report, and that the same scan always gives the same sheet.

@@ -32,7 +32,7 @@ claim never uses files except [
   pack.build_levels,
 ]
 
-// No command opens a scan or a sheet until the system has said that it isn't the output.
+// Each input is compared with another file before it's opened. Tests show that that's the output.
 claim before Scan.open(input) { io.is_same_file(input, _) returned false }
 claim before Sheet.open(input) { io.is_same_file(input, _) returned false }
 

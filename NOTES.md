@@ -1,11 +1,7 @@
 # Notes
 
 ## Open questions about the spec
-- **What makes a pixel a label's?** The spec doesn't say. Here it's a pixel that clearly differs from the paper and is black, gray, white or blue, like ink and label stock, or any pixel in a rectangle given by `--label`. Sepia ink and red stamps look like plant, so they need `--label`. Blue, white and blackened parts of a plant look like label, so `--plant-limit 0` alone leaves a blue petal off by 2. The alternative is to give every unmarked pixel that isn't paper the stricter of the two limits.
-- **How much is "clearly differs"?** Here it's more than 20 of 255 in red, green or blue. `--tolerance` changes that. A fainter hair gets the paper's limit, so one within 12 of the paper can vanish.
 - **What if the margins aren't paper?** A black backdrop is learned as the paper, with no warning, and a dark plant then gets the paper's limit and still passes `verify`. `--paper-color` avoids that. The alternative is to refuse dark margins unless it's given.
-- **What do the scans come as?** Here they're binary PPM with 8 bits a channel. TIFF has to be converted first, and a 16-bit scan is refused, not rounded.
-- **Who does the downloading?** The command reads only the byte ranges that a window needs, from a local or mounted file. It doesn't use the network.
 - **May an output replace another scan?** Here it does, without asking. So `pack *.ppm` in a folder of two scans destroys the second, and `extract sheet.herb scan.ppm` replaces an original with its lossy copy. The alternative is to require a `--force`.
 - **Do sheets come from strangers?** Memory has no cap here. A valid sheet of 200 KB that's 2 million pixels wide takes 800 MB to extract, and a damaged count of labels can cost as much memory as the sheet's size before it's refused. The alternative is to limit the width and the labels.
 
@@ -18,12 +14,17 @@
 6. A run that fails never harms my scan, and never leaves half a file under the output's name.
 
 ## Other rules
+- A pixel is a label's if it clearly differs from the paper and is black, gray, white or blue, or if it's in a rectangle given by `--label`. Sepia ink and red stamps look like plant, so they need `--label`. The plant's and the label's limits are separate, so `--plant-limit 0` alone leaves a blue petal off by 2.
+- The default tolerance is 20. A fainter hair gets the paper's limit, so one within 12 of the paper can vanish.
+- Scans are binary PPM with 8 bits a channel. TIFF has to be converted first, and a 16-bit scan is refused, not rounded.
+- The command doesn't use the network. It reads only the byte ranges that a window needs, from a local or mounted file.
 - The margins are a band along all four edges, as deep as 1/32 of the shorter side, rounded up.
 - Zoomed out, pixels are classed and limited against the halved scan. Limits there are at most 6 at zoom 1, 3 at zoom 2, 1 at zoom 3, and 0 beyond.
 - The furthest zoom is the first at which the sheet fits in 64 by 64 pixels. A zoom beyond it is refused.
 - A window or a `--label` that reaches outside the picture is refused, not trimmed.
 - A side can be up to 2^30 pixels. Memory grows with the width, at about 1.5 KB for each pixel of it, and `pack` also keeps 3 bytes for each tile.
-- A scan with bytes after its last pixel is refused, and so is one that changes while it's being packed or verified. Renaming it or changing its permissions meanwhile may count as a change. If neither its size nor its times change, as with a write through a memory mapping, only `pack` notices, and only in the pixels.
+- A scan with bytes after its last pixel is refused, and so is one that changes while it's being packed or verified. Renaming it or changing its permissions meanwhile may count as a change.
+- `verify` may miss a write that changes neither a scan's size nor its times, such as one through a memory mapping. `pack` notices it, but only in the pixels.
 - An existing output is replaced, unless it's the input. A command whose standard output is one of its inputs is refused too. Output to `-` or a pipe may stop partway, with a nonzero exit code.
 - Ctrl-C leaves no file behind, unless it comes so late that the whole output is saved. A kill or a power cut may leave a hidden temporary file beside the output.
 - A file with parts of two sheets, as from a download that's resumed after a repack, counts as damaged. Sheets in version 1 of the format are still read, but a mix of two of those may not be noticed.

@@ -47,6 +47,21 @@ test "a pack that's refused leaves the scan alone, and writes nothing" with scen
   })
 }
 
+test "a scan that's named as the output by a slip is left alone" with scenarios {
+  command = each("pack scan master", "extract sheet master -z 2")
+  master = specimen(130, 2, 2).ppm()
+  with_scan(specimen(130, 2, 1), () => {
+    write_file("master", master)
+    expect run_command("pack scan sheet") == CommandResult {}
+    expect run_command(command) == needs_force("master")
+    expect contents_of("master") == master
+  })
+}
+
+fn needs_force(output: Str) -> CommandResult {
+  refusal(2, "\"{output}\" already exists; use --force to replace it")
+}
+
 test "whatever fails, the sheet is the old one or the new one" with scenarios {
   with_scan(specimen(66, 2, 1), () => {
     write_file("sheet", "old")

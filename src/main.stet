@@ -36,6 +36,27 @@ claim never uses files except [
 claim before Scan.open(input) { io.is_same_file(input, _) returned false }
 claim before Sheet.open(input) { io.is_same_file(input, _) returned false }
 
+// Without --force, nothing is saved over a file that had anything in it.
+claim before io.save_or_print(output, _) {
+  if output is some(path) { was_forced() or was_found_vacant(path) }
+}
+
+spec fn was_forced() -> Bool {
+  any cli.read<Command>(_, _, _, _, _) returned command {
+    match command {
+      :pack(_, _, settings) => settings.force
+      :extract(_, _, view) => view.force
+      else => false
+    }
+  }
+}
+
+spec fn was_found_vacant(output: Path) -> Bool {
+  any io.stat(path) returned found {
+    path == output and if found is some(stat) { stat.kind is not :file or stat.size <= 0 }
+  }
+}
+
 fn main() -> u8 {
   command = cli.read<Command>("herbarium") catch e { return cli.report(e) }
 

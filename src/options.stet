@@ -19,12 +19,14 @@ pub data Pack {
   tolerance: u8 = 20,       // a pixel further than this from the paper's color isn't paper
   paper_color: Rgb?,        // the paper's color, if the margins aren't mostly paper
   labels: List<Area>,       // treat this area as a label, whatever its colors
+  force: Bool,              // replace the output even if it has something in it
 }
 
 pub data Extract {
   zoom: Size = 0,  // how many times to halve the sheet; 0 is full zoom
   window: Area?,   // the part to write, in the pixels of that zoom
   stats: Bool,     // say how much of the sheet was read
+  force: Bool,     // replace the output even if it has something in it
 }
 
 pub Command is cli.Cli

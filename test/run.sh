@@ -23,6 +23,7 @@ expect_unharmed() {
   cp "$1" input
   expect_exit 2 sh -c "\"\$PROGRAM\" $2"
   expect_text err 'the output would overwrite the input'
+  if grep -F -- --force err; then exit 1; fi
   cmp input "$1"
 }
 
@@ -46,12 +47,50 @@ touch input
 ln input hard_link
 ln -s input soft_link
 for output in input hard_link soft_link '- >> input' '- 1<> input' '/dev/stdout >> input'; do
-  expect_unharmed scan.ppm "pack input $output"
-  expect_unharmed sheet.herb "extract input $output"
+  for force in '' --force; do
+    expect_unharmed scan.ppm "pack $force input $output"
+    expect_unharmed sheet.herb "extract $force input $output"
+  done
 done
 expect_unharmed scan.ppm 'verify sheet.herb input >> input'
 expect_unharmed sheet.herb 'verify input scan.ppm >> input'
 expect_unharmed sheet.herb 'info input >> input'
+
+# Only a file with something in it needs --force, however the output leads there.
+touch kept
+ln kept hard_to_kept
+ln -s kept soft_to_kept
+ln -s "$PWD/soft_to_kept" twice_to_kept
+mkfifo pipe
+for command in 'pack scan.ppm' 'extract sheet.herb'; do
+  "$PROGRAM" $command - > wanted
+  for output in kept hard_to_kept soft_to_kept twice_to_kept; do
+    printf x > "$output"
+    expect_exit 2 "$PROGRAM" $command "$output"
+    expect_text err "\"$output\" already exists; use --force"
+    printf x | cmp - "$output"
+
+    expect_exit 0 "$PROGRAM" $command --force "$output"
+    cmp wanted "$output"
+
+    : > "$output"
+    expect_exit 0 "$PROGRAM" $command "$output"
+    cmp wanted "$output"
+  done
+
+  printf x > kept
+  expect_exit 2 sh -c "\"\$PROGRAM\" $command /dev/stdout >> kept"
+  "$PROGRAM" $command - >> kept
+  printf x | cat - wanted | cmp - kept
+
+  "$PROGRAM" $command /dev/stdout | cmp - wanted
+  expect_exit 0 "$PROGRAM" $command /dev/null
+
+  # The shell opens the pipe too, so that its reader ends even if the command never does so.
+  cmp pipe wanted &
+  expect_exit 0 "$PROGRAM" $command pipe 3> pipe
+  wait $!
+done
 
 expect_exit 1 "$PROGRAM" pack missing.ppm sheet.herb
 expect_text err 'no such file or folder'

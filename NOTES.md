@@ -2,7 +2,6 @@
 
 ## Open questions about the spec
 - **What if the margins aren't paper?** A black backdrop is learned as the paper, with no warning, and a dark plant then gets the paper's limit and still passes `verify`. `--paper-color` avoids that. The alternative is to refuse dark margins unless it's given.
-- **May an output replace another scan?** Here it does, without asking. So `pack *.ppm` in a folder of two scans destroys the second, and `extract sheet.herb scan.ppm` replaces an original with its lossy copy. The alternative is to require a `--force`.
 - **Do sheets come from strangers?** Memory has no cap here. A valid sheet of 200 KB that's 2 million pixels wide takes 800 MB to extract, and a damaged count of labels can cost as much memory as the sheet's size before it's refused. The alternative is to limit the width and the labels.
 
 ## Rules that must always hold
@@ -12,6 +11,7 @@
 4. Looking at a window doesn't read the whole sheet, and no command holds a whole scan in memory.
 5. A damaged sheet is refused. It's never shown as if it were the specimen.
 6. A run that fails never harms my scan, and never leaves half a file under the output's name.
+7. Without `--force`, a file that had something in it when I named it as the output is left exactly as it was.
 
 ## Other rules
 - A pixel is a label's if it clearly differs from the paper and is black, gray, white or blue, or if it's in a rectangle given by `--label`. Sepia ink and red stamps look like plant, so they need `--label`. The plant's and the label's limits are separate, so `--plant-limit 0` alone leaves a blue petal off by 2.
@@ -25,7 +25,8 @@
 - A side can be up to 2^30 pixels. Memory grows with the width, at about 1.5 KB for each pixel of it, and `pack` also keeps 3 bytes for each tile.
 - A scan with bytes after its last pixel is refused, and so is one that changes while it's being packed or verified. Renaming it or changing its permissions meanwhile may count as a change.
 - `verify` may miss a write that changes neither a scan's size nor its times, such as one through a memory mapping. `pack` notices it, but only in the pixels.
-- An existing output is replaced, unless it's the input. A command whose standard output is one of its inputs is refused too. Output to `-` or a pipe may stop partway, with a nonzero exit code.
+- The output is looked at once, before the input is opened, so a file that appears there during the run is replaced. `/dev/stdout` is a link like any other, and needs `--force` if it leads to a file with something in it.
+- A command whose standard output is one of its inputs is refused. Output to `-` or a pipe may stop partway, with a nonzero exit code.
 - Ctrl-C leaves no file behind, unless it comes so late that the whole output is saved. A kill or a power cut may leave a hidden temporary file beside the output.
 - A file with parts of two sheets, as from a download that's resumed after a repack, counts as damaged. Sheets in version 1 of the format are still read, but a mix of two of those may not be noticed.
 - The same scan and options give the same sheet, on any number of cores.

@@ -14,6 +14,8 @@ Stores a giant scan of a pressed plant so that any window can be read at any zoo
 
 Scans and extracts are binary PPM (P6) with 8 bits a channel. An output may be `-`, but an input has to be a file. Zoom 0 is full zoom, and each next one halves the sheet. A window is `X,Y,WIDTH,HEIGHT` in the pixels of its zoom. The exit code is 1 if the work fails, and 2 if the command line is wrong.
 
+`pack` and `extract` refuse an output that's a file with anything in it, or a link to one, unless you pass `--force`. An empty file, `-`, a pipe and a device don't need that. An output that's the input is always refused.
+
 ## Classes and limits
 
 The paper's color is the median of the scan's margins. If those are mostly something else, such as a black backdrop, pass `--paper-color R,G,B`. A pixel *clearly differs* from the paper if its red, green or blue is off by more than 20, or `--tolerance`. A limit is the most that red, green or blue may change, out of 255, and 0 is exact.
@@ -49,6 +51,7 @@ src/proofs/whole.stet defines the whole sheet: each pixel at each zoom, from the
 - **Any window at any zoom is exactly that part of the whole sheet,** with its rows in order and none left out. So a reader gets the pixels that the rules above are about. Reading `--zoom` and `--window`, and saving the rows as a PPM, are only tested.
 - **A sheet that `pack` wrote is never refused as damaged** when it's opened or extracted, and gives back its size, paper, labels and limits.
 - **No header, index record or tile is used unless its checksum is right,** and a tile that doesn't decode exactly to its end is refused. The checksums are tested at run time, on the parts that are read. That they catch flipped, lost and added bytes, and parts of another sheet, is only tested, and a forgery that's well formed in every way is just another sheet.
+- **Without `--force`, no output is saved unless it was first found to be missing, empty or not a regular file.** It's looked at once, so another program could still fill it during the run. The refusal's message and exit code, and that the other outputs are accepted, are only tested.
 - **No sheet can make `extract`, `verify` or `info` panic,** whatever its bytes and its checksums are.
 
 The entropy coder's tables aren't proved. A proved check tries them as the program is built, and stops the build if one is wrong.

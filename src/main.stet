@@ -94,6 +94,7 @@ fn run_pack(input: Path, output: Path?, settings: Pack) {
   claim before io.save_or_print(saved, _) { refuse_to_overwrite(input, saved) returned _ }
 
   refuse_to_overwrite(input, output)
+  if not settings.force { refuse_to_replace(output) }
   scan = Scan.open(input)
   labels = settings.labels.map(label => inside(scan.raster.extent, label, "--label"))
   paper = settings.paper_color?.color else margins.learn_paper(scan)
@@ -106,6 +107,7 @@ fn run_extract(input: Path, output: Path?, view: Extract) {
   claim never panics
 
   refuse_to_overwrite(input, output)
+  if not view.force { refuse_to_replace(output) }
   var packed = Sheet.open(input)
   level = packed.levels.get(view.zoom)
     else fail Misuse { message: "--zoom must be from 0 to {packed.levels.size - 1} for this sheet" }
@@ -145,6 +147,13 @@ fn run_info(input: Path) {
 fn refuse_to_overwrite(input: Path, output: Path?) {
   if io.is_same_file(input, output else "/dev/stdout") {
     fail Misuse { message: "the output would overwrite the input" }
+  }
+}
+
+fn refuse_to_replace(output: Path?) {
+  path = output else return
+  if io.stat(path) is some(stat) and stat.kind is :file and stat.size > 0 {
+    fail Misuse { message: "\"{path.display()}\" already exists; use --force to replace it" }
   }
 }
 

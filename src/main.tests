@@ -65,7 +65,7 @@ fn needs_force(output: Str) -> CommandResult {
 test "whatever fails, the sheet is the old one or the new one" with scenarios {
   with_scan(specimen(66, 2, 1), () => {
     write_file("sheet", "old")
-    check_all_or_nothing("pack scan sheet")
+    check_all_or_nothing("pack scan sheet --force")
   })
 }
 
@@ -133,12 +133,12 @@ test "a scan that changes between any two of pack's reads is refused" with scena
   (width, height) = each((66, 2), (2, 66))
   how = each(Rewrite.ordinary, :time_put_back)
   (before, after) = (specimen(66, 2, 1), Picture.drawn(width, height, (x, _, _) => 100 + x))
-  with_scan(before, () => expect_change_refused("pack scan out", before, after, how))
+  with_scan(before, () => expect_change_refused("pack scan out --force", before, after, how))
 }
 
 test "pack never mixes two scans' pixels, even if the file's times don't change" with scenarios {
   (before, after) = (specks(2, 66, 0), specks(2, 66, 1))
-  with_scan(before, () => expect_change_refused("pack scan out", before, after, :mapped))
+  with_scan(before, () => expect_change_refused("pack scan out --force", before, after, :mapped))
 }
 
 test "a scan that changes between any two of verify's reads is refused" with scenarios {
@@ -189,7 +189,7 @@ test "a signal at any point leaves the whole output or no file at all" with scen
 type Small = Int where 1 <= it <= 150
 
 fn extracted(options: Str, width: Int, height: Int) -> Picture {
-  expect run_command("extract sheet out {options}") == CommandResult {}
+  expect run_command("extract sheet out --force {options}") == CommandResult {}
   ppm = contents_of("out")
   rgb = ppm.strip_prefix("P6\n{width} {height}\n255\n") else panic("the header is wrong")
   expect rgb.size == width * height * 3
@@ -318,7 +318,7 @@ test "damage stops the windows that depend on it, and no others" with scenarios 
 
 fn packed(picture: Picture, options: Str = "") -> List<u8> {
   write_file("scan", picture.ppm())
-  expect run_command("pack scan sheet {options}") == CommandResult {}
+  expect run_command("pack scan sheet --force {options}") == CommandResult {}
   contents_of("sheet")
 }
 
@@ -403,7 +403,7 @@ test "an extract that can't be done says why" with scenarios {
 }
 
 test "a sheet can be extracted while it's being packed again" (is_pack_first: Bool) with scenarios {
-  (repack, view) = ("pack scan sheet --plant-limit 0", "extract sheet out")
+  (repack, view) = ("pack scan sheet --force --plant-limit 0", "extract sheet out")
   with_scan(specimen(66, 2, 1), () => {
     expect run_command("pack scan sheet") == CommandResult {}
     (first, second) = if is_pack_first { (repack, view) } else { (view, repack) }

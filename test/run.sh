@@ -92,7 +92,7 @@ for command in 'pack scan.ppm' 'extract sheet.herb'; do
   wait $!
 done
 
-expect_exit 1 "$PROGRAM" pack missing.ppm sheet.herb
+expect_exit 1 "$PROGRAM" pack missing.ppm new.herb
 expect_text err 'no such file or folder'
 
 expect_exit 2 "$PROGRAM" extract sheet.herb - --window 1,2,3

@@ -258,6 +258,27 @@ test "with no options, a specimen meets the default limits in a fraction of the 
   })
 }
 
+test "a dark leaf on a black backdrop is refused, or keeps its veins if the paper is given"
+    with scenarios {
+  picture = Picture.drawn(512, 512, (x, y, channel) => {
+    depth = min(min(x, 511 - x), min(y, 511 - y))
+    if depth < 16 { return [18, 18, 20][channel] }
+    if depth < 128 { return [228, 218, 192][channel] }
+    if x % 16 == 0 { [38, 34, 22][channel] } else { [27, 24, 12][channel] }
+  })
+
+  with_scan(picture, () => {
+    expect run_command("pack scan sheet") == too_dark("18,18,20")
+    expect run_command("pack scan sheet --paper-color 228,218,192") == CommandResult {}
+    vein = extracted("-w 240,256,1,1", 1, 1)
+    for channel, sample in [38, 34, 22] { expect (vein.at(0, 0, channel) - sample).abs() <= 3 }
+  })
+}
+
+fn too_dark(color: Str) -> CommandResult {
+  refusal(2, "the margins are {color}, too dark to be paper; give its color with --paper-color")
+}
+
 test "a marked label keeps even its grain" with scenarios {
   picture = specimen(200, 70, 4)
   with_scan(picture, () => {

@@ -13,6 +13,7 @@ import ./options { Area, Command, Extract, Pack }
 import ./pack
 import ./ppm { Scan }
 import ./sheet { Sheet }
+import ./tile { Color }
 import ./verify
 
 // A command line that's well formed, but doesn't suit the files that it names.
@@ -54,6 +55,17 @@ spec fn was_forced() -> Bool {
 spec fn was_found_vacant(output: Path) -> Bool {
   any io.stat(path) returned found {
     path == output and if found is some(stat) { stat.kind is not :file or stat.size <= 0 }
+  }
+}
+
+// No sheet is packed against dark paper, unless that color was on the command line.
+claim before pack.pack(_, classifier, _, _) {
+  was_given(classifier.paper) or any sample in classifier.paper { sample >= 100 }
+}
+
+spec fn was_given(paper: Color) -> Bool {
+  any cli.read<Command>(_, _, _, _, _) returned command {
+    command is :pack(_, _, settings) and settings.paper_color?.color == paper
   }
 }
 

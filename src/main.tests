@@ -275,6 +275,29 @@ test "a dark leaf on a black backdrop is refused, or keeps its veins if the pape
   })
 }
 
+test "learned paper is refused just when its red, green and blue are all below 100" with scenarios {
+  color = [each(99, 100), each(99, 100), each(0, 99, 100)]
+  output = each("sheet", "-", "old --force")
+  with_scan(Picture.drawn(2, 2, (_, _, channel) => color[channel]), () => {
+    write_file("old", "old")
+    ended = run_command("pack scan {output}")
+    if color.has(100) {
+      expect ended.exit_code == 0
+    } else {
+      expect ended == too_dark("99,99,{color[2]}")
+      expect all_files() == ["old", "scan"] and contents_of("old") == "old".bytes
+    }
+  })
+}
+
+test "paper that's given is accepted however dark it is, and its sheet opens" with scenarios {
+  picture = Picture.drawn(2, 2, (_, _, _) => 0)
+  with_scan(picture, () => {
+    expect run_command("pack scan sheet --paper-color 0,0,0") == CommandResult {}
+    expect extracted("", 2, 2) == picture
+  })
+}
+
 fn too_dark(color: Str) -> CommandResult {
   refusal(2, "the margins are {color}, too dark to be paper; give its color with --paper-color")
 }

@@ -1,7 +1,6 @@
 # Notes
 
 ## Open questions about the spec
-- **What if the margins aren't paper?** A black backdrop is learned as the paper, with no warning, and a dark plant then gets the paper's limit and still passes `verify`. `--paper-color` avoids that. The alternative is to refuse dark margins unless it's given.
 - **Do sheets come from strangers?** Memory has no cap here. A valid sheet of 200 KB that's 2 million pixels wide takes 800 MB to extract, and a damaged count of labels can cost as much memory as the sheet's size before it's refused. The alternative is to limit the width and the labels.
 
 ## Rules that must always hold
@@ -12,6 +11,7 @@
 5. A damaged sheet is refused. It's never shown as if it were the specimen.
 6. A run that fails never harms my scan, and never leaves half a file under the output's name.
 7. Without `--force`, a file that had something in it when I named it as the output is left exactly as it was.
+8. No sheet is packed against dark paper unless I gave that color myself.
 
 ## Other rules
 - A pixel is a label's if it clearly differs from the paper and is black, gray, white or blue, or if it's in a rectangle given by `--label`. Sepia ink and red stamps look like plant, so they need `--label`. The plant's and the label's limits are separate, so `--plant-limit 0` alone leaves a blue petal off by 2.

@@ -18,7 +18,9 @@ Scans and extracts are binary PPM (P6) with 8 bits a channel. An output may be `
 
 ## Classes and limits
 
-The paper's color is the median of the scan's margins. If those are mostly something else, such as a black backdrop, pass `--paper-color R,G,B`. A pixel *clearly differs* from the paper if its red, green or blue is off by more than 20, or `--tolerance`. A limit is the most that red, green or blue may change, out of 255, and 0 is exact.
+The paper's color is the median of the scan's margins. If its red, green and blue are all below 100, as with a black backdrop, `pack` refuses the scan until you pass `--paper-color R,G,B`, which may be as dark as you like. **A lighter backdrop isn't noticed.** It's taken for the paper, and any part of the plant that's near its color goes coarse, so pass `--paper-color` whenever the margins aren't mostly paper.
+
+A pixel *clearly differs* from the paper if its red, green or blue is off by more than 20, or `--tolerance`. A limit is the most that red, green or blue may change, out of 255, and 0 is exact.
 
 | Class | Its pixels | Default limit |
 |-|-|-|
@@ -52,6 +54,7 @@ src/proofs/whole.stet defines the whole sheet: each pixel at each zoom, from the
 - **A sheet that `pack` wrote is never refused as damaged** when it's opened or extracted, and gives back its size, paper, labels and limits.
 - **No header, index record or tile is used unless its checksum is right,** and a tile that doesn't decode exactly to its end is refused. The checksums are tested at run time, on the parts that are read. That they catch flipped, lost and added bytes, and parts of another sheet, is only tested, and a forgery that's well formed in every way is just another sheet.
 - **Without `--force`, no output is saved unless it was first found to be missing, empty or not a regular file.** It's looked at once, so another program could still fill it during the run. The refusal's message and exit code, and that the other outputs are accepted, are only tested.
+- **No sheet is packed against paper whose red, green and blue are all below 100,** unless `--paper-color` gave that color. That the refusal writes nothing, and that other paper is accepted, are only tested.
 - **No sheet can make `extract`, `verify` or `info` panic,** whatever its bytes and its checksums are.
 
 The entropy coder's tables aren't proved. A proved check tries them as the program is built, and stops the build if one is wrong.

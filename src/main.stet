@@ -9,7 +9,7 @@ import ./extract
 import ./geometry { Extent, Rect }
 import ./info
 import ./margins
-import ./options { Area, Command, Extract, Pack }
+import ./options { Area, Command, Extract, Pack, Rgb }
 import ./pack
 import ./ppm { Scan }
 import ./sheet { Sheet }
@@ -109,9 +109,17 @@ fn run_pack(input: Path, output: Path?, settings: Pack) {
   if not settings.force { refuse_to_replace(output) }
   scan = Scan.open(input)
   labels = settings.labels.map(label => inside(scan.raster.extent, label, "--label"))
-  paper = settings.paper_color?.color else margins.learn_paper(scan)
+  paper = settings.paper_color?.color else paper_from_margins(scan)
   classifier = Classifier { paper, tolerance: settings.tolerance, labels }
   io.save_or_print(output, write => { _ = pack.pack(scan, classifier, settings.limits(), write) })
+}
+
+fn paper_from_margins(scan: Scan) -> Color {
+  learned = Rgb { color: margins.learn_paper(scan) }
+  if margins.could_be_paper(learned.color) { return learned.color }
+  fail Misuse {
+    message: "the margins are {learned}, too dark to be paper; give its color with --paper-color",
+  }
 }
 
 fn run_extract(input: Path, output: Path?, view: Extract) {

@@ -6,6 +6,9 @@ import ./tile { Color, channels }
 // The margins are the shorter side divided by this.
 const margin_divisor = 32
 
+// Margins whose red, green and blue are all below this are taken for a backdrop.
+const darkest_paper = 100
+
 type Histogram = [Int; 256]
 
 // Returns each channel's median, so that a stem, a label or a ruler in the margins doesn't tint it.
@@ -23,6 +26,8 @@ pub fn learn_paper(scan: Scan) -> Color {
 
   [median(histograms[0]), median(histograms[1]), median(histograms[2])]
 }
+
+pub fn could_be_paper(color: Color) -> Bool { color.any(sample => sample >= darkest_paper) }
 
 fn margins(extent: Extent) -> List<Rect> {
   Extent { width, height } = extent

@@ -37,13 +37,14 @@ def crop(path, x, y, width, height):
 
 
 def check_windows(zoom, choose):
-    run("extract", "sheet.herb", "whole.ppm", "-z", str(zoom))
+    run("extract", "sheet.herb", "whole.ppm", "--force", "-z", str(zoom))
     full_width, full_height = -(-WIDTH >> zoom), -(-HEIGHT >> zoom)
     for _ in range(25):
         x, y = choose(full_width), choose(full_height)
         width, height = min(1 + choose(400), full_width - x), min(1 + choose(400), full_height - y)
         window = f"{x},{y},{width},{height}"
-        stats = run("extract", "sheet.herb", "part.ppm", "-z", str(zoom), "-w", window, "--stats")
+        stats = run("extract", "sheet.herb", "part.ppm", "--force",
+                    "-z", str(zoom), "-w", window, "--stats")
         alone, within = crop("part.ppm", 0, 0, width, height), crop("whole.ppm", x, y, width, height)
         assert alone == within, (zoom, window)
         bytes_read, size = map(int, re.findall(r"\d+", stats.replace(",", "")))

@@ -62,6 +62,23 @@ def check_forged_width():
     assert "damaged" in run("extract", "forged.herb", "forged.ppm", exit_code=1)
 
 
+def check_wide_scan():
+    """A scan of 9 MB that's all one row is refused before memory is set aside for its width."""
+    with open("wide.ppm", "wb") as file:
+        file.write(b"P6\n3000000 1\n255\n" + b"x" * 9_000_000)
+    assert "131,072 pixels wide" in run("pack", "wide.ppm", "wide.herb", exit_code=1)
+
+
+def check_damaged_label_count():
+    """One flipped bit counts 64 MB of labels, which aren't read though the file is long enough."""
+    shutil.copy("sheet.herb", "flipped.herb")
+    with open("flipped.herb", "r+b") as file:
+        file.seek(23)
+        file.write(struct.pack("<I", 1 << 22))
+        file.truncate(1 << 27)
+    assert "256 marked labels" in run("info", "flipped.herb", exit_code=1)
+
+
 def check_interruption(command, source, number):
     """A run that's stopped as it writes leaves nothing behind."""
     os.mkdir("stopped")
@@ -87,6 +104,8 @@ run("verify", "sheet.herb", "scan.ppm")
 for zoom in range(9):
     check_windows(zoom, random.Random(zoom).randrange)
 check_forged_width()
+check_wide_scan()
+check_damaged_label_count()
 for number in (signal.SIGINT, signal.SIGTERM, signal.SIGHUP):
     check_interruption("pack", "scan.ppm", number)
     check_interruption("extract", "sheet.herb", number)

@@ -28,6 +28,7 @@ pub fn pack(
   write: fn([u8]) fails io.Error,
 ) -> (Header, ProofOnly<List<u8>>) {
   spec wanted = Header { extent: scan.raster.extent, classifier, limits, stamp: none }
+  proved require wanted.is_within_caps()
   claim if succeeds {
     result.0.stamp is some(stamp) and identical(result.0, Header { ..wanted, stamp })
   }
@@ -64,7 +65,7 @@ fn write_sheet(
   header: Header,
   write: fn([u8]) fails io.Error,
 ) -> ProofOnly<List<u8>> {
-  proved require are_levels(levels, header.extent)
+  proved require are_levels(levels, header.extent) and header.is_within_caps()
   claim every file: Stored {
     if succeeds and identical(file.header, header) and file.bytes == result {
       file.has_header() and whole.is_intact(file)

@@ -18,6 +18,7 @@ pub type Scan {
   pub readonly raster: Raster,
   when_opened: unix.Metadata,
 }
+  claim @raster.extent.width <= 131_072
 
 pub fn Scan.open(path: Path) -> Scan {
   file = io.open(path)

@@ -89,6 +89,7 @@ pub type Writer {
 
 // Also returns the file's first bytes.
 pub fn Writer.start(header: Header) -> (Writer, List<u8>) {
+  proved require header.is_within_caps()
   claim result.0.levels == header.extent.all_levels() and result.0.position == result.1.size
   claim result.0.added == [] and result.0.stamp == header.stamp
   claim every stored: Stored {
@@ -219,6 +220,7 @@ pub type Sheet {
 }
   claim @levels == @header.extent.all_levels() and @levels.size <= geometry.max_levels
   claim @index_start >= 0 and @index_start + index_bytes(@levels) == @size
+  claim @header.is_within_caps()
   claim every method { @is_same_as(old self) }
 
 pub fn Sheet.open(path: Path) -> Sheet {
@@ -233,6 +235,9 @@ pub fn Sheet.open(path: Path) -> Sheet {
     }
   }
 
+  // Whatever the header says, no read is larger than a header with 256 labels.
+  claim before io.File.read_exact(_, _, wanted) { wanted <= 4131 }
+  claim never uses files except [io.open, io.File.size, io.File.read_exact]
   claim never panics
 
   file = io.open(path)

@@ -79,7 +79,14 @@ spec fn spells(bytes: [u8], header: Header) -> Bool {
     and every i, label in labels { spells_label(bytes, i, label) }
 }
 
-// Whether the file starts with the header that it's read by, and has room for that header's index.
+// The caps that README.md gives. They're apart from the code's constants, so that one slip can't
+// change both.
+pub spec fn Header.is_within_caps(self) -> Bool {
+  @extent.width <= 131_072 and @classifier.labels.size <= 256
+}
+
+// Whether the file starts with the header that it's read by, which is within the caps, and has room
+// for that header's index.
 pub spec fn Stored.has_header(self) -> Bool {
   opaque
 
@@ -87,7 +94,10 @@ pub spec fn Stored.has_header(self) -> Bool {
     + @header.classifier.labels.size * label_size
     + stamp_size(@header.version())
     + checksum_size
-  size <= @index_start() and @is_sealed_with(0, size, none) and spells(@body(0, size), @header)
+  @header.is_within_caps()
+    and size <= @index_start()
+    and @is_sealed_with(0, size, none)
+    and spells(@body(0, size), @header)
 }
 
 spec fn Stored.record(self, level: Int, row: Int) -> [u8] {

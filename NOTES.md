@@ -1,7 +1,7 @@
 # Notes
 
 ## Open questions about the spec
-- **Do sheets come from strangers?** Memory has no cap here. A valid sheet of 200 KB that's 2 million pixels wide takes 800 MB to extract, and a damaged count of labels can cost as much memory as the sheet's size before it's refused. The alternative is to limit the width and the labels.
+None.
 
 ## Rules that must always hold
 1. At full zoom, no pixel is further from my scan than the limit for its class.
@@ -12,6 +12,7 @@
 6. A run that fails never harms my scan, and never leaves half a file under the output's name.
 7. Without `--force`, a file that had something in it when I named it as the output is left exactly as it was.
 8. No sheet is packed against dark paper unless I gave that color myself.
+9. A file that's too wide, or counts too many labels, is refused before memory is spent on it.
 
 ## Other rules
 - A pixel is a label's if it clearly differs from the paper and is black, gray, white or blue, or if it's in a rectangle given by `--label`. Sepia ink and red stamps look like plant, so they need `--label`. The plant's and the label's limits are separate, so `--plant-limit 0` alone leaves a blue petal off by 2.
@@ -22,7 +23,8 @@
 - Zoomed out, pixels are classed and limited against the halved scan. Limits there are at most 6 at zoom 1, 3 at zoom 2, 1 at zoom 3, and 0 beyond.
 - The furthest zoom is the first at which the sheet fits in 64 by 64 pixels. A zoom beyond it is refused.
 - A window or a `--label` that reaches outside the picture is refused, not trimmed.
-- A side can be up to 2^30 pixels. Memory grows with the width, at about 1.5 KB for each pixel of it, and `pack` also keeps 3 bytes for each tile.
+- A sheet's width and count of labels are judged before its header's checksum, so those two refusals say that it may be damaged instead.
+- The height can be up to 2^30 pixels. Memory grows with the width, at about 1.5 KB for each pixel of it, and `pack` also keeps 3 bytes for each tile.
 - A scan with bytes after its last pixel is refused, and so is one that changes while it's being packed or verified. Renaming it or changing its permissions meanwhile may count as a change.
 - `verify` may miss a write that changes neither a scan's size nor its times, such as one through a memory mapping. `pack` notices it, but only in the pixels.
 - The output is looked at once, before the input is opened, so a file that appears there during the run is replaced. `/dev/stdout` is a link like any other, and needs `--force` if it leads to a file with something in it.

@@ -16,6 +16,8 @@ Scans and extracts are binary PPM (P6) with 8 bits a channel. An output may be `
 
 `pack` and `extract` refuse an output that's a file with anything in it, or a link to one, unless you pass `--force`. An empty file, `-`, a pipe and a device don't need that. An output that's the input is always refused.
 
+To cap the memory, a scan or a sheet is at most 131,072 pixels wide, and a sheet has at most 256 marked labels. Older sheets that are past those caps are refused too.
+
 ## Classes and limits
 
 The paper's color is the median of the scan's margins. If its red, green and blue are all below 100, as with a black backdrop, `pack` refuses the scan until you pass `--paper-color R,G,B`, which may be as dark as you like. **A lighter backdrop isn't noticed.** It's taken for the paper, and any part of the plant that's near its color goes coarse, so pass `--paper-color` whenever the margins aren't mostly paper.
@@ -55,6 +57,7 @@ src/proofs/whole.stet defines the whole sheet: each pixel at each zoom, from the
 - **No header, index record or tile is used unless its checksum is right,** and a tile that doesn't decode exactly to its end is refused. The checksums are tested at run time, on the parts that are read. That they catch flipped, lost and added bytes, and parts of another sheet, is only tested, and a forgery that's well formed in every way is just another sheet.
 - **Without `--force`, no output is saved unless it was first found to be missing, empty or not a regular file.** It's looked at once, so another program could still fill it during the run. The refusal's message and exit code, and that the other outputs are accepted, are only tested.
 - **No sheet is packed against paper whose red, green and blue are all below 100,** unless `--paper-color` gave that color. That the refusal writes nothing, and that other paper is accepted, are only tested.
+- **No scan or sheet is accepted if it's too wide or has too many labels,** and no read made to open a sheet is over 4,131 bytes, whatever its header says. That a scan is refused from its header alone, the messages and the memory that's used are only tested.
 - **No sheet can make `extract`, `verify` or `info` panic,** whatever its bytes and its checksums are.
 
 The entropy coder's tables aren't proved. A proved check tries them as the program is built, and stops the build if one is wrong.

@@ -10,12 +10,14 @@ pub data Contents { paper: Bool = false, plant: Bool = false, label: Bool = fals
 
 pub data Limits { paper: Limit, plant: Limit, label: Limit }
 
+pub const max_labels = 256
+
 pub data Classifier {
   paper: Color,
   // A pixel clearly differs from the paper if some channel is off by more than this.
   tolerance: u8,
   labels: List<Rect> = [],  // Every pixel in these is a label's, whatever its color.
-}
+} where labels.size <= max_labels
 
 // Dried plants are green, yellow, red or brown. Ink and label stock are neutral or blue, which
 // means that neither red nor green is more than this above blue.

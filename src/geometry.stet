@@ -9,6 +9,9 @@ pub const tile_side = 64
 pub const max_side = 1 << 30
 pub const max_levels = 25
 
+// A strip is as wide as its picture, so this caps a command's memory.
+pub const max_width = 131_072
+
 pub type Side = Int where 1 <= it <= max_side
 pub type Coordinate = Int where 0 <= it < max_side
 

@@ -107,6 +107,10 @@ fn run_pack(input: Path, output: Path?, settings: Pack) {
 
   refuse_to_overwrite(input, output)
   if not settings.force { refuse_to_replace(output) }
+  if settings.labels.size > classes.max_labels {
+    fail Misuse { message: "a sheet can have at most {classes.max_labels} marked labels" }
+  }
+
   scan = Scan.open(input)
   labels = settings.labels.map(label => inside(scan.raster.extent, label, "--label"))
   paper = settings.paper_color?.color else paper_from_margins(scan)

@@ -434,6 +434,41 @@ test "a malformed tile is refused even under a good checksum" (size: u8, seed: u
   })
 }
 
+test "every command refuses a file that's past a cap, and writes nothing" with scenarios {
+  with_scan(specks(2, 2, 0), () => {
+    expect run_command("pack scan sheet") == CommandResult {}
+    write_file("huge", "P6\n131073 1\n255\nxxx")
+    for command in ["pack huge out", "pack huge -", "verify sheet huge"] {
+      expect run_command(command) == refusal(1, "the scan is more than 131,072 pixels wide")
+    }
+
+    (at, number, problem) = each(
+      (8, 131_073, "is more than 131,072 pixels wide"),
+      (23, 257, "has more than 256 marked labels"),
+    )
+
+    var bytes = contents_of("sheet")
+    bytes.store_le32(at, u32(number))
+    write_file("huge", bytes)
+    for command in ["extract huge out", "verify huge scan", "info huge"] {
+      expect run_command(command) == refusal(1, "the sheet {problem}, or its header is damaged")
+    }
+
+    expect all_files() == ["huge", "scan", "sheet"]
+  })
+}
+
+test "pack takes 256 marked labels, and no more" with scenarios {
+  label = " --label 0,0,1,1"
+  with_scan(specks(2, 2, 0), () => {
+    expect run_command("pack scan sheet{label.repeat(257)}")
+      == refusal(2, "a sheet can have at most 256 marked labels")
+    expect all_files() == ["scan"]
+    expect run_command("pack scan sheet{label.repeat(256)}") == CommandResult {}
+    expect run_command("info sheet").stdout.count("marked label") == 256
+  })
+}
+
 test "an extract that can't be done says why" with scenarios {
   with_scan(specimen(100, 10, 1), () => {
     expect run_command("pack scan sheet") == CommandResult {}

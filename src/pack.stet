@@ -28,7 +28,6 @@ pub fn pack(
   write: fn([u8]) fails io.Error,
 ) -> (Header, ProofOnly<List<u8>>) {
   spec wanted = Header { extent: scan.raster.extent, classifier, limits, stamp: none }
-  proved require wanted.is_within_caps()
   claim if succeeds {
     result.0.stamp is some(stamp) and identical(result.0, Header { ..wanted, stamp })
   }

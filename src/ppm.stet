@@ -2,12 +2,13 @@
 import file_details
 import io
 import unix
-import ./geometry { Extent, Side }
+import ./geometry { Extent, Side, max_side, max_width }
 import ./raster { Raster }
 
 pub table Problem | message: LogLine {
   not_ppm         | "the scan isn't a binary PPM (P6) file"
-  bad_size        | "the scan's width and height must be from 1 to 1,073,741,824"
+  bad_size        | "the scan's width must be 1 to 131,072, and its height 1 to 1,073,741,824"
+  too_wide        | "the scan is more than 131,072 pixels wide"
   not_8_bit       | "the scan must have 8 bits a channel (a maximum value of 255)"
   cut_short       | "the scan is cut short"
   extra_bytes     | "the scan has more bytes than its width and height call for"
@@ -46,20 +47,20 @@ pub fn header(width: Side, height: Side) -> Text { "P6\n{width} {height}\n255\n"
 fn read_header(edit reader: io.Reader) -> Extent {
   if reader.fill(2) < 2 or not reader.buffered().starts_with("P6") { fail Problem.not_ppm }
   reader.skip(2)
-  width = Side.of(read_number(edit reader)) else fail Problem.bad_size
+  width = Side.of(read_number(edit reader, max_width, :too_wide)) else fail Problem.bad_size
   height = Side.of(read_number(edit reader)) else fail Problem.bad_size
   if read_number(edit reader) != 255 { fail Problem.not_8_bit }
   Extent { width, height }
 }
 
 // Reads any spaces, a number, and exactly one space after it, since the pixels may come next.
-fn read_number(edit reader: io.Reader) -> Int {
+fn read_number(edit reader: io.Reader, most: Side = max_side, if_more: Problem = :bad_size) -> Int {
   var byte = read_byte(edit reader), number = 0
   while is_space(byte) { byte = read_byte(edit reader) }
   while not is_space(byte) {
     digit = byte.to_digit(10) else fail Problem.not_ppm
     number = 10 * number + digit
-    if number > geometry.max_side { fail Problem.bad_size }
+    if number > most { fail if_more }
     byte = read_byte(edit reader)
   }
 

@@ -32,8 +32,13 @@ test "what isn't a whole 8-bit PPM is refused" {
     each("P6 0 1 255 ", "P6 1 0 255 ", "P6 1 99999999999999999999 255 ")
   ) fails Problem.bad_size
   expect opened("P6 1 1 65535 aabbcc") fails Problem.not_8_bit
-  expect opened(each("P6 1 1 #", "P6 1073741824 1073741824 255 ab")) fails Problem.cut_short
+  expect opened(each("P6 1 1 #", "P6 131072 1073741824 255 ab")) fails Problem.cut_short
   expect opened("P6 1 1 255\r\nabc") fails Problem.extra_bytes
+}
+
+test "a scan that's too wide is refused as that, however wide or short it is" {
+  width = each("131073", "1073741824", "1073741825", "99999999999999999999")
+  expect opened("P6 {width} {each(1, 1_073_741_824)} 255 ab") fails Problem.too_wide
 }
 
 test "a scan that shrinks or grows after it was opened is refused" {

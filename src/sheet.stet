@@ -15,7 +15,8 @@
 // so that sound bytes in the wrong place are caught too. For a tile or a record, the offset is
 // XORed with the stamp, which catches sound bytes from another sheet.
 //
-// That's version 2. Version 1 is the same without a stamp.
+// That's version 2. Version 1 is the same without a stamp. In both, the width is at most 131,072,
+// and the count of labels at most 256.
 import crc
 import cursor
 import io
@@ -38,6 +39,8 @@ pub table Problem | message: LogLine {
   not_a_sheet     | "this isn't a packed sheet"
   unknown_version | "the sheet's format is a version that this program doesn't know"
   damaged         | "the sheet is damaged or cut short"
+  too_wide        | "the sheet is more than 131,072 pixels wide, or its header is damaged"
+  too_many_labels | "the sheet has more than 256 marked labels, or its header is damaged"
 }
 
 pub data Header { extent: Extent, classifier: Classifier, limits: Limits, stamp: u32? }
@@ -247,11 +250,17 @@ pub fn Sheet.open(path: Path) -> Sheet {
   version_byte = fixed.get(magic.size) else fail Problem.damaged
   version = Version.of(version_byte) else fail Problem.unknown_version
 
+  // The caps come before the checksum, which is past the labels, so damage can trip them too.
+  width = fixed.le32(magic.size + 1) else fail Problem.damaged
+  if width > geometry.max_width { fail Problem.too_wide }
   label_count = fixed.le32(fixed_header_size - 4) else fail Problem.damaged
+  if label_count > classes.max_labels { fail Problem.too_many_labels }
+
   header_size =
     fixed_header_size + Int(label_count) * label_size + stamp_size(version) + checksum_size
   if header_size > size { fail Problem.damaged }
   bytes = file.read_exact(0, header_size) else fail Problem.damaged
+  if not bytes.starts_with(fixed) { fail file.error(:changed) }
   header = decode_header(checked(bytes, 0, none), version) catch cursor.Error(_) {
     fail Problem.damaged
   }

@@ -46,19 +46,25 @@ test "a sheet gives back its header and its tiles, together or alone" {
   expect all_tiles(written()) == tiles
 }
 
+// How a damaged sheet is refused, if its first 8 bytes are sound.
+fn problem_with(damaged: [u8]) -> Problem {
+  if damaged.le32(8) is some(width) and width > 131_072 { return :too_wide }
+  if damaged.le32(23) is some(labels) and labels > 256 { :too_many_labels } else { :damaged }
+}
+
 test "a flipped bit anywhere is caught" {
   for at in 0..written().size {
-    expected: Problem = if at < 7 {
-      :not_a_sheet
-    } else if at == 7 {
-      :unknown_version
-    } else {
-      :damaged
-    }
-
     for bit in 0..8 {
       var bytes = written()
       bytes[at] ^= u8(1) << bit
+      expected: Problem = if at < 7 {
+        :not_a_sheet
+      } else if at == 7 {
+        :unknown_version
+      } else {
+        problem_with(bytes)
+      }
+
       expect all_tiles(bytes) fails Problem(problem) and problem == expected
     }
   }
@@ -68,9 +74,32 @@ test "a sheet that's cut short anywhere, or has lost or gained a byte, is refuse
   bytes = written()
   for at in 8..bytes.size {
     expect all_tiles(bytes[..at]) fails Problem.damaged
-    expect all_tiles(bytes[..at] + bytes[at + 1..]) fails Problem.damaged
-    expect all_tiles(bytes[..at + 1] + bytes[at..]) fails Problem.damaged
+    for shifted in [bytes[..at] + bytes[at + 1..], bytes[..at + 1] + bytes[at..]] {
+      expect all_tiles(shifted) fails Problem(problem) and problem == problem_with(shifted)
+    }
   }
+}
+
+// A header with a good checksum, and room for its index. A Header can't hold too many labels.
+fn sized(version: Version, width: Side, label_count: Size) -> List<u8> {
+  sample = written()
+  var bytes = copy sample[..27]
+  bytes[7] = version
+  bytes.store_le32(8, u32(width))
+  bytes.store_le32(23, u32(label_count))
+  for _ in 0..label_count { bytes.extend(sample[27..43]) }
+  if version == 2 { bytes.put_le32(1) }
+  bytes.put_le32(checksum(bytes, 0, none))
+  bytes + List.filled(index_size(Extent { ..header.extent, width }.levels()), u8(0))
+}
+
+test "a sheet of either version opens at the caps, and its first bytes refuse it past them" {
+  version: Version = each(1, 2)
+  expect opened(sized(version, 131_072, 256)) succeeds
+
+  (wide, marked) = (sized(version, 131_073, 1), sized(version, 100, 257))
+  for bytes in [wide[..], wide[..27]] { expect opened(bytes) fails Problem.too_wide }
+  for bytes in [marked[..], marked[..27]] { expect opened(bytes) fails Problem.too_many_labels }
 }
 
 // Changes a byte, and mends the checksum of the part from `start` to `end` that it's in.
@@ -88,8 +117,10 @@ test "impossible numbers are refused even under a good checksum" {
   expect all_tiles(forged(16, 9, 0, 51)) succeeds
   expect all_tiles(forged(end - 7, 7, end - 15, end)) succeeds
 
-  // In the header: a width of 0, a width past the largest, and a height that the file can't hold.
-  for (at, byte) in [(8, 0), (11, 255), (15, 63)] {
+  // In the header: a width past the largest, a width of 0, a height that the file can't hold, and
+  // one past the largest.
+  expect all_tiles(forged(11, 255, 0, 51)) fails Problem.too_wide
+  for (at, byte) in [(8, 0), (15, 63), (15, 255)] {
     expect all_tiles(forged(at, u8(byte), 0, 51)) fails Problem.damaged
   }
 

@@ -51,15 +51,15 @@ def check_windows(zoom, choose):
         assert bytes_read < size / 25, (zoom, window, stats)
 
 
-def check_forged_width():
+def check_forged_width(width, message):
     """A header that lies about the width is refused before memory is set aside for that width."""
     shutil.copy("sheet.herb", "forged.herb")
     with open("forged.herb", "r+b") as file:
         header = bytearray(file.read(31))
-        struct.pack_into("<II", header, 8, 1 << 19, 1)
+        struct.pack_into("<II", header, 8, width, 1)
         file.seek(0)
         file.write(header + struct.pack("<I", zlib.crc32(header)))
-    assert "damaged" in run("extract", "forged.herb", "forged.ppm", exit_code=1)
+    assert message in run("extract", "forged.herb", "forged.ppm", exit_code=1)
 
 
 def check_wide_scan():
@@ -103,7 +103,8 @@ assert os.path.getsize("sheet.herb") < SCAN_BYTES / 14
 run("verify", "sheet.herb", "scan.ppm")
 for zoom in range(9):
     check_windows(zoom, random.Random(zoom).randrange)
-check_forged_width()
+check_forged_width(1 << 17, "damaged or cut short")
+check_forged_width(1 << 19, "131,072 pixels wide, or its header is damaged")
 check_wide_scan()
 check_damaged_label_count()
 for number in (signal.SIGINT, signal.SIGTERM, signal.SIGHUP):

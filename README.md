@@ -43,7 +43,7 @@ These are made-up sheets, on four cores with the files in the page cache. Real s
 | 7,000 x 10,000 | 210 MB | 13 MB | 0.3 s | 0.1 s | 15 MB |
 | 28,000 x 40,000 | 3.4 GB | 180 MB | 5.3 s | 1.2 s | 42 MB |
 
-A 1920 by 1080 window of the larger one reads 1.3 MB, and takes 20 ms.
+A 1920 by 1080 window of the larger one reads 1.3 MB, and takes 20 ms. At the widest, a scan of pure noise takes about 200 MB.
 
 ## What's proved
 

@@ -17,14 +17,14 @@ PROGRAM = os.environ["PROGRAM"]
 os.environ["STET_CORES"] = "4"  # Each core holds a strip, so the memory check needs a fixed count.
 
 
-def run(*arguments, exit_code=0):
-    """Runs a command, checks that it stays far below the scan's size, and returns its messages."""
+def run(*arguments, exit_code=0, max_memory=SCAN_BYTES / 4):
+    """Runs a command, checks its exit code and its peak memory, and returns its messages."""
     process = subprocess.Popen([PROGRAM, *arguments], stderr=subprocess.PIPE, text=True)
     messages = process.stderr.read()
     _, status, usage = os.wait4(process.pid, 0)
     assert os.waitstatus_to_exitcode(status) == exit_code, (arguments, messages)
     peak = usage.ru_maxrss * (1 if sys.platform == "darwin" else 1024)
-    assert peak < SCAN_BYTES / 4, (arguments, peak)
+    assert peak < max_memory, (arguments, peak)
     return messages
 
 
@@ -79,6 +79,19 @@ def check_damaged_label_count():
     assert "256 marked labels" in run("info", "flipped.herb", exit_code=1)
 
 
+def check_at_the_caps():
+    """The widest scan, all noise and with every label, takes the memory that README.md gives."""
+    width, height = 131_072, 256
+    with open("widest.ppm", "wb") as file:
+        file.write(f"P6\n{width} {height}\n255\n".encode())
+        for row in range(height):
+            file.write(random.Random(row).randbytes(width * 3))
+    labels = [f"--label={512 * i},0,9,9" for i in range(256)]
+    run("pack", "widest.ppm", "widest.herb", *labels, max_memory=250e6)
+    run("extract", "widest.herb", "/dev/null", max_memory=250e6)
+    run("verify", "widest.herb", "widest.ppm", max_memory=250e6)
+
+
 def check_interruption(command, source, number):
     """A run that's stopped as it writes leaves nothing behind."""
     os.mkdir("stopped")
@@ -107,6 +120,7 @@ check_forged_width(1 << 17, "damaged or cut short")
 check_forged_width(1 << 19, "131,072 pixels wide, or its header is damaged")
 check_wide_scan()
 check_damaged_label_count()
+check_at_the_caps()
 for number in (signal.SIGINT, signal.SIGTERM, signal.SIGHUP):
     check_interruption("pack", "scan.ppm", number)
     check_interruption("extract", "sheet.herb", number)

@@ -260,6 +260,8 @@ pub fn Sheet.open(path: Path) -> Sheet {
     fixed_header_size + Int(label_count) * label_size + stamp_size(version) + checksum_size
   if header_size > size { fail Problem.damaged }
   bytes = file.read_exact(0, header_size) else fail Problem.damaged
+
+  // A file that changed between the two reads could otherwise get past the caps.
   if not bytes.starts_with(fixed) { fail file.error(:changed) }
   header = decode_header(checked(bytes, 0, none), version) catch cursor.Error(_) {
     fail Problem.damaged

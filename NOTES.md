@@ -12,18 +12,21 @@ None.
 6. A run that fails never harms my scan, and never leaves half a file under the output's name.
 7. Without `--force`, a file that had something in it when I named it as the output is left exactly as it was.
 8. No sheet is packed against dark paper unless I gave that color myself.
-9. A file that's too wide, or counts too many labels, is refused before memory is spent on it.
+9. A file that's too wide, counts too many labels or plant areas, or has too wide a fringe, is refused before memory is spent on it.
+10. Paper within the fringe's distance of solid plant is never further from my scan than the plant's limit, in any direction and at any zoom.
+11. Asking for a fringe never loosens any pixel's limit.
 
 ## Other rules
-- A pixel is a label's if it clearly differs from the paper and is black, gray, white or blue, or if it's in a rectangle given by `--label`. Sepia ink and red stamps look like plant, so they need `--label`. The plant's and the label's limits are separate, so `--plant-limit 0` alone leaves a blue petal off by 2.
-- The default tolerance is 20. A fainter hair gets the paper's limit, so one within 12 of the paper can vanish.
+- A pixel in a `--label` area is a label's, and any other in a `--plant` area is a plant's. Elsewhere it's a label's if it clearly differs from the paper and is black, gray, white or blue. Sepia ink and red stamps look like plant, so they need `--label`. The plant's and the label's limits are separate, so `--plant-limit 0` alone leaves a blue petal off by 2, unless it's marked by `--plant`.
+- The default tolerance is 20. Outside the fringe and the marked areas, a fainter hair gets the paper's limit, so one within 12 of the paper can vanish.
+- A pixel is solid if it's in a 3 by 3 square of plant pixels. Paper is fringe if a solid pixel is at most `--fringe` columns and rows away, and then takes the stricter of the plant's and the paper's limits. A tile with any fringe isn't blank, and `info` counts it as a plant tile unless it has label too.
 - Scans are binary PPM with 8 bits a channel. TIFF has to be converted first, and a 16-bit scan is refused, not rounded.
 - The command doesn't use the network. It reads only the byte ranges that a window needs, from a local or mounted file.
 - The margins are a band along all four edges, as deep as 1/32 of the shorter side, rounded up.
-- Zoomed out, pixels are classed and limited against the halved scan. Limits there are at most 6 at zoom 1, 3 at zoom 2, 1 at zoom 3, and 0 beyond.
+- Zoomed out, pixels are classed and limited against the halved scan. Limits there are at most 6 at zoom 1, 3 at zoom 2, 1 at zoom 3, and 0 beyond. A marked area covers each pixel that's made from any of it, and paper is fringe if it's made from any pixel within the distance of a solid one.
 - The furthest zoom is the first at which the sheet fits in 64 by 64 pixels. A zoom beyond it is refused.
-- A window or a `--label` that reaches outside the picture is refused, not trimmed.
-- A sheet's width and count of labels are judged before its header's checksum, so those two refusals say that it may be damaged instead.
+- A window, a `--label` or a `--plant` that reaches outside the picture is refused, not trimmed.
+- A sheet's width, fringe and counts of marked areas are judged before its header's checksum, so those refusals say that it may be damaged instead.
 - The height can be up to 2^30 pixels. Memory grows with the width, at about 1.5 KB for each pixel of it, and `pack` also keeps 3 bytes for each tile.
 - A scan with bytes after its last pixel is refused, and so is one that changes while it's being packed or verified. Renaming it or changing its permissions meanwhile may count as a change.
 - `verify` may miss a write that changes neither a scan's size nor its times, such as one through a memory mapping. `pack` notices it, but only in the pixels.

@@ -11,13 +11,15 @@ pub data Contents { paper: Bool = false, plant: Bool = false, label: Bool = fals
 pub data Limits { paper: Limit, plant: Limit, label: Limit }
 
 pub const max_labels = 256
+pub const max_plants = 256
 
 pub data Classifier {
   paper: Color,
   // A pixel clearly differs from the paper if some channel is off by more than this.
   tolerance: u8,
   labels: List<Rect> = [],  // Every pixel in these is a label's, whatever its color.
-} where labels.size <= max_labels
+  plants: List<Rect> = [],  // Every other pixel in these is a plant's.
+} where labels.size <= max_labels and plants.size <= max_plants
 
 // Dried plants are green, yellow, red or brown. Ink and label stock are neutral or blue, which
 // means that neither red nor green is more than this above blue.
@@ -52,6 +54,7 @@ pub spec fn Classifier.class_at(self, level: Int, color: Color, x: Int, y: Int) 
   opaque
 
   if any label in @labels { label.reaches(level, x, y) } { return :label }
+  if any plant in @plants { plant.reaches(level, x, y) } { return :plant }
   if every channel in 0..3 { (Int(color[channel]) - @paper[channel]).abs() <= @tolerance } {
     return :paper
   }
@@ -62,6 +65,7 @@ pub spec fn Classifier.class_at(self, level: Int, color: Color, x: Int, y: Int) 
 
 pub fn Classifier.class_of(self, color: Color, x: Int, y: Int) -> Class {
   if @labels.any(label => label.has(x, y)) { return :label }
+  if @plants.any(plant => plant.has(x, y)) { return :plant }
   class_by_color(color, @paper, @tolerance)
 }
 
@@ -87,8 +91,33 @@ pub fn Classifier.contents(self, pixels: Tile, place: Rect) -> Contents {
   }
 
   if @labels.any(label => label.contains(place)) { return Contents { label: true } }
+  if @plants.any(plant => plant.overlaps(place)) {
+    return @within(place).contents_by_pixel(pixels, place)
+  }
+
   by_color = contents_by_color(pixels, @paper, @tolerance)
   Contents { ..by_color, label: by_color.label or @labels.any(label => label.overlaps(place)) }
+}
+
+// Leaves out the marked areas that miss `place`, so that its pixels are quicker to class.
+pub fn Classifier.within(self, place: Rect) -> Classifier {
+  Classifier {
+    ..self,
+    labels: @labels.filter(label => label.overlaps(place)),
+    plants: @plants.filter(plant => plant.overlaps(place)),
+  }
+}
+
+// This is slower than going by color, which would take a marked blue petal for a label.
+fn Classifier.contents_by_pixel(self, pixels: Tile, place: Rect) -> Contents {
+  var seen = Contents {}
+  for y in 0..pixels.height {
+    for x in 0..pixels.width {
+      seen.add(@class_of(pixels.pixel(x, y), place.x + x, place.y + y))
+    }
+  }
+
+  seen
 }
 
 simd fn contents_by_color(pixels: Tile, paper: Color, tolerance: u8) -> Contents {
@@ -130,7 +159,11 @@ pub fn Classifier.at_level(self, level: Size) -> Classifier {
     }
   }
 
-  Classifier { ..self, labels: @labels.map(label => label.at_level(level)) }
+  Classifier {
+    ..self,
+    labels: @labels.map(label => label.at_level(level)),
+    plants: @plants.map(plant => plant.at_level(level)),
+  }
 }
 
 // Paper is 1, plant is 2 and label is 4.
@@ -145,6 +178,14 @@ pub fn Contents.has(self, class: Class) -> Bool {
     :paper => @paper
     :plant => @plant
     :label => @label
+  }
+}
+
+pub fn Contents.add(edit self, class: Class) {
+  match class {
+    :paper => @paper = true
+    :plant => @plant = true
+    :label => @label = true
   }
 }
 

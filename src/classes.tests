@@ -58,6 +58,25 @@ test "a marked label counts in every tile that it touches, at every level" {
   expect marked.at_level(2).labels == [Rect { x: 15, y: 0, width: 17, height: 16 }]
 }
 
+test "a marked plant area takes any color, but gives way to a marked label" {
+  area = Rect { x: 3, y: 0, width: 6, height: 1 }
+  marked = Classifier { ..by_color, plants: [area], labels: [Rect { ..area, x: 7, width: 1 }] }
+  color: Color = each(cream, [30, 40, 140], [80, 100, 50])
+  expect marked.class_of(color, each(3, 6, 8), 0) == :plant
+  expect marked.class_of(color, 7, 0) == :label
+  expect marked.class_of(color, each(2, 9), 0) == by_color.class_of(color, 0, 0)
+  expect [0, 1, 2].map(x => marked.at_level(2).class_of(color, x, 0)) == [:plant, :label, :plant]
+}
+
+test "a blue petal leaves no label in its tile once all of it is marked as plant" {
+  var pixels = blank(64, 64)
+  for x in 0..2 { pixels.planes[2][x] = 255 }
+  width: geometry.Side = each(1, 2)
+  marked = Classifier { ..by_color, plants: [Rect { x: 64, y: 128, width, height: 1 }] }
+  expect marked.contents(pixels, Rect { x: 64, y: 128, width: 64, height: 64 })
+    == Contents { paper: true, plant: true, label: width == 1 }
+}
+
 test "a tile takes its strictest limit, whichever class has it" {
   limits = Limits { paper: 24, plant: 0, label: 5 }
   expect limits.of_tile(Contents { paper: true, label: true }, 0) == 5

@@ -12,6 +12,10 @@ pub data Limits { paper: Limit, plant: Limit, label: Limit }
 
 pub const max_labels = 256
 pub const max_plants = 256
+pub const max_fringe = 256
+
+// A distance in the scan's pixels. With 0 there's no fringe.
+pub type Fringe = Int where 0 <= it <= max_fringe
 
 pub data Classifier {
   paper: Color,
@@ -19,6 +23,7 @@ pub data Classifier {
   tolerance: u8,
   labels: List<Rect> = [],  // Every pixel in these is a label's, whatever its color.
   plants: List<Rect> = [],  // Every other pixel in these is a plant's.
+  fringe: Fringe = 0,
 } where labels.size <= max_labels and plants.size <= max_plants
 
 // Dried plants are green, yellow, red or brown. Ink and label stock are neutral or blue, which

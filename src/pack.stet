@@ -27,7 +27,7 @@ pub fn pack(
   limits: Limits,
   write: fn([u8]) fails io.Error,
 ) -> (Header, ProofOnly<List<u8>>) {
-  spec wanted = Header { extent: scan.raster.extent, classifier, limits, stamp: none }
+  spec wanted = Header { extent: scan.raster.extent, classifier, limits, stamp: 0 }
   claim if succeeds {
     result.0.stamp is some(stamp) and identical(result.0, Header { ..wanted, stamp })
   }

@@ -15,14 +15,17 @@
 // so that sound bytes in the wrong place are caught too. For a tile or a record, the offset is
 // XORed with the stamp, which catches sound bytes from another sheet.
 //
-// That's version 2. Version 1 is the same without a stamp. In both, the width is at most 131,072,
-// and the count of labels at most 256.
+// That's version 2. Version 1 is the same without a stamp. Version 4 is only for a sheet with
+// marked plant areas or a fringe. It has a count of those areas (4) and the fringe's distance (4)
+// after the count of labels, and the areas after the labels. There's no version 3, so that one
+// flipped bit can't turn a version into another. The width is at most 131,072, and each count and
+// the distance at most 256.
 import crc
 import cursor
 import io
 import sha256
 import tasks
-import ./classes { Classifier, Contents, Limits }
+import ./classes { Classifier, Contents, Fringe, Limits }
 import ./geometry { Coordinate, Extent, Rect, Side }
 import ./pyramid { Strip }
 
@@ -30,10 +33,10 @@ part proofs/sheet, proofs/sheet_writer
 
 const magic = "HERBPYR"
 const fixed_header_size = 27
-const label_size = 16
+const area_size = 16
 const checksum_size = 4
 
-type Version = u8 where 1 <= it <= 2
+type Version = u8 where it is 1 | 2 | 4
 
 pub table Problem | message: LogLine {
   not_a_sheet     | "this isn't a packed sheet"
@@ -41,9 +44,16 @@ pub table Problem | message: LogLine {
   damaged         | "the sheet is damaged or cut short"
   too_wide        | "the sheet is more than 131,072 pixels wide, or its header is damaged"
   too_many_labels | "the sheet has more than 256 marked labels, or its header is damaged"
+  too_many_plants | "the sheet has more than 256 marked plant areas, or its header is damaged"
+  fringe_too_wide | "the sheet has a fringe of more than 256 pixels, or its header is damaged"
 }
 
 pub data Header { extent: Extent, classifier: Classifier, limits: Limits, stamp: u32? }
+  where stamp is not none or not needs_version_4(classifier)
+
+fn needs_version_4(classifier: Classifier) -> Bool {
+  classifier.plants.size > 0 or classifier.fringe > 0
+}
 
 // The stamp is a hash of the settings and the scan, so packing them again gives the same sheet.
 pub fn Header.new(
@@ -52,14 +62,20 @@ pub fn Header.new(
   limits: Limits,
   scan_checksums: [u32],
 ) -> Header {
-  unstamped = Header { extent, classifier, limits, stamp: none }
+  placeholder: u32? = if needs_version_4(classifier) { 0 } else { none }
+  unstamped = Header { extent, classifier, limits, stamp: placeholder }
   var bytes = encode_header(unstamped)
   for sum in scan_checksums { bytes.put_le32(sum) }
   Header { ..unstamped, stamp: sha256.sha256(bytes).load_le32(0) }
 }
 
 fn Header.version(self) -> Version {
-  if @stamp is none { 1 } else { 2 }
+  if @stamp is none { 1 } else if needs_version_4(@classifier) { 4 } else { 2 }
+}
+
+// Where the marked areas start.
+fn areas_start(version: Version) -> Size {
+  if version == 4 { fixed_header_size + 8 } else { fixed_header_size }
 }
 
 fn stamp_size(version: Version) -> Size {
@@ -238,8 +254,8 @@ pub fn Sheet.open(path: Path) -> Sheet {
     }
   }
 
-  // Whatever the header says, no read is larger than a header with 256 labels.
-  claim before io.File.read_exact(_, _, wanted) { wanted <= 4131 }
+  // Whatever the header says, no read is larger than a header with 512 marked areas.
+  claim before io.File.read_exact(_, _, wanted) { wanted <= 8235 }
   claim never uses files except [io.open, io.File.size, io.File.read_exact]
   claim never panics
 
@@ -250,19 +266,20 @@ pub fn Sheet.open(path: Path) -> Sheet {
   version_byte = fixed.get(magic.size) else fail Problem.damaged
   version = Version.of(version_byte) else fail Problem.unknown_version
 
-  // The caps come before the checksum, which is past the labels, so damage can trip them too.
+  // The caps come before the checksum, which is past the areas, so damage can trip them too.
   width = fixed.le32(magic.size + 1) else fail Problem.damaged
   if width > geometry.max_width { fail Problem.too_wide }
   label_count = fixed.le32(fixed_header_size - 4) else fail Problem.damaged
   if label_count > classes.max_labels { fail Problem.too_many_labels }
+  (plant_fields, plant_count) = if version == 4 { read_plant_fields(file) } else { (List<u8>(), 0) }
 
-  header_size =
-    fixed_header_size + Int(label_count) * label_size + stamp_size(version) + checksum_size
+  areas_size = (Int(label_count) + plant_count) * area_size
+  header_size = areas_start(version) + areas_size + stamp_size(version) + checksum_size
   if header_size > size { fail Problem.damaged }
   bytes = file.read_exact(0, header_size) else fail Problem.damaged
 
-  // A file that changed between the two reads could otherwise get past the caps.
-  if not bytes.starts_with(fixed) { fail file.error(:changed) }
+  // A file that changed between the reads could otherwise get past the caps.
+  if not bytes.starts_with(fixed + plant_fields) { fail file.error(:changed) }
   header = decode_header(checked(bytes, 0, none), version) catch cursor.Error(_) {
     fail Problem.damaged
   }
@@ -271,6 +288,15 @@ pub fn Sheet.open(path: Path) -> Sheet {
   index_start = size - index_size(levels)
   if index_start < header_size { fail Problem.damaged }
   Sheet { header, levels, size, bytes_read: fixed.size + header_size, file, index_start }
+}
+
+// Returns the bytes that version 4 has before its areas, and its count of plant areas.
+fn read_plant_fields(file: io.File) -> (List<u8>, Int) {
+  fields = file.read_exact(fixed_header_size, 8) else fail Problem.damaged
+  count = fields.load_le32(0)
+  if count > classes.max_plants { fail Problem.too_many_plants }
+  if fields.load_le32(4) > classes.max_fringe { fail Problem.fringe_too_wide }
+  (fields, Int(count))
 }
 
 // Returns what the index says of a whole row of tiles.
@@ -451,25 +477,37 @@ fn encode_header(header: Header) -> List<u8> {
   bytes.extend(classifier.paper)
   bytes.extend([classifier.tolerance, limits.paper, limits.plant, limits.label])
   bytes.put_le32(u32(classifier.labels.size))
-  for done, label in classifier.labels {
-    invariant bytes.size == fixed_header_size + done * label_size and spells_fields(bytes, header)
-    invariant every i in 0..done { spells_label(bytes, i, classifier.labels[i]) }
-
-    for number in [Int(label.x), label.y, label.width, label.height] { bytes.put_le32(u32(number)) }
+  if header.version() == 4 {
+    bytes.put_le32(u32(classifier.plants.size))
+    bytes.put_le32(u32(classifier.fringe))
   }
 
+  bytes.extend(encode_areas(classifier.labels))
+  bytes.extend(encode_areas(classifier.plants))
   if header.stamp is some(stamp) { bytes.put_le32(stamp) }
   bytes.put_le32(checksum(bytes, 0, none))
   bytes
 }
 
+fn encode_areas(areas: [Rect]) -> List<u8> {
+  claim result.size == areas.size * area_size and spells_areas(result, areas)
+
+  var bytes = List<u8>()
+  for done, area in areas {
+    invariant bytes.size == done * area_size
+    invariant every i in 0..done { spells_area(bytes, i, areas[i]) }
+
+    for number in [Int(area.x), area.y, area.width, area.height] { bytes.put_le32(u32(number)) }
+  }
+
+  bytes
+}
+
 fn decode_header(bytes: [u8], version: Version) -> Header {
+  spec area_count = number_at(bytes, 23) + if version == 4 { number_at(bytes, 27) } else { 0 }
   spec is_framed = bytes.starts_with(magic)
     and bytes.get(magic.size) == version
-    and bytes.size
-      == fixed_header_size
-        + number_at(bytes, fixed_header_size - 4) * label_size
-        + stamp_size(version)
+    and bytes.size == areas_start(version) + area_count * area_size + stamp_size(version)
   claim if succeeds and is_framed { spells(bytes, result) }
   claim every header: Header {
     if spells(bytes, header) and header.version() == version { succeeds and result == header }
@@ -480,17 +518,37 @@ fn decode_header(bytes: [u8], version: Version) -> Header {
   paper = [input.u8(), input.u8(), input.u8()]
   tolerance = input.u8()
   limits = Limits { paper: input.u8(), plant: input.u8(), label: input.u8() }
-  var labels = List<Rect>()
-  for done in 0..input.le32() {
-    invariant labels.size == done and input.rest == bytes[fixed_header_size + done * label_size..]
+  label_count = Int(input.le32())
+  plant_count = if version == 4 { Int(input.le32()) } else { 0 }
+  fringe = Fringe.of(if version == 4 { input.le32() } else { 0 }) else fail Problem.damaged
+  labels = decode_areas(input.bytes(label_count * area_size))
+  plants = decode_areas(input.bytes(plant_count * area_size))
+  classifier = Classifier { paper, tolerance, labels, plants, fringe }
+  if version == 4 and not needs_version_4(classifier) { fail Problem.damaged }
+
+  stamp: u32? = if version == 1 { none } else { input.le32() }
+  Header { extent, classifier, limits, stamp }
+}
+
+fn decode_areas(bytes: [u8]) -> List<Rect> {
+  claim if succeeds {
+    result.size == bytes.size / area_size and spells_areas(bytes, result)
+  }
+
+  claim every spelled: List<Rect> {
+    if spells_areas(bytes, spelled) { succeeds and result == spelled }
+  }
+
+  var input = cursor.new(bytes), areas = List<Rect>()
+  for done in 0..bytes.size / area_size {
+    invariant areas.size == done and input.rest == bytes[done * area_size..]
 
     x = Coordinate.of(input.le32()) else fail Problem.damaged
     y = Coordinate.of(input.le32()) else fail Problem.damaged
-    labels.push(Rect { x, y, width: to_side(input.le32()), height: to_side(input.le32()) })
+    areas.push(Rect { x, y, width: to_side(input.le32()), height: to_side(input.le32()) })
   }
 
-  stamp: u32? = if version == 1 { none } else { input.le32() }
-  Header { extent, classifier: Classifier { paper, tolerance, labels }, limits, stamp }
+  areas
 }
 
 fn to_side(number: u32) -> Side { Side.of(number) else fail Problem.damaged }

@@ -13,6 +13,16 @@ const header = Header {
   stamp: 0x1234_5678,
 }
 
+// This one needs version 4.
+const fringed = Header {
+  ..header,
+  classifier: Classifier {
+    ..header.classifier,
+    plants: [Rect { x: 9, y: 1, width: 2, height: 8 }],
+    fringe: 40,
+  },
+}
+
 const top = Strip { level: 1, row: 0, first_column: 0, columns: 1 }
 const bottom = Strip { level: 0, row: 0, first_column: 0, columns: 2 }
 
@@ -22,8 +32,8 @@ const tiles: List<CodedTile> = [
   CodedTile { contents: Contents { label: true }, stream: [4] },
 ]
 
-fn written() -> List<u8> {
-  var (writer, bytes) = Writer.start(header)
+fn written(start: Header = header) -> List<u8> {
+  var (writer, bytes) = Writer.start(start)
   bytes += writer.add_strip(top, tiles[..1])
   bytes += writer.add_strip(bottom, tiles[1..])
   bytes + writer.finish()
@@ -40,22 +50,27 @@ fn all_tiles(bytes: [u8]) -> List<CodedTile> {
 }
 
 test "a sheet gives back its header and its tiles, together or alone" {
-  var sheet = opened(written())
-  expect sheet.header == header
+  start = each(header, fringed)
+  var sheet = opened(written(start))
+  expect sheet.header == start
   expect sheet.tiles(Strip { ..bottom, first_column: 1, columns: 1 }) == tiles[2..]
-  expect all_tiles(written()) == tiles
+  expect all_tiles(written(start)) == tiles
 }
 
 // How a damaged sheet is refused, if its first 8 bytes are sound.
 fn problem_with(damaged: [u8]) -> Problem {
   if damaged.le32(8) is some(width) and width > 131_072 { return :too_wide }
-  if damaged.le32(23) is some(labels) and labels > 256 { :too_many_labels } else { :damaged }
+  if damaged.le32(23) is some(labels) and labels > 256 { return :too_many_labels }
+  if damaged[7] != 4 or damaged.size < 35 { return :damaged }
+  if damaged.load_le32(27) > 256 { return :too_many_plants }
+  if damaged.load_le32(31) > 256 { :fringe_too_wide } else { :damaged }
 }
 
 test "a flipped bit anywhere is caught" {
-  for at in 0..written().size {
+  sound = written(each(header, fringed))
+  for at in 0..sound.size {
     for bit in 0..8 {
-      var bytes = written()
+      var bytes = copy sound
       bytes[at] ^= u8(1) << bit
       expected: Problem = if at < 7 {
         :not_a_sheet
@@ -71,7 +86,7 @@ test "a flipped bit anywhere is caught" {
 }
 
 test "a sheet that's cut short anywhere, or has lost or gained a byte, is refused" {
-  bytes = written()
+  bytes = written(each(header, fringed))
   for at in 8..bytes.size {
     expect all_tiles(bytes[..at]) fails Problem.damaged
     for shifted in [bytes[..at] + bytes[at + 1..], bytes[..at + 1] + bytes[at..]] {
@@ -100,6 +115,25 @@ test "a sheet of either version opens at the caps, and its first bytes refuse it
   (wide, marked) = (sized(version, 131_073, 1), sized(version, 100, 257))
   for bytes in [wide[..], wide[..27]] { expect opened(bytes) fails Problem.too_wide }
   for bytes in [marked[..], marked[..27]] { expect opened(bytes) fails Problem.too_many_labels }
+}
+
+test "a sheet opens with the most plant areas and fringe, and its first bytes refuse any more" {
+  areas = List.filled_by(256, x => Rect { x, y: 0, width: 1, height: 1 })
+  classifier = Classifier {
+    ..header.classifier,
+    labels: areas,
+    plants: areas.reversed(),
+    fringe: 256,
+  }
+
+  var bytes = written(Header { ..header, classifier })
+  expect opened(bytes).header.classifier == classifier
+
+  (at, expected) = each((27, Problem.too_many_plants), (31, :fringe_too_wide))
+  bytes.store_le32(at, each(257, u32.max_value()))
+  for part in [bytes[..], bytes[..35]] {
+    expect opened(part) fails Problem(problem) and problem == expected
+  }
 }
 
 // Changes a byte, and mends the checksum of the part from `start` to `end` that it's in.

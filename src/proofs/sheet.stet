@@ -59,30 +59,45 @@ spec fn spells_fields(bytes: [u8], header: Header) -> Bool {
     and bytes[16..19] == classifier.paper
     and bytes[19..23] == [classifier.tolerance, limits.paper, limits.plant, limits.label]
     and number_at(bytes, 23) == classifier.labels.size
+    and if header.version() == 4 {
+      number_at(bytes, 27) == classifier.plants.size and number_at(bytes, 31) == classifier.fringe
+    }
 }
 
-spec fn spells_label(bytes: [u8], i: Int, label: Rect) -> Bool {
-  at = fixed_header_size + i * label_size
-  number_at(bytes, at) == label.x
-    and number_at(bytes, at + 4) == label.y
-    and number_at(bytes, at + 8) == label.width
-    and number_at(bytes, at + 12) == label.height
+spec fn spells_area(bytes: [u8], i: Int, area: Rect) -> Bool {
+  at = i * area_size
+  number_at(bytes, at) == area.x
+    and number_at(bytes, at + 4) == area.y
+    and number_at(bytes, at + 8) == area.width
+    and number_at(bytes, at + 12) == area.height
+}
+
+spec fn spells_areas(bytes: [u8], areas: [Rect]) -> Bool {
+  opaque
+
+  areas.size == bytes.size / area_size and every i, area in areas { spells_area(bytes, i, area) }
 }
 
 // Whether these bytes are this header, without its checksum.
 spec fn spells(bytes: [u8], header: Header) -> Bool {
-  labels = header.classifier.labels
-  labels_end = fixed_header_size + labels.size * label_size
-  bytes.size == labels_end + stamp_size(header.version())
+  Classifier { labels, plants, .. } = header.classifier
+  start = areas_start(header.version())
+  labels_end = start + labels.size * area_size
+  plants_end = labels_end + plants.size * area_size
+  bytes.size == plants_end + stamp_size(header.version())
     and spells_fields(bytes, header)
-    and (if header.stamp is some(stamp) { number_at(bytes, labels_end) == stamp })
-    and every i, label in labels { spells_label(bytes, i, label) }
+    and spells_areas(bytes[start..labels_end], labels)
+    and spells_areas(bytes[labels_end..plants_end], plants)
+    and if header.stamp is some(stamp) { number_at(bytes, plants_end) == stamp }
 }
 
 // The caps that README.md gives. They're apart from the code's constants, so that one slip can't
 // change both.
 pub spec fn Header.is_within_caps(self) -> Bool {
-  @extent.width <= 131_072 and @classifier.labels.size <= 256
+  @extent.width <= 131_072
+    and @classifier.labels.size <= 256
+    and @classifier.plants.size <= 256
+    and @classifier.fringe <= 256
 }
 
 // Whether the file starts with the header that it's read by, which is within the caps, and has room
@@ -90,8 +105,8 @@ pub spec fn Header.is_within_caps(self) -> Bool {
 pub spec fn Stored.has_header(self) -> Bool {
   opaque
 
-  size = fixed_header_size
-    + @header.classifier.labels.size * label_size
+  size = areas_start(@header.version())
+    + (@header.classifier.labels.size + @header.classifier.plants.size) * area_size
     + stamp_size(@header.version())
     + checksum_size
   @header.is_within_caps()

@@ -13,6 +13,10 @@ pub fn describe(take packed: Sheet) -> Text {
     text.add("marked label {label.x},{label.y},{label.width},{label.height}\n")
   }
 
+  for plant in classifier.plants {
+    text.add("marked plant {plant.x},{plant.y},{plant.width},{plant.height}\n")
+  }
+
   text.add(table_row("zoom", [
     "width", "height", "blank tiles", "plant tiles", "label tiles", "bytes",
   ]))

@@ -111,10 +111,15 @@ fn run_pack(input: Path, output: Path?, settings: Pack) {
     fail Misuse { message: "a sheet can have at most {classes.max_labels} marked labels" }
   }
 
+  if settings.plants.size > classes.max_plants {
+    fail Misuse { message: "a sheet can have at most {classes.max_plants} marked plant areas" }
+  }
+
   scan = Scan.open(input)
   labels = settings.labels.map(label => inside(scan.raster.extent, label, "--label"))
+  plants = settings.plants.map(plant => inside(scan.raster.extent, plant, "--plant"))
   paper = settings.paper_color?.color else paper_from_margins(scan)
-  classifier = Classifier { paper, tolerance: settings.tolerance, labels }
+  classifier = Classifier { paper, tolerance: settings.tolerance, labels, plants }
   io.save_or_print(output, write => { _ = pack.pack(scan, classifier, settings.limits(), write) })
 }
 

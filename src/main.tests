@@ -42,6 +42,8 @@ test "a pack that's refused leaves the scan alone, and writes nothing" with scen
     expect run_command("pack scan ./scan") == refusal(2, "the output would overwrite the input")
     expect run_command("pack scan sheet --label 15,0,6,1")
       == refusal(2, "--label 15,0,6,1 doesn't fit in 20 x 10 pixels")
+    expect run_command("pack scan sheet --plant 0,5,1,6")
+      == refusal(2, "--plant 0,5,1,6 doesn't fit in 20 x 10 pixels")
     expect run_command("pack scan sheet --plant-limit 256").exit_code == 2
     expect contents_of("scan") == picture.ppm() and read_file_bytes("sheet") is none
   })
@@ -310,13 +312,14 @@ test "a marked label keeps even its grain" with scenarios {
   })
 }
 
-test "a marked label keeps its limit when zoomed out, where it falls in other tiles"
-    with scenarios {
-  // The grain is all paper, so only the mark makes the label exact.
+test "a marked area keeps its limit when zoomed out, where it falls in other tiles" with scenarios {
+  // The grain is all paper, so only the mark makes the area exact.
+  class = each("label", "plant")
   (width, height, x, y) = each((600, 8, 530, 1), (8, 600, 1, 530))
   grain = samples.noise(width * height * 3, 9).map(sample => 200 + sample % 16)
   with_scan(Picture { width, height, rgb: grain }, () => {
-    expect run_command("pack scan sheet --label-limit 0 --label {x},{y},7,7") == CommandResult {}
+    expect run_command("pack scan sheet --{class}-limit 0 --{class} {x},{y},7,7")
+      == CommandResult {}
     var picture = Picture { width, height, rgb: grain }
     for zoom in 0..=4 {
       (left, top) = (x >> zoom, y >> zoom)
@@ -466,6 +469,19 @@ test "pack takes 256 marked labels, and no more" with scenarios {
     expect all_files() == ["scan"]
     expect run_command("pack scan sheet{label.repeat(256)}") == CommandResult {}
     expect run_command("info sheet").stdout.count("marked label") == 256
+  })
+}
+
+test "pack takes 256 marked plant areas besides the labels, and no more" with scenarios {
+  both = " --plant 1,0,1,2 --label 0,0,1,1".repeat(256)
+  with_scan(specks(2, 2, 0), () => {
+    expect run_command("pack scan sheet{both} --plant 0,0,1,1")
+      == refusal(2, "a sheet can have at most 256 marked plant areas")
+    expect all_files() == ["scan"]
+    expect run_command("pack scan sheet{both}") == CommandResult {}
+    expect run_command("info sheet").stdout.contains(
+      "marked label 0,0,1,1\n".repeat(256) + "marked plant 1,0,1,2\n".repeat(256) + "zoom"
+    )
   })
 }
 

@@ -19,6 +19,7 @@ pub data Pack {
   tolerance: u8 = 20,       // a pixel further than this from the paper's color isn't paper
   paper_color: Rgb?,        // the paper's color, if the margins aren't mostly paper
   labels: List<Area>,       // treat this area as a label, whatever its colors
+  plants: List<Area>,       // treat this area as plant, except where it's a marked label
   force: Bool,              // replace the output even if it has something in it
 }
 
@@ -33,7 +34,7 @@ pub Command is cli.Cli
 pub Extract is cli.Cli { zoom as "-z --zoom", window as "-w --window X,Y,W,H" }
 
 pub Pack is cli.Cli {
-  paper_color as "--paper-color R,G,B", labels as "--label X,Y,W,H"
+  paper_color as "--paper-color R,G,B", labels as "--label X,Y,W,H", plants as "--plant X,Y,W,H"
 }
 
 pub fn Pack.limits(self) -> Limits {

@@ -26,7 +26,7 @@ pub fn compare(edit packed: Sheet, scan: Scan) -> Findings {
     extract.read_strip(edit packed, edit descent, edit decoded)
     part = whole.part_in(strip)
     scan.raster.read(scan.file, part, edit actual)
-    findings.add(compare_strip(actual, decoded, classifier, part))
+    findings.add(compare_strip(actual, decoded, classifier.within(part), part))
   }
 
   scan.fail_if_changed()

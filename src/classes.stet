@@ -79,6 +79,33 @@ fn class_by_color(color: Color, paper: Color, tolerance: u8) -> Class {
   if is_warm(color) { :plant } else { :label }
 }
 
+// Returns which pixels are a plant's in row `y`, whose colors are `rgb`.
+pub fn Classifier.plants_in_row(self, rgb: [u8], y: Int) -> List<Bool> {
+  var row = plants_by_color(rgb, @paper, @tolerance)
+  paint(@plants, y, true, edit row)
+  paint(@labels, y, false, edit row)
+  row
+}
+
+simd fn plants_by_color(rgb: [u8], paper: Color, tolerance: u8) -> List<Bool> {
+  var row = List.filled(rgb.size / 3, false)
+  for x in 0..row.size {
+    color = [rgb[3 * x], rgb[3 * x + 1], rgb[3 * x + 2]]
+    row[x] = differs(color, paper, tolerance) and is_warm(color)
+  }
+
+  row
+}
+
+// Sets the pixels of row `y` that are in these areas. A forged sheet's may reach past the picture.
+fn paint(areas: [Rect], y: Int, value: Bool, edit row: [Bool]) {
+  for area in areas {
+    if area.y <= y < area.bottom() and area.x < row.size {
+      row[area.x..min(area.right(), row.size)].fill(value)
+    }
+  }
+}
+
 // Returns the classes in a tile whose pixels are at `place`.
 pub fn Classifier.contents(self, pixels: Tile, place: Rect) -> Contents {
   require place.width == pixels.width, place.height == pixels.height

@@ -43,3 +43,37 @@ pub fn Picture.cropped(self, left: Int, top: Int, width: Int, height: Int) -> Pi
 }
 
 pub fn Picture.ppm(self) -> List<u8> { concat(["P6\n{@width} {@height}\n255\n", @rgb]) }
+
+// A set of a picture's pixels.
+pub data Mask { width: Int, height: Int, flags: List<Bool> }
+
+pub fn Mask.drawn(width: Int, height: Int, has: fn(Int, Int) -> Bool) -> Mask {
+  Mask { width, height, flags: List.filled_by(width * height, at => has(at % width, at / width)) }
+}
+
+pub fn Mask.has(self, x: Int, y: Int) -> Bool {
+  0 <= x < @width and 0 <= y < @height and @flags[y * @width + x]
+}
+
+fn Mask.count_around(self, x: Int, y: Int, distance: Int) -> Int {
+  var count = 0
+  for row in max(y - distance, 0)..min(y + distance + 1, @height) {
+    for column in max(x - distance, 0)..min(x + distance + 1, @width) {
+      count += Int(@has(column, row))
+    }
+  }
+
+  count
+}
+
+// The pixels that are at most `distance` columns and rows from one of these.
+fn Mask.grown(self, distance: Int) -> Mask {
+  Mask.drawn(@width, @height, (x, y) => @count_around(x, y, distance) > 0)
+}
+
+// Where paper is fringe, if these are the plant's pixels.
+pub fn Mask.near_solid(self, distance: Int) -> Mask {
+  if distance == 0 { return Mask.drawn(@width, @height, (_, _) => false) }
+  solid = Mask.drawn(@width, @height, (x, y) => @count_around(x, y, 1) == 9).grown(1)
+  solid.grown(distance)
+}

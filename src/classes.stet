@@ -3,9 +3,15 @@ import ./geometry { Coordinate, Rect, zoomed_out }
 import ./quantize { Limit, distance }
 import ./tile { Color, Tile }
 
-pub type Class = paper | plant | label
+// Fringe is paper that's near solid plant, so a pixel's own color and place never make it that.
+pub type Class = paper | plant | label | fringe
 
-// The classes that a tile's pixels have.
+pub fn Class.with_fringe(self, is_near_solid: Bool) -> Class {
+  if is_near_solid and self is :paper { :fringe } else { self }
+}
+
+// The classes that a tile's pixels have. Fringe counts as both paper and plant, which gives its
+// tile the stricter of their limits.
 pub data Contents { paper: Bool = false, plant: Bool = false, label: Bool = false }
 
 pub data Limits { paper: Limit, plant: Limit, label: Limit }
@@ -210,6 +216,7 @@ pub fn Contents.has(self, class: Class) -> Bool {
     :paper => @paper
     :plant => @plant
     :label => @label
+    :fringe => @paper and @plant
   }
 }
 
@@ -218,6 +225,7 @@ pub fn Contents.add(edit self, class: Class) {
     :paper => @paper = true
     :plant => @plant = true
     :label => @label = true
+    :fringe => (@paper, @plant) = (true, true)
   }
 }
 
@@ -228,6 +236,7 @@ pub fn Limits.of_class(self, class: Class) -> Limit {
     :paper => @paper
     :plant => @plant
     :label => @label
+    :fringe => min(@paper, @plant)
   }
 }
 

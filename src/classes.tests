@@ -43,7 +43,7 @@ test "a tile's contents are the classes of its pixels" (
   }
 
   contents = by_color.contents(pixels, Rect { x: 0, y: 0, width, height })
-  for class in Class.all { expect contents.has(class) == found.has(class) }
+  for class in [Class.paper, :plant, :label] { expect contents.has(class) == found.has(class) }
 }
 
 test "a marked label counts in every tile that it touches, at every level" {

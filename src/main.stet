@@ -119,7 +119,14 @@ fn run_pack(input: Path, output: Path?, settings: Pack) {
   labels = settings.labels.map(label => inside(scan.raster.extent, label, "--label"))
   plants = settings.plants.map(plant => inside(scan.raster.extent, plant, "--plant"))
   paper = settings.paper_color?.color else paper_from_margins(scan)
-  classifier = Classifier { paper, tolerance: settings.tolerance, labels, plants }
+  classifier = Classifier {
+    paper,
+    tolerance: settings.tolerance,
+    labels,
+    plants,
+    fringe: settings.fringe?.pixels else 0,
+  }
+
   io.save_or_print(output, write => { _ = pack.pack(scan, classifier, settings.limits(), write) })
 }
 
@@ -163,7 +170,7 @@ fn report_differences(take packed: Sheet, scan: Scan) {
 
   if packed.header.extent != scan.raster.extent { fail Mismatch.size }
   findings = verify.compare(edit packed, scan)
-  io.write_stdout(findings.report(packed.header.limits))
+  io.write_stdout(findings.report(packed.header.limits, packed.header.classifier.fringe > 0))
   if not findings.meet(packed.header.limits) { fail Mismatch.pixels }
 }
 

@@ -10,7 +10,7 @@ import server/scenarios {
 import ./classes { Contents, Limits }
 import ./pyramid { Strip }
 import ./sheet { CodedTile, Header }
-import ./plain { Picture }
+import ./plain { Mask, Picture }
 import ./samples { specimen }
 
 fn with_scan(picture: Picture, scene: fn()) {
@@ -331,6 +331,153 @@ test "a marked area keeps its limit when zoomed out, where it falls in other til
   })
 }
 
+// A picture in which . is paper, # is leaf, - is a pale hair and * is ink.
+fn sketched(rows: [Str]) -> Picture {
+  Picture.drawn(rows[0].size, rows.size, (x, y, channel) => {
+    color = match rows[y][x] {
+      '#' => [80, 70, 40]
+      '-' => [115, 109, 99]
+      '*' => [40, 40, 80]
+      else => [126, 120, 110]
+    }
+
+    color[channel]
+  })
+}
+
+fn expect_report(picture: Picture, options: Str, report: Str) {
+  with_scan(picture, () => {
+    expect run_command("pack scan sheet {options}") == CommandResult {}
+    expect run_command("verify sheet scan") == CommandResult { stdout: "{report}\n" }
+  })
+}
+
+test "solid plant gets a fringe, which passes over ink, and thin plant gets none" with scenarios {
+  leaf = sketched([
+    "............",
+    ".###----....",
+    ".###*.......",
+    ".###........",
+    "........###.",
+    "........###.",
+    "............",
+  ])
+
+  expect_report(
+    leaf,
+    "--fringe 2 --plant-limit 0",
+    """
+      paper: 42 pixels, worst error 0, limit 12
+      plant: 15 pixels, worst error 0, limit 0
+      label: 1 pixel, worst error 0, limit 2
+      fringe: 26 pixels, worst error 0, limit 0
+      """,
+  )
+}
+
+test "a fringe crosses strips, and takes the paper's limit if that's stricter" with scenarios {
+  tall = sketched(List.filled_by(70, y => if 62 <= y < 65 { "###"[..] } else { "..."[..] }))
+  expect_report(
+    tall,
+    "--fringe 4 --paper-limit 0",
+    """
+      paper: 177 pixels, worst error 0, limit 0
+      plant: 9 pixels, worst error 0, limit 3
+      label: 0 pixels, worst error 0, limit 2
+      fringe: 24 pixels, worst error 0, limit 0
+      """,
+  )
+}
+
+test "a marked plant area is solid, except where a label or its shape makes it thin"
+    with scenarios {
+  flower = sketched(["..........", ".**.......", "..........", "..........", ".........."])
+  marks = "--plant 8,0,2,5 --label 3,0,2,2 --plant 0,0,4,3"
+  expect_report(
+    flower,
+    "{marks} --fringe 1 --plant-limit 0",
+    """
+      paper: 22 pixels, worst error 0, limit 12
+      plant: 20 pixels, worst error 0, limit 0
+      label: 4 pixels, worst error 0, limit 2
+      fringe: 4 pixels, worst error 0, limit 0
+      """,
+  )
+}
+
+test "pack takes a fringe of 256 and no more, which is reported even if it's empty" with scenarios {
+  with_scan(sketched(["..", ".."]), () => {
+    for distance in ["257", "65536", "-1", "99999999999999999999"] {
+      refused = run_command("pack scan - --fringe {distance}")
+      expect refused.exit_code == 2 and refused.stdout == "" and refused.stderr.contains("256")
+    }
+
+    expect run_command("pack scan sheet --fringe 256 --plant 1,0,1,1 --plant 0,0,1,2")
+      == CommandResult {}
+    expect run_command("info sheet").stdout
+      .contains("\nmarked plant 1,0,1,1\nmarked plant 0,0,1,2\nfringe 256\nzoom")
+    expect run_command("verify sheet scan").stdout
+      .ends_with("\nfringe: 0 pixels, worst error 0, limit 3\n")
+  })
+}
+
+test "verify fails on a lost hair just if it's in the fringe" with scenarios {
+  (hairy, exit_code) = each(("###.-.", 1), ("###..-", 0))
+  with_scan(sketched(["###...", "###...", "###..."]), () => {
+    expect run_command("pack scan sheet --fringe 2") == CommandResult {}
+    write_file("other", sketched(["###...", hairy, "###..."]).ppm())
+    expect run_command("verify sheet other").exit_code == exit_code
+  })
+}
+
+test "a tile is blank until the fringe enters it, from any side and at any zoom" with scenarios {
+  // The square is 63 pixels from 127 and from 255, so a fringe of 64 also reaches 256.
+  (width, height) = each((400, 3), (3, 400))
+  (fringe, plant_tiles) = each((62, "2 1 1 1"), (63, "3 2 1 1"), (64, "4 3 2 1"))
+  picture = Picture.drawn(width, height, (x, y, channel) => {
+    if 190 <= max(x, y) <= 192 { [80, 100, 50][channel] } else { 200 }
+  })
+
+  with_scan(picture, () => {
+    expect run_command("pack scan sheet --fringe {fringe}") == CommandResult {}
+    table_rows = run_command("info sheet").stdout
+    expect table_rows.lines().last_items(4).filter_map(row => row.words().get(4)).join(" ")
+      == plant_tiles
+  })
+}
+
+test "at every zoom, the fringe meets the stricter of the plant's and the paper's limits" (
+  corner: (u16, u16),
+  fringe: classes.Fringe,
+  shape: u8,
+  is_plant_stricter: Bool,
+) with scenarios {
+  // The grain is all paper, so only the marked square is plant.
+  (width, height) = [(140, 70), (600, 5), (5, 600)][shape % 3]
+  (left, top) = (Int(corner.0) % (width - 2), Int(corner.1) % (height - 2))
+  grain = samples.noise(width * height * 3, 9).map(sample => 200 + sample % 16)
+  exact = if is_plant_stricter { "--plant-limit 0" } else { "--paper-limit 0 --plant-limit 9" }
+  with_scan(Picture { width, height, rgb: grain }, () => {
+    expect run_command("pack scan sheet {exact} --plant {left},{top},3,3 --fringe {fringe}")
+      == CommandResult {}
+    expect run_command("verify sheet scan").exit_code == 0
+
+    var picture = Picture { width, height, rgb: grain }
+    var plant = Mask.drawn(width, height, (x, y) => left <= x < left + 3 and top <= y < top + 3)
+    var near = Mask.drawn(width, height, (x, y) => {
+      max((x - left - 1).abs(), (y - top - 1).abs()) <= fringe + 1
+    })
+
+    for zoom in 0..=(if width == 140 { 2 } else { 4 }) {
+      for at, sample in extracted("-z {zoom}", picture.width, picture.height).rgb {
+        if near.flags[at / 3] and not plant.flags[at / 3] { expect sample == picture.rgb[at] }
+      }
+
+      (picture, plant, near) = (picture.halved(), plant.halved(), near.halved())
+    }
+  })
+}
+
 test "a window alone is exactly that part of the whole sheet" (
   size: (Small, Small),
   windows: [(u8, u16, u16, u16, u16); 4],
@@ -409,6 +556,16 @@ test "a file that has parts of two sheets is refused, wherever they meet" with s
   })
 }
 
+test "a header is refused on tiles that had another fringe or other plant areas" with scenarios {
+  picture = specks(70, 2, 2)
+  other = each("--fringe 2 --plant 0,0,1,1", "--fringe 1 --plant 1,0,1,1")
+  with_scan(picture, () => {
+    header = packed(picture, "--fringe 1 --plant 0,0,1,1")[..59]
+    write_file("sheet", header + packed(picture, other)[59..])
+    expect run_command("extract sheet out") == refusal(1, "the sheet is damaged or cut short")
+  })
+}
+
 // A sheet of one tile whose checksums are all good, whatever its stream is.
 fn sheet_with(stream: [u8]) -> List<u8> {
   var (writer, bytes) = sheet.Writer.start(Header {
@@ -458,6 +615,19 @@ test "every command refuses a file that's past a cap, and writes nothing" with s
     }
 
     expect all_files() == ["huge", "scan", "sheet"]
+  })
+}
+
+test "every command refuses a sheet with too many plant areas or too wide a fringe" with scenarios {
+  (at, problem) =
+    each((27, "more than 256 marked plant areas"), (31, "a fringe of more than 256 pixels"))
+  with_scan(specks(2, 2, 0), () => {
+    var bytes = packed(specks(2, 2, 0), "--fringe 1")
+    bytes.store_le32(at, 257)
+    write_file("sheet", bytes)
+    for command in ["extract sheet out", "verify sheet scan", "info sheet"] {
+      expect run_command(command) == refusal(1, "the sheet has {problem}, or its header is damaged")
+    }
   })
 }
 
@@ -569,8 +739,9 @@ test "a small window reads a small part of the sheet" with scenarios {
 
 // If this fails, check that old sheets still decode as they did, or give the format a new version.
 test "a specimen packs to the same bytes as it always has" with scenarios {
+  no_fringe = each("", "--fringe 0")
   with_scan(specimen(600, 70, 7), () => {
-    expect run_command("pack scan sheet --label 1,2,3,4") == CommandResult {}
+    expect run_command("pack scan sheet --label 1,2,3,4 {no_fringe}") == CommandResult {}
     expect (contents_of("sheet").size, codec.hex(sha256.sha256(contents_of("sheet"))[..8]))
       == (30_078, "d89074a1475c4a78")
   })

@@ -1,6 +1,6 @@
 // The command line. The comments on its types and fields are the text of --help.
 import cli
-import ./classes { Limits }
+import ./classes { Fringe, Limits }
 import ./geometry { Coordinate, Rect, Side }
 import ./quantize { Limit }
 import ./tile { Color }
@@ -17,6 +17,7 @@ pub data Pack {
   plant_limit: Limit = 3,   // the same for the plant
   label_limit: Limit = 2,   // the same for labels
   tolerance: u8 = 20,       // a pixel further than this from the paper's color isn't paper
+  fringe: Distance?,        // keep paper as fine as the plant within N pixels of solid plant
   paper_color: Rgb?,        // the paper's color, if the margins aren't mostly paper
   labels: List<Area>,       // treat this area as a label, whatever its colors
   plants: List<Area>,       // treat this area as plant, except where it's a marked label
@@ -34,7 +35,10 @@ pub Command is cli.Cli
 pub Extract is cli.Cli { zoom as "-z --zoom", window as "-w --window X,Y,W,H" }
 
 pub Pack is cli.Cli {
-  paper_color as "--paper-color R,G,B", labels as "--label X,Y,W,H", plants as "--plant X,Y,W,H"
+  paper_color as "--paper-color R,G,B",
+  labels as "--label X,Y,W,H",
+  plants as "--plant X,Y,W,H",
+  fringe as "--fringe N"
 }
 
 pub fn Pack.limits(self) -> Limits {
@@ -76,6 +80,19 @@ pub Rgb is FromText {
     [some(red), some(green), some(blue)] = numbers(text) else return none
     Rgb { color: [try u8.of(red), try u8.of(green), try u8.of(blue)] }
   }
+}
+
+// As a plain number, one that's too large for an Int would be refused without giving the limit.
+pub data Distance { pixels: Fringe }
+
+pub Distance is Shown {
+  fn text(self) -> Text { "{@pixels}" }
+}
+
+pub Distance is FromText {
+  misfit = "must be a number of pixels from 0 to 256"
+
+  fn read(text: Str) -> Distance? { Distance { pixels: try Fringe.of(try text.to_int()) } }
 }
 
 fn numbers(text: Str) -> List<Int?> { text.split(',').map(part => part.to_int()) }

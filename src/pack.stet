@@ -1,11 +1,13 @@
 // Packs a scan in two passes. The first goes up, and halves the scan into a scratch file until it
-// fits one tile. The second comes down, and stores what each level's prediction gets wrong.
+// fits one tile. The second comes down, and stores what each level's prediction gets wrong. A
+// fringe takes one more read of the scan between them, since the top level already depends on it.
 import cores
 import crc
 import file_changes
 import io
 import ./classes { Classifier, Contents, Limits }
 import ./geometry { Extent, Rect, tile_side }
+import ./near_tiles { NearTiles }
 import ./ppm { Scan }
 import ./proofs/whole { Spot }
 import ./pyramid { Descent, Strip }
@@ -82,6 +84,10 @@ fn write_sheet(
     }
   }
 
+  near = NearTiles.find(scan, header.classifier, (row, pixels) => {
+    fail_if_changed(scan.file, pixels, checksums[0][row])
+  })
+
   var (writer, first_bytes) = sheet.Writer.start(header)
   var written: ProofOnly<List<u8>> = proof_only([])
   put(first_bytes, write, edit written)
@@ -112,10 +118,8 @@ fn write_sheet(
     raster = levels[strip.level]
     input = if strip.level == 0 { scan.file } else { scratch }
     raster.read_strip(input, strip.row, edit rgb)
-
-    // A file's times don't show every change, so the pixels have to match the first pass's too.
-    if crc.crc32(0, rgb) != checksums[strip.level][strip.row] { fail input.error(:changed) }
-    write_strip(rgb, strip, header, write, edit descent, edit writer, edit written)
+    fail_if_changed(input, rgb, checksums[strip.level][strip.row])
+    write_strip(rgb, strip, header, near, write, edit descent, edit writer, edit written)
     prove every file: Stored, source: List<u8> {
       if could_be(file, header, writer, written) and is_source(source, strip.level, scan, scratch) {
         keeps_row(file, strip.level, strip.row, raster, source)
@@ -154,6 +158,11 @@ fn write_sheet(
   written
 }
 
+// A file's times don't show every change, so a strip's pixels have to match the first pass's too.
+fn fail_if_changed(input: io.File, rgb: [u8], checksum: u32) {
+  if crc.crc32(0, rgb) != checksum { fail input.error(:changed) }
+}
+
 // Every write goes through here, so that `written` is what the file holds.
 fn put(bytes: [u8], write: fn([u8]) fails io.Error, edit written: ProofOnly<List<u8>>) {
   claim if succeeds { written == old written + bytes }
@@ -167,6 +176,7 @@ fn write_strip(
   rgb: [u8],
   strip: Strip,
   header: Header,
+  near: NearTiles,
   write: fn([u8]) fails io.Error,
   edit descent: Descent,
   edit writer: sheet.Writer,
@@ -186,7 +196,7 @@ fn write_strip(
     }
   }
 
-  tiles = pack_strip(rgb, strip, header, edit descent)
+  tiles = pack_strip(rgb, strip, header, near, edit descent)
   bytes = writer.add_strip(strip, tiles)
   put(bytes, write, edit written)
   prove every file: Stored {
@@ -201,7 +211,13 @@ fn write_strip(
 }
 
 // Returns what's stored for a strip.
-fn pack_strip(rgb: [u8], strip: Strip, header: Header, edit descent: Descent) -> List<CodedTile> {
+fn pack_strip(
+  rgb: [u8],
+  strip: Strip,
+  header: Header,
+  near: NearTiles,
+  edit descent: Descent,
+) -> List<CodedTile> {
   proved require descent.is_due(strip) and is_whole(descent, header)
   claim descent.follows(old descent, strip) and result.size == strip.columns
   claim every coded in result { is_readable(coded) }
@@ -225,7 +241,7 @@ fn pack_strip(rgb: [u8], strip: Strip, header: Header, edit descent: Descent) ->
 
   spec before = descent
   tiles = descent.rebuild(strip, (column, edit predicted) => {
-    coded = pack_column(rgb, strip, column, extent, classifier, header.limits, edit predicted)
+    coded = pack_column(rgb, strip, column, extent, classifier, header.limits, near, edit predicted)
 
     // These steps, and the same ones after the loop, carry each pass's facts out of it.
     prove is_readable(coded)
@@ -261,6 +277,7 @@ fn pack_column(
   extent: Extent,
   classifier: Classifier,
   limits: Limits,
+  near: NearTiles,
   edit predicted: Tile,
 ) -> CodedTile {
   spec spot = spot_of(extent, strip, column)
@@ -275,7 +292,8 @@ fn pack_column(
 
   actual = Tile.from_strip(rgb, extent.width, column)
   place = extent.tile(column, strip.row)
-  coded = pack_tile(actual, place, strip.level, classifier, limits, edit predicted)
+  is_near = near.has(strip.level, column, strip.row)
+  coded = pack_tile(actual, place, strip.level, classifier, limits, is_near, edit predicted)
   prove every file: Stored {
     if is_packed_by(file, strip.level, extent, classifier, limits)
         and whole.predicts(file, spot, old predicted)
@@ -308,6 +326,7 @@ fn pack_tile(
   level: Size,
   classifier: Classifier,
   limits: Limits,
+  is_near: Bool,
   edit predicted: Tile,
 ) -> CodedTile {
   require place.width == actual.width, place.height == actual.height
@@ -330,7 +349,8 @@ fn pack_tile(
   claim is_readable(result)
   claim tile_codec.decodes_to(result.stream, limit, old predicted, predicted)
 
-  contents = classifier.contents(actual, place)
+  var contents = classifier.contents(actual, place)
+  if is_near and contents.paper { contents.add(:fringe) }
   stream = tile_codec.encode(actual, limits.of_tile(contents, level), edit predicted)
   CodedTile { contents, stream }
 }

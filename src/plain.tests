@@ -77,3 +77,10 @@ pub fn Mask.near_solid(self, distance: Int) -> Mask {
   solid = Mask.drawn(@width, @height, (x, y) => @count_around(x, y, 1) == 9).grown(1)
   solid.grown(distance)
 }
+
+// The pixels of the next zoom that are made from any of these.
+pub fn Mask.halved(self) -> Mask {
+  Mask.drawn((@width + 1) / 2, (@height + 1) / 2, (x, y) => {
+    [0, 1, 2, 3].any(child => @has(2 * x + child % 2, 2 * y + child / 2))
+  })
+}

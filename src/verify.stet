@@ -3,6 +3,7 @@
 import parallel
 import ./classes { Class, Classifier, Limits }
 import ./extract
+import ./fringe { Sweep }
 import ./geometry { Rect }
 import ./ppm { Scan }
 import ./pyramid { Descent }
@@ -11,7 +12,7 @@ import ./sheet { Sheet }
 import ./tile { channels }
 
 // For each class: how many pixels it has, and the most that any of their channels is off by.
-pub type Findings { pixels: [Int; 3] = [0; 3], worst: [u8; 3] = [0; 3] }
+pub type Findings { pixels: [Int; 4] = [0; 4], worst: [u8; 4] = [0; 4] }
 
 pub fn compare(edit packed: Sheet, scan: Scan) -> Findings {
   require packed.header.extent == scan.raster.extent
@@ -19,6 +20,7 @@ pub fn compare(edit packed: Sheet, scan: Scan) -> Findings {
 
   (whole, classifier) = (scan.raster.extent.whole(), packed.header.classifier)
   var descent = Descent.new(scan.raster.extent, classifier.paper, 0, whole)
+  var sweep = Sweep.new(classifier, scan.raster.extent)
   var findings = Findings {}, actual = List<u8>(), decoded = List<u8>()
   for strip in 0..scan.raster.extent.rows() {
     invariant descent.next_row() == strip and findings.fits_rows(strip * geometry.tile_side)
@@ -26,21 +28,38 @@ pub fn compare(edit packed: Sheet, scan: Scan) -> Findings {
     extract.read_strip(edit packed, edit descent, edit decoded)
     part = whole.part_in(strip)
     scan.raster.read(scan.file, part, edit actual)
-    findings.add(compare_strip(actual, decoded, classifier.within(part), part))
+    var near = List<List<Bool>>()
+    for y in part.y..part.bottom() {
+      near.push(sweep.row(scan, y, (_, _) => {}))
+    }
+
+    findings.add(compare_strip(actual, decoded, near, classifier.within(part), part))
   }
 
   scan.fail_if_changed()
   findings
 }
 
-fn compare_strip(actual: [u8], decoded: [u8], classifier: Classifier, part: Rect) -> Findings {
+fn compare_strip(
+  actual: [u8],
+  decoded: [u8],
+  near: [List<Bool>],
+  classifier: Classifier,
+  part: Rect,
+) -> Findings {
   require decoded.size == actual.size == part.height * part.width * channels
   claim result.fits_rows(part.height)
   claim never panics
 
   row_size = part.width * channels
   rows = parallel.filled_by(part.height, y => {
-    compare_row(actual.chunk(y, row_size), decoded.chunk(y, row_size), classifier, part.y + y)
+    compare_row(
+      actual.chunk(y, row_size),
+      decoded.chunk(y, row_size),
+      near[y],
+      classifier,
+      part.y + y,
+    )
   })
 
   var findings = Findings {}
@@ -58,7 +77,13 @@ spec fn Findings.fits_rows(self, rows: Int) -> Bool {
   every count in @pixels { 0 <= count <= rows * geometry.max_side }
 }
 
-fn compare_row(actual: [u8], decoded: [u8], classifier: Classifier, y: Int) -> Findings {
+fn compare_row(
+  actual: [u8],
+  decoded: [u8],
+  near: [Bool],
+  classifier: Classifier,
+  y: Int,
+) -> Findings {
   require decoded.size == actual.size <= channels * geometry.max_side
   claim result.fits_rows(1)
   claim never panics
@@ -73,7 +98,7 @@ fn compare_row(actual: [u8], decoded: [u8], classifier: Classifier, y: Int) -> F
       error = max(error, distance(color[channel], decoded[3 * x + channel]))
     }
 
-    class = Int(classifier.class_of(color, x, y))
+    class = Int(classifier.class_of(color, x, y).with_fringe(near[x]))
     findings.pixels[class] += 1
     findings.worst[class] = max(findings.worst[class], error)
   }
@@ -92,9 +117,10 @@ pub fn Findings.meet(self, limits: Limits) -> Bool {
   Class.all.all(class => @worst[Int(class)] <= limits.of_class(class))
 }
 
-pub fn Findings.report(self, limits: Limits) -> Text {
+pub fn Findings.report(self, limits: Limits, has_fringe: Bool) -> Text {
   var report = ""
   for at, class in Class.all {
+    if class is :fringe and not has_fringe { continue }
     report.add("{class.name}: {@pixels[at].with_noun("pixel", "pixels")}, ")
     report.add("worst error {@worst[at]}, limit {limits.of_class(class)}\n")
   }

@@ -87,6 +87,12 @@ fn class_by_color(color: Color, paper: Color, tolerance: u8) -> Class {
 
 // Returns which pixels are a plant's in row `y`, whose colors are `rgb`.
 pub fn Classifier.plants_in_row(self, rgb: [u8], y: Int) -> List<Bool> {
+  claim result.size == rgb.size / 3 and every x, is_plant in result {
+    is_plant == (@class_at(0, tile.color_in(rgb, 0, x, 0), x, y) is :plant)
+  }
+
+  claim never panics
+
   var row = plants_by_color(rgb, @paper, @tolerance)
   paint(@plants, y, true, edit row)
   paint(@labels, y, false, edit row)
@@ -94,6 +100,10 @@ pub fn Classifier.plants_in_row(self, rgb: [u8], y: Int) -> List<Bool> {
 }
 
 simd fn plants_by_color(rgb: [u8], paper: Color, tolerance: u8) -> List<Bool> {
+  claim result.size == rgb.size / 3 and every x, is_plant in result {
+    is_plant == (class_by_color(tile.color_in(rgb, 0, x, 0), paper, tolerance) is :plant)
+  }
+
   var row = List.filled(rgb.size / 3, false)
   for x in 0..row.size {
     color = [rgb[3 * x], rgb[3 * x + 1], rgb[3 * x + 2]]
@@ -105,7 +115,15 @@ simd fn plants_by_color(rgb: [u8], paper: Color, tolerance: u8) -> List<Bool> {
 
 // Sets the pixels of row `y` that are in these areas. A forged sheet's may reach past the picture.
 fn paint(areas: [Rect], y: Int, value: Bool, edit row: [Bool]) {
-  for area in areas {
+  claim every x in 0..row.size {
+    row[x] == if any area in areas { area.has(x, y) } { value } else { (old row)[x] }
+  }
+
+  for done, area in areas {
+    invariant every x in 0..row.size {
+      row[x] == if any i in 0..done { areas[i].has(x, y) } { value } else { (old row)[x] }
+    }
+
     if area.y <= y < area.bottom() and area.x < row.size {
       row[area.x..min(area.right(), row.size)].fill(value)
     }
@@ -139,6 +157,10 @@ pub fn Classifier.contents(self, pixels: Tile, place: Rect) -> Contents {
 
 // Leaves out the marked areas that miss `place`, so that its pixels are quicker to class.
 pub fn Classifier.within(self, place: Rect) -> Classifier {
+  claim every color: Color, x: Int, y: Int {
+    if place.has(x, y) { result.class_of(color, x, y) == @class_of(color, x, y) }
+  }
+
   Classifier {
     ..self,
     labels: @labels.filter(label => label.overlaps(place)),
@@ -148,9 +170,19 @@ pub fn Classifier.within(self, place: Rect) -> Classifier {
 
 // This is slower than going by color, which would take a marked blue petal for a label.
 fn Classifier.contents_by_pixel(self, pixels: Tile, place: Rect) -> Contents {
+  claim every y in 0..pixels.height, x in 0..pixels.width {
+    result.has(@class_of(pixels.pixel(x, y), place.x + x, place.y + y))
+  }
+
   var seen = Contents {}
   for y in 0..pixels.height {
     for x in 0..pixels.width {
+      invariant every row in 0..=y, column in 0..pixels.width {
+        if row < y or column < x {
+          seen.has(@class_of(pixels.pixel(column, row), place.x + column, place.y + row))
+        }
+      }
+
       seen.add(@class_of(pixels.pixel(x, y), place.x + x, place.y + y))
     }
   }

@@ -1,9 +1,13 @@
 // Finds the pixels that are near solid plant, which is where paper becomes fringe.
+import io
 import parallel
-import ./classes { Classifier }
+import ./classes { Classifier, Fringe }
 import ./geometry { Extent, tile_side }
 import ./ppm { Scan }
+import ./proofs/solid { Specimen }
 import ./tile { channels }
+
+part proofs/fringe
 
 // A flag for each pixel in one of the scan's rows.
 type Row = List<Bool>
@@ -13,74 +17,179 @@ type Row = List<Bool>
 pub type Sweep {
   pub readonly classifier: Classifier,
   pub readonly extent: Extent,
-  rows_seen: Size,
-  // For each column, the first row that the squares seen so far don't reach.
+  pub readonly rows_returned: Size = 0,
+  rows_seen: Size = 0,
+  rows_read: Size = 0,
+  // For each column, the first row that's beyond the squares in the rows seen.
   reach: List<u32>,
   // For each row of the last strip read, the columns that are near a square that ends in that row.
-  near_columns: List<Row>,
-  // The plant's pixels in that strip's last two rows.
+  near_columns: List<Row> = [],
+  // The plant's pixels in the last two rows read.
   last_plants: List<Row>,
 }
+  claim @rows_seen <= @rows_read <= @extent.height
+  claim @rows_seen <= @rows_returned + @classifier.fringe + 2
+  claim @rows_read % tile_side == 0 or @rows_read == @extent.height
+  claim every y in @rows_seen..@rows_read { y % tile_side < @near_columns.size }
+  claim @reach.size == @extent.width and every row in @near_columns { row.size == @extent.width }
+  claim @last_plants.size == 2 and every row in @last_plants { row.size == @extent.width }
+  claim every method {
+    identical(@classifier, old @classifier) and @extent == old @extent
+  }
 
 pub fn Sweep.new(classifier: Classifier, extent: Extent) -> Sweep {
-  Sweep {
-    classifier,
-    extent,
-    rows_seen: 0,
-    reach: List.filled(extent.width, u32(0)),
-    near_columns: [],
-    last_plants: List.filled(2, List.filled(extent.width, false)),
+  claim identical(result.classifier, classifier) and result.extent == extent
+  claim result.rows_returned == 0
+  claim every specimen: Specimen {
+    if specimen.raster.extent == extent { result.shows(specimen) }
   }
+
+  last_plants = List.filled(2, List.filled(extent.width, false))
+  Sweep { classifier, extent, reach: List.filled(extent.width, u32(0)), last_plants }
 }
 
-// Returns which of a row's pixels are near solid plant. Ask for the rows in order. Each strip that
-// it reads is passed to `inspect`.
-pub fn Sweep.row<E>(edit self, scan: Scan, y: Size, inspect: fn(Int, [u8]) fails E) -> Row {
+// Returns which of the next row's pixels are near solid plant. Each strip that it reads is passed
+// to `inspect`.
+pub fn Sweep.next_row(edit self, scan: Scan, inspect: fn(Int, [u8]) fails io.Error) -> Row {
+  proved require scan.raster.extent == @extent and @rows_returned < @extent.height
+  claim if succeeds {
+    result.size == @extent.width and @rows_returned == old @rows_returned + 1
+  }
+
+  claim every specimen: Specimen {
+    if succeeds and is_specimen_of(specimen, scan, @classifier) and (old self).shows(specimen) {
+      @shows(specimen)
+        and every x, flag in result { flag == specimen.is_near(x, old @rows_returned) }
+    }
+  }
+
+  y = @rows_returned
+  @rows_returned += 1
   if @classifier.fringe == 0 { return List.filled(@extent.width, false) }
 
   // A square's top row is two above the one that it ends in.
   while @rows_seen <= min(y + @classifier.fringe + 2, @extent.height - 1) {
-    if @rows_seen % tile_side == 0 {
+    invariant @rows_returned == y + 1
+    invariant every specimen: Specimen {
+      if is_specimen_of(specimen, scan, @classifier) and (old self).shows(specimen) {
+        @shows(specimen)
+      }
+    }
+
+    if @rows_seen == @rows_read {
       var rgb = List<u8>()
-      scan.raster.read_strip(scan.file, @rows_seen / tile_side, edit rgb)
-      inspect(@rows_seen / tile_side, rgb)
+      scan.raster.read_strip(scan.file, @rows_read / tile_side, edit rgb)
+      inspect(@rows_read / tile_side, rgb)
       @add_strip(rgb)
     }
 
-    end = u32(@rows_seen + @classifier.fringe + 1)
-    extend_reach(@near_columns[@rows_seen % tile_side], end, edit @reach)
-    @rows_seen += 1
+    @see_row()
+  }
+
+  prove every x in 0..@extent.width, specimen: Specimen {
+    if is_specimen_of(specimen, scan, @classifier) and @shows(specimen) {
+      (y < @reach[x]) == specimen.is_near(x, y)
+    }
+  } by {
+    reached_is_near(specimen, x, y, @rows_seen)
   }
 
   reached(@reach, u32(y))
 }
 
 fn Sweep.add_strip(edit self, rgb: [u8]) {
-  part = @extent.whole().part_in(@rows_seen / tile_side)
-  var plants = replace(edit @last_plants, [])
-  plants.append(parallel.filled_by(part.height, y => {
-    @classifier.plants_in_row(rgb.chunk(y, part.width * channels), part.y + y)
-  }))
+  proved require @rows_seen == @rows_read < @extent.height
+  proved require rgb.size == min(tile_side, @extent.height - @rows_read) * @extent.width * channels
+  claim @rows_returned == old @rows_returned and old @rows_seen == @rows_seen < @rows_read
+  claim every specimen: Specimen {
+    if (old self).comes_to(specimen, rgb) { @shows(specimen) }
+  }
 
-  @near_columns = parallel.filled_by(part.height, y => {
+  claim never panics
+
+  part = @extent.whole().part_in(@rows_read / tile_side)
+  var plants = copy @last_plants
+  plants.append(plants_in_strip(rgb, part, @classifier))
+  prove every y in 0..plants.size, specimen: Specimen {
+    if @comes_to(specimen, rgb) { are_plants(specimen, part.y + y - 2, plants[y]) }
+  }
+
+  near_columns = parallel.filled_by(part.height, y => {
     columns_near_squares(plants[y], plants[y + 1], plants[y + 2], @classifier.fringe)
   })
 
+  prove every y in 0..part.height, specimen: Specimen {
+    if @comes_to(specimen, rgb) { are_beside(specimen, part.y + y, near_columns[y]) }
+  }
+
+  @near_columns = near_columns
   @last_plants = plants.split_off(part.height)
+  @rows_read += part.height
+}
+
+fn plants_in_strip(rgb: [u8], part: geometry.Rect, classifier: Classifier) -> List<Row> {
+  require rgb.size == part.height * part.width * channels
+  proved require part.y % tile_side == 0 and part.height <= tile_side
+  claim result.size == part.height and every row in result { row.size == part.width }
+  claim every y in 0..part.height, specimen: Specimen {
+    if is_strip_of(specimen, classifier, part, rgb) { are_plants(specimen, part.y + y, result[y]) }
+  }
+
+  claim never panics
+
+  parallel.filled_by(part.height, y => {
+    line = rgb.chunk(y, part.width * channels)
+    row = classifier.plants_in_row(line, part.y + y)
+    prove every specimen: Specimen {
+      if is_strip_of(specimen, classifier, part, rgb) { are_plants(specimen, part.y + y, row) }
+    } by {
+      prove every x in 0..part.width { row[x] == specimen.is_plant(x, part.y + y) } by {
+        prove tile.color_in(line, 0, x, 0) == tile.color_in(rgb, part.width, x, y)
+        prove tile.color_in(rgb, part.width, x, y)
+          == specimen.raster.color(specimen.bytes, x, part.y + y)
+      }
+    }
+
+    row
+  })
 }
 
 // Returns the columns within `distance` of a square of plant in these three rows.
-fn columns_near_squares(
-  upper: [Bool],
-  middle: [Bool],
-  lower: [Bool],
-  distance: classes.Fringe,
-) -> Row {
+fn columns_near_squares(upper: [Bool], middle: [Bool], lower: [Bool], distance: Fringe) -> Row {
   require upper.size == middle.size == lower.size
+  claim result.size == upper.size
+  claim every specimen: Specimen, y: Size {
+    if specimen.classifier.fringe == distance
+        and are_plants(specimen, y - 2, upper)
+        and are_plants(specimen, y - 1, middle)
+        and are_plants(specimen, y, lower) {
+      are_beside(specimen, y, result)
+    }
+  } by {
+    prove every right: Int {
+      ends_square(upper, middle, lower, right) == specimen.has_square(right, y)
+    }
+  }
 
+  claim never panics
+
+  // No column is filled twice, so the distance doesn't add to the time.
   var near = List.filled(upper.size, false), run = 0, filled = 0
   for x in 0..upper.size {
+    invariant near.size == upper.size
+      and 0 <= run <= x
+      and 0 <= filled <= min(x + distance, near.size)
+    invariant (run >= 1) == is_thick(upper, middle, lower, x - 1)
+    invariant (run >= 2) == (run >= 1 and is_thick(upper, middle, lower, x - 2))
+    invariant every column in max(x - 2 - distance, 0)..filled { near[column] }
+    invariant every column, flag in near {
+      flag == any right in column - distance..min(column + distance + 3, x) {
+        ends_square(upper, middle, lower, right)
+      }
+    }
+
     run = if upper[x] and middle[x] and lower[x] { run + 1 } else { 0 }
+    prove (run >= 3) == ends_square(upper, middle, lower, x)
     if run >= 3 {
       end = min(x + distance + 1, near.size)
       near[max(x - 2 - distance, filled)..end].fill(true)
@@ -91,8 +200,28 @@ fn columns_near_squares(
   near
 }
 
+// Extends the reach by the squares that end in the next row.
+fn Sweep.see_row(edit self) {
+  proved require @rows_seen < min(@rows_read, @rows_returned + @classifier.fringe + 2)
+  claim @rows_returned == old @rows_returned and @rows_seen == old @rows_seen + 1
+  claim every specimen: Specimen {
+    if specimen.classifier.fringe == @classifier.fringe and (old self).shows(specimen) {
+      @shows(specimen)
+    }
+  }
+
+  claim never panics
+
+  end = u32(@rows_seen + @classifier.fringe + 1)
+  extend_reach(@near_columns[@rows_seen % tile_side], end, edit @reach)
+  @rows_seen += 1
+}
+
 simd fn extend_reach(columns: [Bool], end: u32, edit reach: [u32]) {
   require columns.size == reach.size
+  claim every x in 0..reach.size {
+    reach[x] == if columns[x] { end } else { (old reach)[x] }
+  }
 
   for x in 0..reach.size {
     reach[x] = if columns[x] { end } else { reach[x] }

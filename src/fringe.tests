@@ -1,6 +1,4 @@
-import io
 import system { FakeDisk }
-import ./classes { Fringe }
 import ./geometry { Rect }
 import ./plain { Mask, Picture }
 import ./samples
@@ -21,8 +19,8 @@ fn scan_of(green: Mask) -> Scan {
 fn swept(green: Mask, classifier: Classifier) -> Mask {
   scan = scan_of(green)
   var sweep = Sweep.new(classifier, scan.raster.extent), flags = List<Bool>()
-  for y in 0..green.height {
-    flags.append(sweep.row(scan, y, (_, _) => {}))
+  for _ in 0..green.height {
+    flags.append(sweep.next_row(scan, (_, _) => {}))
   }
 
   Mask { ..green, flags }

@@ -113,6 +113,13 @@ pub spec fn zoomed_out(at: Int, level: Int) -> Int {
   if level <= 0 { at } else { zoomed_out(at, level - 1) / 2 }
 }
 
+pub proof fn zooming_out_stays_inside(extent: Extent, level: Int) {
+  claim every x in 0..extent.width { zoomed_out(x, level) < extent.at_level(level).width }
+  claim every y in 0..extent.height { zoomed_out(y, level) < extent.at_level(level).height }
+
+  if level > 0 { zooming_out_stays_inside(extent, level - 1) }
+}
+
 // Whether a pixel of a level is among those that these pixels of the scan are averaged into.
 pub spec fn Rect.reaches(self, level: Int, x: Int, y: Int) -> Bool {
   zoomed_out(@x, level) <= x <= zoomed_out(@right() - 1, level)

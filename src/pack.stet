@@ -6,9 +6,11 @@ import crc
 import file_changes
 import io
 import ./classes { Classifier, Contents, Limits }
+import ./fringe { is_specimen_of }
 import ./geometry { Extent, Rect, tile_side }
 import ./near_tiles { NearTiles }
 import ./ppm { Scan }
+import ./proofs/solid { Specimen }
 import ./proofs/whole { Spot }
 import ./pyramid { Descent, Strip }
 import ./raster { Raster }
@@ -37,8 +39,10 @@ pub fn pack(
   // A reader accepts the file, and finds every pixel of the scan there within its limit.
   claim every file: Stored {
     if succeeds and identical(file.header, result.0) and file.bytes == result.1 {
-      file.has_header() and whole.is_intact(file) and every scanned: List<u8> {
-        if io.holds(scan.file.name, scanned) { keeps_level(file, 0, scan.raster, scanned) }
+      file.has_header() and whole.is_intact(file) and every specimen: Specimen {
+        if is_specimen_of(specimen, scan, classifier) {
+          keeps_level(file, specimen, 0, scan.raster, specimen.bytes)
+        }
       }
     }
   }
@@ -67,6 +71,7 @@ fn write_sheet(
   write: fn([u8]) fails io.Error,
 ) -> ProofOnly<List<u8>> {
   proved require are_levels(levels, header.extent) and header.is_within_caps()
+  proved require header.extent == scan.raster.extent
   claim every file: Stored {
     if succeeds and identical(file.header, header) and file.bytes == result {
       file.has_header() and whole.is_intact(file)
@@ -74,13 +79,14 @@ fn write_sheet(
   }
 
   // Level 0 keeps the pixels of the scan, and each other level its pixels in the scratch file.
-  claim every file: Stored, level: Size, source: List<u8> {
+  claim every file: Stored, specimen: Specimen, level: Size, source: List<u8> {
     if succeeds
         and identical(file.header, header)
         and file.bytes == result
         and level < levels.size
-        and is_source(source, level, scan, scratch) {
-      keeps_level(file, level, levels[level], source)
+        and is_source(source, level, scan, scratch)
+        and is_specimen_of(specimen, scan, header.classifier) {
+      keeps_level(file, specimen, level, levels[level], source)
     }
   }
 
@@ -96,6 +102,10 @@ fn write_sheet(
   var rgb = List<u8>()
   while not descent.is_done() {
     invariant are_in_step(header, descent, writer, written)
+    invariant every specimen: Specimen {
+      if is_specimen_of(specimen, scan, header.classifier) { near.covers(specimen) }
+    }
+
     invariant every file: Stored {
       if could_be(file, header, writer, written) { file.has_header() and descent.shows(file) }
     }
@@ -110,7 +120,7 @@ fn write_sheet(
       if could_be(file, header, writer, written)
           and descent.has_passed(level, row)
           and is_source(source, level, scan, scratch) {
-        keeps_row(file, level, row, levels[level], source)
+        keeps_row(file, near, level, row, levels[level], source)
       }
     }
 
@@ -122,10 +132,10 @@ fn write_sheet(
     write_strip(rgb, strip, header, near, write, edit descent, edit writer, edit written)
     prove every file: Stored, source: List<u8> {
       if could_be(file, header, writer, written) and is_source(source, strip.level, scan, scratch) {
-        keeps_row(file, strip.level, strip.row, raster, source)
+        keeps_row(file, near, strip.level, strip.row, raster, source)
       }
     } by {
-      strip_is_row(file, strip, rgb, raster, source)
+      strip_is_row(file, near, strip, rgb, raster, source)
     }
   }
 
@@ -139,20 +149,21 @@ fn write_sheet(
     }
   }
 
-  prove every file: Stored, level: Size, source: List<u8> {
+  prove every file: Stored, specimen: Specimen, level: Size, source: List<u8> {
     if could_be(file, header, writer, before_index)
         and level < levels.size
-        and is_source(source, level, scan, scratch) {
-      keeps_level(file, level, levels[level], source)
+        and is_source(source, level, scan, scratch)
+        and is_specimen_of(specimen, scan, header.classifier) {
+      keeps_level(file, specimen, level, levels[level], source)
     }
   } by {
     prove every row in 0..levels[level].extent.rows() {
-      keeps_row(file, level, row, levels[level], source)
+      keeps_row(file, near, level, row, levels[level], source)
     } by {
       prove descent.has_passed(level, row)
     }
 
-    rows_are_level(file, level, levels[level], source)
+    rows_are_level(file, specimen, near, level, levels[level], source)
   }
 
   written
@@ -192,7 +203,9 @@ fn write_strip(
     if succeeds and could_be(file, header, writer, written) {
       could_be(file, header, old writer, old written)
         and whole.is_row_intact(file, strip.level, strip.row)
-        and if (old descent).shows(file) { descent.shows(file) and keeps_strip(file, strip, rgb) }
+        and if (old descent).shows(file) {
+          descent.shows(file) and keeps_strip(file, near, strip, rgb)
+        }
     }
   }
 
@@ -225,7 +238,7 @@ fn pack_strip(
     if identical(file.header, header)
         and (old descent).shows(file)
         and file.has_tiles(strip, result) {
-      descent.shows(file) and keeps_strip(file, strip, rgb)
+      descent.shows(file) and keeps_strip(file, near, strip, rgb)
     }
   }
 
@@ -250,7 +263,7 @@ fn pack_strip(
           and before.shows(file)
           and file.has_tile(strip.level, strip.row, column, coded) {
         whole.has_tile(file, spot_of(extent, strip, column), predicted)
-          and keeps_tile(file, strip, column, rgb)
+          and keeps_tile(file, near, strip, column, rgb)
       }
     }
 
@@ -262,7 +275,7 @@ fn pack_strip(
         and (old descent).shows(file)
         and file.has_tiles(strip, tiles) {
       whole.has_tile(file, spot_of(extent, strip, i), descent.tiles(strip)[i])
-        and keeps_tile(file, strip, i, rgb)
+        and keeps_tile(file, near, strip, i, rgb)
     }
   }
 
@@ -286,7 +299,7 @@ fn pack_column(
     if is_packed_by(file, strip.level, extent, classifier, limits)
         and whole.predicts(file, spot, old predicted)
         and file.has_tile(strip.level, strip.row, column, result) {
-      whole.has_tile(file, spot, predicted) and keeps_tile(file, strip, column, rgb)
+      whole.has_tile(file, spot, predicted) and keeps_tile(file, near, strip, column, rgb)
     }
   }
 
@@ -298,12 +311,19 @@ fn pack_column(
     if is_packed_by(file, strip.level, extent, classifier, limits)
         and whole.predicts(file, spot, old predicted)
         and file.has_tile(strip.level, strip.row, column, coded) {
-      whole.has_tile(file, spot, predicted) and keeps_tile(file, strip, column, rgb)
+      whole.has_tile(file, spot, predicted) and keeps_tile(file, near, strip, column, rgb)
     }
   } by {
     whole.correction_gives_tile(file, spot, old predicted, predicted)
     prove every y in place.y..place.bottom(), x in place.x..place.right() {
-      keeps_pixel(file, strip.level, x, y, tile.color_in(rgb, extent.width, x, y % tile_side))
+      keeps_by_tile(
+        file,
+        near,
+        strip.level,
+        x,
+        y,
+        tile.color_in(rgb, extent.width, x, y % tile_side),
+      )
     } by {
       color = actual.pixel(x - place.x, y - place.y)
       prove color == tile.color_in(rgb, extent.width, x, y % tile_side)
@@ -341,6 +361,15 @@ fn pack_tile(
   claim every y in 0..actual.height, x in 0..actual.width, channel in 0..3 {
     if (Int(actual.pixel(x, y)[channel]) - classifier.paper[channel]).abs() > classifier.tolerance {
       not result.contents.is_blank()
+    }
+  }
+
+  // Near solid plant, paper meets the plant's limit too, and isn't stored as blank.
+  claim every y in 0..actual.height, x in 0..actual.width, channel in 0..3 {
+    class = classifier.class_of(actual.pixel(x, y), place.x + x, place.y + y)
+    error = Int(predicted.pixel(x, y)[channel]) - actual.pixel(x, y)[channel]
+    if is_near and class is :paper {
+      error.abs() <= limits.plant and not result.contents.is_blank()
     }
   }
 

@@ -24,13 +24,17 @@ pub fn compare(edit packed: Sheet, scan: Scan) -> Findings {
   var findings = Findings {}, actual = List<u8>(), decoded = List<u8>()
   for strip in 0..scan.raster.extent.rows() {
     invariant descent.next_row() == strip and findings.fits_rows(strip * geometry.tile_side)
+    invariant sweep.rows_returned == min(strip * geometry.tile_side, whole.height)
 
     extract.read_strip(edit packed, edit descent, edit decoded)
     part = whole.part_in(strip)
     scan.raster.read(scan.file, part, edit actual)
     var near = List<List<Bool>>()
     for y in part.y..part.bottom() {
-      near.push(sweep.row(scan, y, (_, _) => {}))
+      invariant sweep.rows_returned == y == part.y + near.size
+      invariant every row in near { row.size == part.width }
+
+      near.push(sweep.next_row(scan, (_, _) => {}))
     }
 
     findings.add(compare_strip(actual, decoded, near, classifier.within(part), part))
@@ -48,6 +52,7 @@ fn compare_strip(
   part: Rect,
 ) -> Findings {
   require decoded.size == actual.size == part.height * part.width * channels
+  proved require near.size == part.height and every row in near { row.size == part.width }
   claim result.fits_rows(part.height)
   claim never panics
 
@@ -84,7 +89,7 @@ fn compare_row(
   classifier: Classifier,
   y: Int,
 ) -> Findings {
-  require decoded.size == actual.size <= channels * geometry.max_side
+  require decoded.size == actual.size == channels * near.size, near.size <= geometry.max_side
   claim result.fits_rows(1)
   claim never panics
 

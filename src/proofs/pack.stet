@@ -11,62 +11,122 @@ spec fn is_close(file: Stored, level: Size, x: Size, y: Size, color: Color) -> B
 }
 
 // Whether it's close, and its tile isn't stored as blank if it clearly differs from the paper.
-spec fn keeps_pixel(file: Stored, level: Size, x: Size, y: Size, color: Color) -> Bool {
+// If it's paper that's near solid plant, it has to be kept as fringe too.
+spec fn keeps_pixel(
+  file: Stored,
+  level: Size,
+  x: Size,
+  y: Size,
+  color: Color,
+  is_near: Bool,
+) -> Bool {
   opaque
 
   Classifier { paper, tolerance, .. } = file.header.classifier
   differs = any channel in 0..3 { (Int(color[channel]) - paper[channel]).abs() > tolerance }
   is_close(file, level, x, y, color)
     and not (differs and file.contents(level, y / tile_side, x / tile_side).is_blank())
+    and if is_near and file.header.classifier.class_at(level, color, x, y) is :paper {
+      keeps_fringe(file, level, x, y, color)
+    }
+}
+
+// This is besides the paper's limit, so a fringe never loosens that.
+spec fn keeps_fringe(file: Stored, level: Size, x: Size, y: Size, color: Color) -> Bool {
+  not file.contents(level, y / tile_side, x / tile_side).is_blank() and every channel in 0..3 {
+    (Int(whole.sample(file, level, x, y, channel)) - color[channel]).abs()
+      <= file.header.limits.plant
+  }
+}
+
+// Whether a pixel is kept, if every pixel of these tiles is taken to be near.
+spec fn keeps_by_tile(
+  file: Stored,
+  near: NearTiles,
+  level: Size,
+  x: Size,
+  y: Size,
+  color: Color,
+) -> Bool {
+  keeps_pixel(file, level, x, y, color, near.has(level, x / tile_side, y / tile_side))
 }
 
 // Whether a level keeps every pixel of the picture that's at `raster` in the bytes `source`.
-pub spec fn keeps_level(file: Stored, level: Size, raster: Raster, source: [u8]) -> Bool {
+pub spec fn keeps_level(
+  file: Stored,
+  specimen: Specimen,
+  level: Size,
+  raster: Raster,
+  source: [u8],
+) -> Bool {
   opaque
 
   raster.extent == file.header.extent.at_level(level)
     and every y in 0..raster.extent.height, x in 0..raster.extent.width {
-      keeps_pixel(file, level, x, y, raster.color(source, x, y))
+      keeps_pixel(file, level, x, y, raster.color(source, x, y), specimen.is_near_at(level, x, y))
     }
 }
 
-spec fn keeps_row(file: Stored, level: Size, row: Int, raster: Raster, source: [u8]) -> Bool {
+spec fn keeps_row(
+  file: Stored,
+  near: NearTiles,
+  level: Size,
+  row: Int,
+  raster: Raster,
+  source: [u8],
+) -> Bool {
   opaque
 
   every y in 0..raster.extent.height, x in 0..raster.extent.width {
-    if y / tile_side == row { keeps_pixel(file, level, x, y, raster.color(source, x, y)) }
+    if y / tile_side == row {
+      keeps_by_tile(file, near, level, x, y, raster.color(source, x, y))
+    }
   }
 }
 
 // Whether a tile keeps its part of a strip's pixels, which are `rgb`.
-spec fn keeps_tile(file: Stored, strip: Strip, column: Int, rgb: [u8]) -> Bool {
+spec fn keeps_tile(file: Stored, near: NearTiles, strip: Strip, column: Int, rgb: [u8]) -> Bool {
   opaque
 
   extent = file.header.extent.at_level(strip.level)
   every y in 0..extent.height, x in 0..extent.width {
     if y / tile_side == strip.row and x / tile_side == column {
-      keeps_pixel(file, strip.level, x, y, tile.color_in(rgb, extent.width, x, y % tile_side))
+      keeps_by_tile(
+        file,
+        near,
+        strip.level,
+        x,
+        y,
+        tile.color_in(rgb, extent.width, x, y % tile_side),
+      )
     }
   }
 }
 
-spec fn keeps_strip(file: Stored, strip: Strip, rgb: [u8]) -> Bool {
+spec fn keeps_strip(file: Stored, near: NearTiles, strip: Strip, rgb: [u8]) -> Bool {
   opaque
 
-  every column in 0..strip.columns { keeps_tile(file, strip, column, rgb) }
+  every column in 0..strip.columns { keeps_tile(file, near, strip, column, rgb) }
 }
 
-proof fn strip_is_row(file: Stored, strip: Strip, rgb: [u8], raster: Raster, source: [u8]) {
+proof fn strip_is_row(
+  file: Stored,
+  near: NearTiles,
+  strip: Strip,
+  rgb: [u8],
+  raster: Raster,
+  source: [u8],
+) {
   require strip.spans(file.header.extent), raster.extent == file.header.extent.at_level(strip.level)
-  require keeps_strip(file, strip, rgb), raster.has_strip(source, strip.row, rgb)
-  claim keeps_row(file, strip.level, strip.row, raster, source)
+  require keeps_strip(file, near, strip, rgb), raster.has_strip(source, strip.row, rgb)
+  claim keeps_row(file, near, strip.level, strip.row, raster, source)
 
   prove every y in 0..raster.extent.height, x in 0..raster.extent.width {
     if y / tile_side == strip.row {
-      keeps_pixel(file, strip.level, x, y, raster.color(source, x, y))
+      keeps_by_tile(file, near, strip.level, x, y, raster.color(source, x, y))
     }
   } by {
-    prove keeps_tile(file, strip, x / tile_side, rgb)
+    prove keeps_tile(file, near, strip, x / tile_side, rgb)
   }
 }
 
@@ -136,14 +196,23 @@ proof fn row_is_intact(file: Stored, strip: Strip, tiles: [CodedTile]) {
   claim whole.is_row_intact(file, strip.level, strip.row)
 }
 
-proof fn rows_are_level(file: Stored, level: Size, raster: Raster, source: [u8]) {
+proof fn rows_are_level(
+  file: Stored,
+  specimen: Specimen,
+  near: NearTiles,
+  level: Size,
+  raster: Raster,
+  source: [u8],
+) {
   require raster.extent == file.header.extent.at_level(level)
-  require every row in 0..raster.extent.rows() { keeps_row(file, level, row, raster, source) }
-  claim keeps_level(file, level, raster, source)
+  require every row in 0..raster.extent.rows() { keeps_row(file, near, level, row, raster, source) }
+  require near.covers(specimen), level <= specimen.raster.extent.top_level()
+  claim keeps_level(file, specimen, level, raster, source)
 
   prove every y in 0..raster.extent.height, x in 0..raster.extent.width {
-    keeps_pixel(file, level, x, y, raster.color(source, x, y))
+    keeps_pixel(file, level, x, y, raster.color(source, x, y), specimen.is_near_at(level, x, y))
   } by {
-    prove keeps_row(file, level, y / tile_side, raster, source)
+    prove keeps_row(file, near, level, y / tile_side, raster, source)
+    prove keeps_by_tile(file, near, level, x, y, raster.color(source, x, y))
   }
 }

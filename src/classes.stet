@@ -119,11 +119,7 @@ fn paint(areas: [Rect], y: Int, value: Bool, edit row: [Bool]) {
     row[x] == if any area in areas { area.has(x, y) } { value } else { (old row)[x] }
   }
 
-  for done, area in areas {
-    invariant every x in 0..row.size {
-      row[x] == if any i in 0..done { areas[i].has(x, y) } { value } else { (old row)[x] }
-    }
-
+  for area in areas {
     if area.y <= y < area.bottom() and area.x < row.size {
       row[area.x..min(area.right(), row.size)].fill(value)
     }
@@ -177,12 +173,6 @@ fn Classifier.contents_by_pixel(self, pixels: Tile, place: Rect) -> Contents {
   var seen = Contents {}
   for y in 0..pixels.height {
     for x in 0..pixels.width {
-      invariant every row in 0..=y, column in 0..pixels.width {
-        if row < y or column < x {
-          seen.has(@class_of(pixels.pixel(column, row), place.x + column, place.y + row))
-        }
-      }
-
       seen.add(@class_of(pixels.pixel(x, y), place.x + x, place.y + y))
     }
   }

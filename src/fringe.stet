@@ -110,19 +110,10 @@ fn Sweep.add_strip(edit self, rgb: [u8]) {
   part = @extent.whole().part_in(@rows_read / tile_side)
   var plants = copy @last_plants
   plants.append(plants_in_strip(rgb, part, @classifier))
-  prove every y in 0..plants.size, specimen: Specimen {
-    if @comes_to(specimen, rgb) { are_plants(specimen, part.y + y - 2, plants[y]) }
-  }
-
-  near_columns = parallel.filled_by(part.height, y => {
+  @near_columns = parallel.filled_by(part.height, y => {
     columns_near_squares(plants[y], plants[y + 1], plants[y + 2], @classifier.fringe)
   })
 
-  prove every y in 0..part.height, specimen: Specimen {
-    if @comes_to(specimen, rgb) { are_beside(specimen, part.y + y, near_columns[y]) }
-  }
-
-  @near_columns = near_columns
   @last_plants = plants.split_off(part.height)
   @rows_read += part.height
 }
@@ -142,12 +133,6 @@ fn plants_in_strip(rgb: [u8], part: geometry.Rect, classifier: Classifier) -> Li
     row = classifier.plants_in_row(line, part.y + y)
     prove every specimen: Specimen {
       if is_strip_of(specimen, classifier, part, rgb) { are_plants(specimen, part.y + y, row) }
-    } by {
-      prove every x in 0..part.width { row[x] == specimen.is_plant(x, part.y + y) } by {
-        prove tile.color_in(line, 0, x, 0) == tile.color_in(rgb, part.width, x, y)
-        prove tile.color_in(rgb, part.width, x, y)
-          == specimen.raster.color(specimen.bytes, x, part.y + y)
-      }
     }
 
     row
@@ -189,7 +174,6 @@ fn columns_near_squares(upper: [Bool], middle: [Bool], lower: [Bool], distance: 
     }
 
     run = if upper[x] and middle[x] and lower[x] { run + 1 } else { 0 }
-    prove (run >= 3) == ends_square(upper, middle, lower, x)
     if run >= 3 {
       end = min(x + distance + 1, near.size)
       near[max(x - 2 - distance, filled)..end].fill(true)

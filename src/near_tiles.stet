@@ -70,7 +70,6 @@ fn at_full_zoom(scan: Scan, classifier: Classifier, inspect: fn(Int, [u8]) fails
   var grid = Grid { columns: List.filled(extent.columns(), List.filled(extent.rows(), false)) }
   for y in 0..extent.height {
     invariant sweep.rows_returned == y
-    invariant grid.columns.size == extent.columns()
     invariant every specimen: Specimen {
       if is_specimen_of(specimen, scan, classifier) {
         sweep.shows(specimen) and grid.covers(specimen, 0, y)
@@ -96,14 +95,6 @@ fn Grid.add(edit self, row: Size, line: [Bool]) {
   }
 
   for column in 0..@columns.size {
-    invariant every x, flag in line {
-      if flag and x / tile_side < column { @has(x / tile_side, row) }
-    }
-
-    invariant every x: Size, y: Size {
-      if (old self).has(x, y) { @has(x, y) }
-    }
-
     part = line[column * tile_side..min((column + 1) * tile_side, line.size)]
     if not @columns[column][row] and part.has(true) { @columns[column][row] = true }
   }

@@ -325,9 +325,6 @@ fn pack_column(
         tile.color_in(rgb, extent.width, x, y % tile_side),
       )
     } by {
-      color = actual.pixel(x - place.x, y - place.y)
-      prove color == tile.color_in(rgb, extent.width, x, y % tile_side)
-
       // A reader gets the packer's own copy of the pixel.
       prove every channel in 0..3 {
         whole.sample(file, strip.level, x, y, channel)
@@ -389,9 +386,7 @@ fn place_levels(scan: Scan) -> List<Raster> {
   claim result.size > 0 and result[0] == scan.raster and are_levels(result, scan.raster.extent)
 
   var levels: List<Raster> = [scan.raster], start = 0
-  for below, extent in scan.raster.extent.levels()[1..] {
-    invariant levels.size == below + 1 and levels[0] == scan.raster
-
+  for extent in scan.raster.extent.levels()[1..] {
     level = Raster { start, extent }
     levels.push(level)
     start = level.end()

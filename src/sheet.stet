@@ -495,7 +495,6 @@ fn encode_areas(areas: [Rect]) -> List<u8> {
   var bytes = List<u8>()
   for done, area in areas {
     invariant bytes.size == done * area_size
-    invariant every i in 0..done { spells_area(bytes, i, areas[i]) }
 
     for number in [Int(area.x), area.y, area.width, area.height] { bytes.put_le32(u32(number)) }
   }

@@ -32,7 +32,6 @@ pub fn compare(edit packed: Sheet, scan: Scan) -> Findings {
     var near = List<List<Bool>>()
     for y in part.y..part.bottom() {
       invariant sweep.rows_returned == y == part.y + near.size
-      invariant every row in near { row.size == part.width }
 
       near.push(sweep.next_row(scan, (_, _) => {}))
     }

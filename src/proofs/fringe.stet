@@ -90,6 +90,7 @@ proof fn reached_is_near(specimen: Specimen, x: Int, y: Int, rows: Int) {
 
   claim is_reached(specimen, x, y, rows) == specimen.is_near(x, y)
 
+  // Each holds just if a square ends in this box.
   prove every right in x - distance..=x + distance + 2, bottom in y - distance..=y + distance + 2 {
     if specimen.has_square(right, bottom) {
       is_reached(specimen, x, y, rows) and specimen.is_near(x, y)

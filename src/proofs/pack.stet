@@ -213,6 +213,5 @@ proof fn rows_are_level(
     keeps_pixel(file, level, x, y, raster.color(source, x, y), specimen.is_near_at(level, x, y))
   } by {
     prove keeps_row(file, near, level, y / tile_side, raster, source)
-    prove keeps_by_tile(file, near, level, x, y, raster.color(source, x, y))
   }
 }

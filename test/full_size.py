@@ -80,16 +80,37 @@ def check_damaged_label_count():
 
 
 def check_at_the_caps():
-    """The widest scan, all noise and with every label, takes the memory that README.md gives."""
+    """The widest scan, all noise and with every option, takes the memory that README.md gives."""
     width, height = 131_072, 256
     with open("widest.ppm", "wb") as file:
         file.write(f"P6\n{width} {height}\n255\n".encode())
         for row in range(height):
             file.write(random.Random(row).randbytes(width * 3))
     labels = [f"--label={512 * i},0,9,9" for i in range(256)]
-    run("pack", "widest.ppm", "widest.herb", *labels, max_memory=250e6)
-    run("extract", "widest.herb", "/dev/null", max_memory=250e6)
-    run("verify", "widest.herb", "widest.ppm", max_memory=250e6)
+    plants = [f"--plant={512 * i + 5},0,9,{height}" for i in range(256)]
+    for options in (labels, [*labels, *plants, "--fringe=256"]):
+        run("pack", "widest.ppm", "widest.herb", "--force", *options, max_memory=250e6)
+        run("extract", "widest.herb", "/dev/null", max_memory=250e6)
+        run("verify", "widest.herb", "widest.ppm", max_memory=250e6)
+
+
+def cost(*arguments):
+    """The least processor time and memory of three runs, which a busy machine hardly changes."""
+    usages = []
+    for _ in range(3):
+        process = subprocess.Popen([PROGRAM, *arguments])
+        _, status, usage = os.wait4(process.pid, 0)
+        assert status == 0, arguments
+        usages.append((usage.ru_utime + usage.ru_stime, usage.ru_maxrss))
+    return [min(measures) for measures in zip(*usages)]
+
+
+def check_widest_fringe():
+    """The widest fringe takes at most three times the time and memory, and stays near the plant."""
+    costs = [cost("pack", "scan.ppm", "fringed.herb", "--force", "--fringe", distance)
+             + cost("verify", "fringed.herb", "scan.ppm") for distance in ("0", "256")]
+    assert all(fringed < 3 * plain for plain, fringed in zip(*costs)), costs
+    assert os.path.getsize("fringed.herb") < 1.4 * os.path.getsize("sheet.herb")
 
 
 def check_interruption(command, source, number):
@@ -121,6 +142,7 @@ check_forged_width(1 << 19, "131,072 pixels wide, or its header is damaged")
 check_wide_scan()
 check_damaged_label_count()
 check_at_the_caps()
+check_widest_fringe()
 for number in (signal.SIGINT, signal.SIGTERM, signal.SIGHUP):
     check_interruption("pack", "scan.ppm", number)
     check_interruption("extract", "sheet.herb", number)

@@ -36,6 +36,8 @@ expect_text out '700 x 1000 pixels'
 # One core writes the same sheet as several do.
 expect_exit 0 env STET_CORES=1 "$PROGRAM" pack scan.ppm -
 cmp out sheet.herb
+expect_exit 0 env STET_CORES=1 "$PROGRAM" pack scan.ppm - --fringe 30 --plant 9,9,99,99
+"$PROGRAM" pack scan.ppm - --fringe 30 --plant 9,9,99,99 | cmp - out
 
 # Limits of 0 give the scan back exactly.
 expect_exit 0 "$PROGRAM" pack scan.ppm exact.herb --paper-limit 0 --plant-limit 0 --label-limit 0

@@ -48,9 +48,14 @@ pub fn Sweep.new(classifier: Classifier, extent: Extent) -> Sweep {
   Sweep { classifier, extent, reach: List.filled(extent.width, u32(0)), last_plants }
 }
 
-// Returns which of the next row's pixels are near solid plant. Each strip that it reads is passed
-// to `inspect`.
-pub fn Sweep.next_row(edit self, scan: Scan, inspect: fn(Int, [u8]) fails io.Error) -> Row {
+// Returns which of the next row's pixels are near solid plant. It reads any strips that it needs
+// into the buffer `rgb`, and passes each to `inspect`.
+pub fn Sweep.next_row(
+  edit self,
+  scan: Scan,
+  edit rgb: List<u8>,
+  inspect: fn(Int, [u8]) fails io.Error,
+) -> Row {
   proved require scan.raster.extent == @extent and @rows_returned < @extent.height
   claim if succeeds {
     result.size == @extent.width and @rows_returned == old @rows_returned + 1
@@ -77,7 +82,6 @@ pub fn Sweep.next_row(edit self, scan: Scan, inspect: fn(Int, [u8]) fails io.Err
     }
 
     if @rows_seen == @rows_read {
-      var rgb = List<u8>()
       scan.raster.read_strip(scan.file, @rows_read / tile_side, edit rgb)
       inspect(@rows_read / tile_side, rgb)
       @add_strip(rgb)

@@ -18,9 +18,9 @@ fn scan_of(green: Mask) -> Scan {
 
 fn swept(green: Mask, classifier: Classifier) -> Mask {
   scan = scan_of(green)
-  var sweep = Sweep.new(classifier, scan.raster.extent), flags = List<Bool>()
+  var sweep = Sweep.new(classifier, scan.raster.extent), rgb = List<u8>(), flags = List<Bool>()
   for _ in 0..green.height {
-    flags.append(sweep.next_row(scan, (_, _) => {}))
+    flags.append(sweep.next_row(scan, edit rgb, (_, _) => {}))
   }
 
   Mask { ..green, flags }

@@ -66,7 +66,7 @@ pub fn NearTiles.has(self, level: Int, column: Int, row: Int) -> Bool {
 
 fn at_full_zoom(scan: Scan, classifier: Classifier, inspect: fn(Int, [u8]) fails io.Error) -> Grid {
   extent = scan.raster.extent
-  var sweep = Sweep.new(classifier, extent)
+  var sweep = Sweep.new(classifier, extent), rgb = List<u8>()
   var grid = Grid { columns: List.filled(extent.columns(), List.filled(extent.rows(), false)) }
   for y in 0..extent.height {
     invariant sweep.rows_returned == y
@@ -76,7 +76,7 @@ fn at_full_zoom(scan: Scan, classifier: Classifier, inspect: fn(Int, [u8]) fails
       }
     }
 
-    grid.add(y / tile_side, sweep.next_row(scan, inspect))
+    grid.add(y / tile_side, sweep.next_row(scan, edit rgb, inspect))
   }
 
   grid

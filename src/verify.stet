@@ -24,18 +24,21 @@ pub fn compare(edit packed: Sheet, scan: Scan) -> Findings {
   var findings = Findings {}, actual = List<u8>(), decoded = List<u8>()
   for strip in 0..scan.raster.extent.rows() {
     invariant descent.next_row() == strip and findings.fits_rows(strip * geometry.tile_side)
-    invariant sweep.rows_returned == min(strip * geometry.tile_side, whole.height)
+    invariant classifier.fringe == 0
+      or sweep.rows_returned == min(strip * geometry.tile_side, whole.height)
 
     extract.read_strip(edit packed, edit descent, edit decoded)
     part = whole.part_in(strip)
-    scan.raster.read(scan.file, part, edit actual)
     var near = List<List<Bool>>()
-    for y in part.y..part.bottom() {
-      invariant sweep.rows_returned == y == part.y + near.size
+    if classifier.fringe > 0 {
+      for y in part.y..part.bottom() {
+        invariant sweep.rows_returned == y
 
-      near.push(sweep.next_row(scan, (_, _) => {}))
+        near.push(sweep.next_row(scan, edit actual, (_, _) => {}))
+      }
     }
 
+    scan.raster.read(scan.file, part, edit actual)
     findings.add(compare_strip(actual, decoded, near, classifier.within(part), part))
   }
 
@@ -43,6 +46,7 @@ pub fn compare(edit packed: Sheet, scan: Scan) -> Findings {
   findings
 }
 
+// `near` has each row's pixels that are near solid plant, or no rows if there's no fringe.
 fn compare_strip(
   actual: [u8],
   decoded: [u8],
@@ -51,7 +55,7 @@ fn compare_strip(
   part: Rect,
 ) -> Findings {
   require decoded.size == actual.size == part.height * part.width * channels
-  proved require near.size == part.height and every row in near { row.size == part.width }
+  proved require every row in near { row.size == part.width }
   claim result.fits_rows(part.height)
   claim never panics
 
@@ -60,7 +64,7 @@ fn compare_strip(
     compare_row(
       actual.chunk(y, row_size),
       decoded.chunk(y, row_size),
-      near[y],
+      near.get(y),
       classifier,
       part.y + y,
     )
@@ -84,11 +88,12 @@ spec fn Findings.fits_rows(self, rows: Int) -> Bool {
 fn compare_row(
   actual: [u8],
   decoded: [u8],
-  near: [Bool],
+  near: read List<Bool>?,
   classifier: Classifier,
   y: Int,
 ) -> Findings {
-  require decoded.size == actual.size == channels * near.size, near.size <= geometry.max_side
+  require decoded.size == actual.size <= channels * geometry.max_side
+  require if near is some(flags) { flags.size == actual.size / channels }
   claim result.fits_rows(1)
   claim never panics
 
@@ -102,7 +107,7 @@ fn compare_row(
       error = max(error, distance(color[channel], decoded[3 * x + channel]))
     }
 
-    class = Int(classifier.class_of(color, x, y).with_fringe(near[x]))
+    class = Int(classifier.class_of(color, x, y).with_fringe(near is some(flags) and flags[x]))
     findings.pixels[class] += 1
     findings.worst[class] = max(findings.worst[class], error)
   }

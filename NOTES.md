@@ -20,6 +20,7 @@ None.
 - A pixel in a `--label` area is a label's, and any other in a `--plant` area is a plant's. Elsewhere it's a label's if it clearly differs from the paper and is black, gray, white or blue. Sepia ink and red stamps look like plant, so they need `--label`. The plant's and the label's limits are separate, so `--plant-limit 0` alone leaves a blue petal off by 2, unless it's marked by `--plant`.
 - The default tolerance is 20. Outside the fringe and the marked areas, a fainter hair gets the paper's limit, so one within 12 of the paper can vanish.
 - A pixel is solid if it's in a 3 by 3 square of plant pixels. Paper is fringe if a solid pixel is at most `--fringe` columns and rows away, and then takes the stricter of the plant's and the paper's limits. A tile with any fringe isn't blank, and `info` counts it as a plant tile unless it has label too.
+- A tile that has paper and comes within the fringe's distance takes the fringe's limit, even if only its label pixels are that close. So it may be finer than its classes need.
 - Scans are binary PPM with 8 bits a channel. TIFF has to be converted first, and a 16-bit scan is refused, not rounded.
 - The command doesn't use the network. It reads only the byte ranges that a window needs, from a local or mounted file.
 - The margins are a band along all four edges, as deep as 1/32 of the shorter side, rounded up.
@@ -27,7 +28,7 @@ None.
 - The furthest zoom is the first at which the sheet fits in 64 by 64 pixels. A zoom beyond it is refused.
 - A window, a `--label` or a `--plant` that reaches outside the picture is refused, not trimmed.
 - A sheet's width, fringe and counts of marked areas are judged before its header's checksum, so those refusals say that it may be damaged instead.
-- The height can be up to 2^30 pixels. Memory grows with the width, at about 1.5 KB for each pixel of it, and `pack` also keeps 3 bytes for each tile.
+- The height can be up to 2^30 pixels. Memory grows with the width, at about 1.5 KB for each pixel of it, and `pack` also keeps 3 bytes for each tile. With a fringe, that's about 1.8 KB and 4 bytes.
 - A scan with bytes after its last pixel is refused, and so is one that changes while it's being packed or verified. Renaming it or changing its permissions meanwhile may count as a change.
 - `verify` may miss a write that changes neither a scan's size nor its times, such as one through a memory mapping. `pack` notices it, but only in the pixels.
 - The output is looked at once, before the input is opened, so a file that appears there during the run is replaced. `/dev/stdout` is a link like any other, and needs `--force` if it leads to a file with something in it.

@@ -16,7 +16,7 @@ Scans and extracts are binary PPM (P6) with 8 bits a channel. An output may be `
 
 `pack` and `extract` refuse an output that's a file with anything in it, or a link to one, unless you pass `--force`. An empty file, `-`, a pipe and a device don't need that. An output that's the input is always refused.
 
-To cap the memory, a scan or a sheet is at most 131,072 pixels wide, and a sheet has at most 256 marked labels. Older sheets that are past those caps are refused too.
+To cap the memory, a scan or a sheet is at most 131,072 pixels wide, and a sheet has at most 256 marked labels, 256 marked plant areas and a fringe of 256 pixels. Older sheets that are past those caps are refused too.
 
 ## Classes and limits
 
@@ -29,8 +29,27 @@ A pixel *clearly differs* from the paper if its red, green or blue is off by mor
 | paper | don't clearly differ from the paper | `--paper-limit 12` |
 | plant | clearly differ, and are warm or green: red or green is more than 10 above blue | `--plant-limit 3` |
 | label | clearly differ, and are neutral or blue, like ink and white stock | `--label-limit 2` |
+| fringe | would be paper, but are within `--fringe` pixels of solid plant | the stricter of the plant's and the paper's |
 
-`--label X,Y,W,H` makes every pixel in an area a label's, which sepia ink and red stamps need.
+`--label X,Y,W,H` makes every pixel in an area a label's, which sepia ink and red stamps need. `--plant X,Y,W,H` makes them a plant's, which a white or blue flower needs. Where the two overlap, the label wins. Zoomed out, a marked area covers each pixel that's made from any of it.
+
+## Pale hairs
+
+A hair that doesn't clearly differ from the paper is classed as paper, and can break into dots or vanish. `--fringe N`, from 0 to 256, keeps the paper fine near the plant. The default is 0, which is no fringe.
+
+    ./herbarium pack scan.ppm hairy.herb --fringe 256     # 17 MB, against 13 MB without
+
+A pixel is *solid* if it's in a 3 by 3 square, wholly inside the scan, whose nine pixels are all a plant's. So grain and small dust get no fringe. Paper is fringe if a solid pixel is at most N columns and N rows away, whatever lies between. Zoomed out, it's fringe if it's made from any pixel that's as close as that. A tile with fringe isn't blank, and `info` counts it as a plant tile unless it has label too.
+
+The sheet remembers its marked areas and its fringe, which `info` lists and `verify` applies. A sheet that has plant areas or a fringe can't be opened by earlier builds of this program.
+
+**These pale hairs can still be lost, while `verify` passes:**
+
+- Any part of one that's more than N pixels from solid plant, such as the tip of a long hair, or one that has fallen off. Without `--fringe`, that's all of them.
+- Those on a part that isn't solid, unless a solid part is near. That's a stalk or a tendril under 3 pixels thick, anything under `--label`, and a part that's white, gray, black, blue or nearly the paper's color. Marking it with `--plant` mends all but the label.
+- Those that are within the plant's limit of the paper's color, which is 3 by default, even in the fringe. `--plant-limit 0` keeps them.
+
+Zooming out also averages a thin hair into the paper, whatever the limits are.
 
 ## How it works
 
@@ -43,21 +62,23 @@ These are made-up sheets, on four cores with the files in the page cache. Real s
 | 7,000 x 10,000 | 210 MB | 13 MB | 0.3 s | 0.1 s | 15 MB |
 | 28,000 x 40,000 | 3.4 GB | 180 MB | 5.3 s | 1.2 s | 42 MB |
 
-A 1920 by 1080 window of the larger one reads 1.3 MB, and takes 20 ms. At the widest, a scan of pure noise takes about 200 MB.
+A 1920 by 1080 window of the larger one reads 1.3 MB, and takes 20 ms. At the widest, a scan of pure noise takes about 200 MB, or up to 240 MB with a fringe. A fringe costs `pack` and `verify` one more read of the scan. With `--fringe 256`, the smaller sheet takes about 1.6 times as long, and about the same memory.
 
 ## What's proved
 
 src/proofs/whole.stet defines the whole sheet: each pixel at each zoom, from the bytes of a file. `pack` and `extract` are both proved against it. The proofs suppose that a file doesn't change while it's read, and they say nothing of running out of memory or time.
 
-- **Every pixel meets its limit.** In the bytes that a successful `pack` writes, each pixel at full zoom is within the limit for its class, as the table above defines the classes. Reading the options and the PPM header, learning the paper's color and saving those bytes are only tested.
-- **So does every pixel when zoomed out,** where limits are at most 6, 3, 1 and then 0, and a marked label keeps its own. That's measured against the halved scan in the scratch file. Halving a strip is proved, but putting each one in its place in that file is only tested.
-- **A tile with any pixel that clearly differs from the paper is never stored as blank.**
+- **Every pixel meets its limit.** In the bytes that a successful `pack` writes, each pixel at full zoom is within the limit for its class, as the sections above define the classes. Reading the options and the PPM header, learning the paper's color and saving those bytes are only tested.
+- **So does every pixel when zoomed out,** where limits are at most 6, 3, 1 and then 0, and a marked area keeps its own. That's measured against the halved scan in the scratch file. Halving a strip is proved, but putting each one in its place in that file is only tested.
+- **Paper within the fringe's distance of solid plant meets the plant's limit,** in any direction and at any zoom, measured in the same way. src/proofs/solid.stet defines which pixels those are, from the scan's own bytes.
+- **A fringe never loosens a limit.** Every pixel also meets the limit for the class that it would have without one.
+- **A tile with any fringe, or any pixel that clearly differs from the paper, is never stored as blank.**
 - **Any window at any zoom is exactly that part of the whole sheet,** with its rows in order and none left out. So a reader gets the pixels that the rules above are about. Reading `--zoom` and `--window`, and saving the rows as a PPM, are only tested.
-- **A sheet that `pack` wrote is never refused as damaged** when it's opened or extracted, and gives back its size, paper, labels and limits.
+- **A sheet that `pack` wrote is never refused as damaged** when it's opened or extracted, and gives back its size, paper, marked areas, fringe and limits.
 - **No header, index record or tile is used unless its checksum is right,** and a tile that doesn't decode exactly to its end is refused. The checksums are tested at run time, on the parts that are read. That they catch flipped, lost and added bytes, and parts of another sheet, is only tested, and a forgery that's well formed in every way is just another sheet.
 - **Without `--force`, no output is saved unless it was first found to be missing, empty or not a regular file.** It's looked at once, so another program could still fill it during the run. The refusal's message and exit code, and that the other outputs are accepted, are only tested.
 - **No sheet is packed against paper whose red, green and blue are all below 100,** unless `--paper-color` gave that color. That the refusal writes nothing, and that other paper is accepted, are only tested.
-- **No scan or sheet is accepted if it's too wide or has too many labels,** and no read made to open a sheet is over 4,131 bytes, whatever its header says. That a scan is refused from its header alone, the messages and the memory that's used are only tested.
+- **No scan or sheet is accepted if it's too wide, or has too many marked areas or too wide a fringe,** and no read made to open a sheet is over 8,235 bytes, whatever its header says. That a scan is refused from its header alone, the messages and the memory that's used are only tested.
 - **No sheet can make `extract`, `verify` or `info` panic,** whatever its bytes and its checksums are.
 
 The entropy coder's tables aren't proved. A proved check tries them as the program is built, and stops the build if one is wrong.
@@ -69,5 +90,6 @@ The entropy coder's tables aren't proved. A proved check tries them as the progr
 - Ctrl-C, SIGTERM and SIGHUP leave the whole output or no file, and a pack that fails or loses power leaves the old sheet or the new one.
 - No command writes to its own input, even through a link or `>>`. It's proved only that each input is compared with another file before it's opened. A shell's `>` empties a file before the command can refuse.
 - A window reads a small part of the sheet, and still works if another part is damaged. Memory stays far below the scan's size.
-- That blank paper goes coarse, and a sheet is small. The proofs only limit the errors, so they'd hold for a lossless sheet too.
+- That blank paper goes coarse, even beside a fringe, and a sheet is small. The proofs only limit the errors, so they'd hold for a lossless sheet too.
+- The widest fringe takes less than three times the processor time and the memory on the smaller sheet above.
 - What `verify` and `info` report, and that the same scan always gives the same sheet.

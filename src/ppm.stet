@@ -1,4 +1,5 @@
 // Binary PPM (P6), which is a short text header and then raw RGB rows.
+import file_changes
 import file_details
 import io
 import unix
@@ -21,8 +22,13 @@ pub type Scan {
 }
   claim @raster.extent.width <= 131_072
 
-pub fn Scan.open(path: Path) -> Scan {
-  file = io.open(path)
+pub fn Scan.open(path: Path) -> Scan { Scan.from_file(io.open(path)) }
+
+pub fn Scan.open_stdin() -> Scan {
+  if io.open_stdin() is some(file) { Scan.from_file(file) } else { Scan.from_stream(io.stdin()) }
+}
+
+fn Scan.from_file(take file: io.File) -> Scan {
   when_opened = file_details.metadata_of(file)
   var reader = file.reader()
   extent = read_header(edit reader)
@@ -31,6 +37,37 @@ pub fn Scan.open(path: Path) -> Scan {
   if size < pixels.end() { fail Problem.cut_short }
   if size > pixels.end() { fail Problem.extra_bytes }
   Scan { file, raster: pixels, when_opened }
+}
+
+// A scan is read several times and out of order, so a stream's pixels go into a temporary file.
+fn Scan.from_stream(take reader: io.Reader) -> Scan {
+  pixels = Raster { start: 0, extent: read_header(edit reader) }
+  file = create_spool()
+  copy_pixels(edit reader, pixels.end(), file)
+  when_opened = file_details.metadata_of(file)
+  Scan { file, raster: pixels, when_opened }
+}
+
+// An unnamed file goes by its folder's name, and claims tell files apart by name. So this one gets
+// its own, or pack's claims would take it for the scratch file, and say nothing of a piped scan.
+fn create_spool() -> io.File {
+  folder = io.temp_folder()
+  handle = file_changes.create_unnamed(folder).into_handle()
+  io.File.of(handle, "{folder.display()} (the copy of the scan)")
+}
+
+// Copies the rest of a stream, which has to be exactly `size` bytes.
+pub fn copy_pixels(edit reader: io.Reader, size: Int, spool: io.File) {
+  var copied = 0
+  while reader.fill(1) > 0 {
+    count = reader.buffered().size
+    if count > size - copied { fail Problem.extra_bytes }
+    spool.write_at(copied, reader.buffered())
+    reader.skip(count)
+    copied += count
+  }
+
+  if copied < size { fail Problem.cut_short }
 }
 
 // Fails if the file's size or times aren't what they were before its header was read. A program can

@@ -1,5 +1,5 @@
 import file_details
-import system { FakeDisk }
+import system { FakeDisk, FakeStdin }
 import ./geometry { Rect }
 
 with Fs, Disk, FileInfo, FileControl = FakeDisk.new()
@@ -59,4 +59,48 @@ test "a scan that's rewritten and given its old modification time is refused" {
   io.open_to_write("scan").write_at(scan.raster.start, "ccc")
   file_details.set_times("scan", modified, modified)
   expect scan.fail_if_changed() fails io.Error { reason: :changed, .. }
+}
+
+// Opens a scan that arrives in pieces of this size, an hour apart.
+fn piped(contents: [u8], piece_size: Size, stays_open: Bool = false) -> Scan {
+  var pipe = FakeStdin { input: [], stays_open }
+  for hour, piece in contents.chunks(piece_size) { pipe.after(1h * (hour + 1), piece) }
+  with Stdin = take pipe { Scan.open_stdin() }
+}
+
+type Outcome = accepted(Extent, List<u8>) | refused(Problem)
+
+fn outcome_of(open: fn() -> Scan fails Problem | io.Error) -> Outcome {
+  scan = open() catch Problem(problem) { return :refused(problem) }
+  :accepted(scan.raster.extent, pixels(scan, scan.raster.extent.whole()))
+}
+
+test "a pipe gives the same pixels or refusal as a file, wherever it pauses or ends" {
+  source: Str = each(
+    "P6 # Bogotá\r\n2\t#\n 2\n255\n\n# aaabbbcccP6 1 1 255 ddd",
+    "P5 1 1 255 a",
+    "P6 1 x 255 abc",
+    "P6 1 0 255 ",
+    "P6 1 1 65535 aabbcc",
+    "P6 1 1 255\r\nabc",
+    "P6 131073 1 255 ab",
+    "P6 131072 1073741824 255 ab",
+  )
+
+  for size in 0..=source.size {
+    contents = source.bytes[..size]
+    from_file = outcome_of(() => opened(contents))
+    for piece_size in 1..=size + 1 {
+      expect outcome_of(() => piped(contents, piece_size)) == from_file
+    }
+  }
+}
+
+test "a bad header or an extra byte is refused without waiting for the pipe to end" {
+  expect piped("P6 131073", 1, stays_open: true) fails Problem.too_wide
+  expect piped("P6 1 1 255 abcd", 1, stays_open: true) fails Problem.extra_bytes
+}
+
+test "a piped scan doesn't share its name with a scratch file" {
+  expect piped("P6 1 1 255 abc", 99).file.name != file_changes.create_unnamed(io.temp_folder()).name
 }

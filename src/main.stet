@@ -16,6 +16,8 @@ import ./sheet { Sheet }
 import ./tile { Color }
 import ./verify
 
+const stdin_path: Path = "/dev/stdin"
+
 // A command line that's well formed, but doesn't suit the files that it names.
 type Misuse { message: Text }
 
@@ -25,17 +27,23 @@ table Mismatch | message: LogLine {
   pixels       | "some pixels are outside their limits"
 }
 
-// Apart from the scratch file, nothing is written but by a save that's all or nothing.
+// Apart from the scratch file and a piped scan's copy, nothing is written but by a save that's all
+// or nothing.
 claim never uses files except [
   files.read,
   io.save_or_print,
   file_changes.create_unnamed,
   pack.build_levels,
+  ppm.copy_pixels,
 ]
 
 // Each input is compared with another file before it's opened. Tests show that that's the output.
 claim before Scan.open(input) { io.is_same_file(input, _) returned false }
 claim before Sheet.open(input) { io.is_same_file(input, _) returned false }
+
+claim before Scan.open_stdin() {
+  io.is_same_file(stdin_path, _) returned false or is_stdin_two_way returned true
+}
 
 // Without --force, nothing is saved over a file that had anything in it.
 claim before io.save_or_print(output, _) {
@@ -102,7 +110,7 @@ fn run(command: Command) {
   }
 }
 
-fn run_pack(input: Path, output: Path?, settings: Pack) {
+fn run_pack(input: Path?, output: Path?, settings: Pack) {
   claim before io.save_or_print(saved, _) { refuse_to_overwrite(input, saved) returned _ }
 
   refuse_to_overwrite(input, output)
@@ -115,7 +123,7 @@ fn run_pack(input: Path, output: Path?, settings: Pack) {
     fail Misuse { message: "a sheet can have at most {classes.max_plants} marked plant areas" }
   }
 
-  scan = Scan.open(input)
+  scan = open_scan(input)
   labels = settings.labels.map(label => inside(scan.raster.extent, label, "--label"))
   plants = settings.plants.map(plant => inside(scan.raster.extent, plant, "--plant"))
   paper = settings.paper_color?.color else paper_from_margins(scan)
@@ -128,6 +136,10 @@ fn run_pack(input: Path, output: Path?, settings: Pack) {
   }
 
   io.save_or_print(output, write => { _ = pack.pack(scan, classifier, settings.limits(), write) })
+}
+
+fn open_scan(input: Path?) -> Scan {
+  if input is some(path) { Scan.open(path) } else { Scan.open_stdin() }
 }
 
 fn paper_from_margins(scan: Scan) -> Color {
@@ -159,10 +171,10 @@ fn run_extract(input: Path, output: Path?, view: Extract) {
   }
 }
 
-fn run_verify(packed: Path, scan: Path) {
+fn run_verify(packed: Path, scan: Path?) {
   refuse_to_overwrite(packed, none)
   refuse_to_overwrite(scan, none)
-  report_differences(Sheet.open(packed), Scan.open(scan))
+  report_differences(Sheet.open(packed), open_scan(scan))
 }
 
 fn report_differences(take packed: Sheet, scan: Scan) {
@@ -179,12 +191,16 @@ fn run_info(input: Path) {
   io.write_stdout(info.describe(Sheet.open(input)))
 }
 
-// An output of none is standard output, which a shell may have opened on the input.
-fn refuse_to_overwrite(input: Path, output: Path?) {
-  if io.is_same_file(input, output else "/dev/stdout") {
+// None is standard input or output, which a shell may have opened on any file.
+fn refuse_to_overwrite(input: Path?, output: Path?) {
+  if input is none and is_stdin_two_way() { return }
+  if io.is_same_file(input else stdin_path, output else "/dev/stdout") {
     fail Misuse { message: "the output would overwrite the input" }
   }
 }
+
+// A terminal or a socket is often the output too, and writing to it doesn't change what's read.
+fn is_stdin_two_way() -> Bool { io.stat(stdin_path)?.kind is some(:char_device | :socket) }
 
 fn refuse_to_replace(output: Path?) {
   path = output else return

@@ -6,10 +6,13 @@ import ./quantize { Limit }
 import ./tile { Color }
 
 // Stores giant scans of pressed plants so that any window can be read at any zoom.
+// For a TIFF: tifftopnm scan.tif | herbarium pack - sheet.herb
 pub type Command =
-  | pack(scan: cli.File, sheet: cli.FileOrDash, Pack)  // pack a PPM scan into a sheet
+  // pack a PPM scan into a sheet; a SCAN of - is standard input
+  | pack(scan: cli.FileOrDash, sheet: cli.FileOrDash, Pack)
   | extract(sheet: cli.File, out: cli.FileOrDash, Extract)  // write a sheet, or part of it, as PPM
-  | verify(sheet: cli.File, scan: cli.File)  // check each pixel of a sheet against its scan
+  // check each pixel of a sheet against its scan; a SCAN of - is standard input
+  | verify(sheet: cli.File, scan: cli.FileOrDash)
   | info(sheet: cli.File)  // print a sheet's paper color, limits and zooms
 
 pub data Pack {

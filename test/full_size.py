@@ -1,5 +1,6 @@
 #!/usr/bin/env python3
 """Runs the built program on a whole sheet at 600 dpi, and checks its memory, reads and windows."""
+import filecmp
 import os
 import random
 import re
@@ -17,9 +18,10 @@ PROGRAM = os.environ["PROGRAM"]
 os.environ["STET_CORES"] = "4"  # Each core holds a strip, so the memory check needs a fixed count.
 
 
-def run(*arguments, exit_code=0, max_memory=SCAN_BYTES / 4):
+def run(*arguments, exit_code=0, max_memory=SCAN_BYTES / 4, stdin=None):
     """Runs a command, checks its exit code and its peak memory, and returns its messages."""
-    process = subprocess.Popen([PROGRAM, *arguments], stderr=subprocess.PIPE, text=True)
+    process = subprocess.Popen([PROGRAM, *arguments], stdin=stdin, stderr=subprocess.PIPE,
+                               text=True)
     messages = process.stderr.read()
     _, status, usage = os.wait4(process.pid, 0)
     assert os.waitstatus_to_exitcode(status) == exit_code, (arguments, messages)
@@ -49,6 +51,14 @@ def check_windows(zoom, choose):
         assert alone == within, (zoom, window)
         bytes_read, size = map(int, re.findall(r"\d+", stats.replace(",", "")))
         assert bytes_read < size / 25, (zoom, window, stats)
+
+
+def check_piped_scan():
+    """A piped scan gives the same sheet, and isn't held in memory."""
+    for arguments in (["pack", "-", "piped.herb"], ["verify", "sheet.herb", "-"]):
+        with subprocess.Popen(["cat", "scan.ppm"], stdout=subprocess.PIPE) as converter:
+            run(*arguments, stdin=converter.stdout)
+    assert filecmp.cmp("piped.herb", "sheet.herb", shallow=False)
 
 
 def check_forged_width(width, message):
@@ -137,6 +147,7 @@ assert os.path.getsize("sheet.herb") < SCAN_BYTES / 14
 run("verify", "sheet.herb", "scan.ppm")
 for zoom in range(9):
     check_windows(zoom, random.Random(zoom).randrange)
+check_piped_scan()
 check_forged_width(1 << 17, "damaged or cut short")
 check_forged_width(1 << 19, "131,072 pixels wide, or its header is damaged")
 check_wide_scan()

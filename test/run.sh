@@ -44,6 +44,45 @@ expect_exit 0 "$PROGRAM" pack scan.ppm exact.herb --paper-limit 0 --plant-limit 
 expect_exit 0 "$PROGRAM" extract exact.herb -
 cmp out scan.ppm
 
+# Standard input gives the same sheet and report as a name, however the shell sets it up.
+expect_exit 0 "$PROGRAM" pack scan.ppm hairy.herb --fringe 100
+"$PROGRAM" verify hairy.herb scan.ppm > report
+{ echo 'a line to skip'; cat scan.ppm; } > prefixed
+from_pipe() { cat "$scan" | "$PROGRAM" "$@"; }
+from_file() { "$PROGRAM" "$@" < "$scan"; }
+from_writable_file() { "$PROGRAM" "$@" <> "$scan"; }
+from_second_line() { { read -r _; "$PROGRAM" "$@"; } < prefixed; }
+scan=scan.ppm
+for feed in from_pipe from_file from_writable_file from_second_line; do
+  expect_exit 0 $feed pack - - --fringe 100
+  cmp out hairy.herb
+  expect_exit 0 $feed pack - $feed.herb --fringe 100
+  cmp $feed.herb hairy.herb
+  expect_exit 0 $feed verify hairy.herb -
+  cmp out report
+done
+
+# A bad scan gets the same refusal there as by name.
+: > empty.ppm
+head -c 1000000 scan.ppm > short.ppm
+cat scan.ppm scan.ppm > two_pages.ppm
+for scan in empty.ppm short.ppm two_pages.ppm prefixed; do
+  expect_exit 1 "$PROGRAM" pack $scan -
+  mv err refusal
+  for feed in from_pipe from_file; do
+    for command in 'pack - -' 'verify sheet.herb -'; do
+      expect_exit 1 $feed $command
+      grep '^herbarium' err | cmp - refusal  # cat may report its broken pipe there too.
+      cmp out empty.ppm
+    done
+  done
+done
+
+# Only a pipe is copied to the temporary folder.
+expect_exit 0 env TMPDIR="$PWD/missing" "$PROGRAM" verify sheet.herb - < scan.ppm
+cat scan.ppm | expect_exit 1 env TMPDIR="$PWD/missing" "$PROGRAM" verify sheet.herb -
+expect_text err 'missing'
+
 # No command writes to a file that it reads, however its output leads there.
 touch input
 ln input hard_link
@@ -51,12 +90,19 @@ ln -s input soft_link
 for output in input hard_link soft_link '- >> input' '- 1<> input' '/dev/stdout >> input'; do
   for force in '' --force; do
     expect_unharmed scan.ppm "pack $force input $output"
+    expect_unharmed scan.ppm "pack $force - $output < input"
+    expect_unharmed scan.ppm "pack $force - $output <> input"
     expect_unharmed sheet.herb "extract $force input $output"
   done
 done
 expect_unharmed scan.ppm 'verify sheet.herb input >> input'
+expect_unharmed scan.ppm 'verify sheet.herb - < input >> input'
 expect_unharmed sheet.herb 'verify input scan.ppm >> input'
 expect_unharmed sheet.herb 'info input >> input'
+
+# But one device may be both standard input and the output.
+expect_exit 1 "$PROGRAM" pack - /dev/null < /dev/null
+expect_text err "isn't a binary PPM"
 
 # Only a file with something in it needs --force, however the output leads there.
 touch kept

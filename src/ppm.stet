@@ -2,6 +2,7 @@
 import file_changes
 import file_details
 import io
+import system
 import unix
 import ./geometry { Extent, Side, max_side, max_width }
 import ./raster { Raster }
@@ -58,8 +59,42 @@ fn create_spool() -> io.File {
 
 // Copies the rest of a stream, which has to be exactly `size` bytes.
 pub fn copy_pixels(edit reader: io.Reader, size: Int, spool: io.File) {
+  require size > 0, reader.end == system.no_limit
+
+  // Each write puts some of the stream's bytes in their own place.
+  claim before io.File.write_at(file, at, bytes) {
+    file.name == spool.name and every stream: List<u8> {
+      if io.holds(old reader.name, stream) {
+        appears_at(stream, bytes, (old reader).position() + at)
+      }
+    }
+  }
+
+  // The writes leave nothing out.
+  claim if succeeds {
+    every offset in 0..size {
+      any io.File.write_at(_, at, bytes) returned _ { at <= offset < at + bytes.size }
+    }
+  }
+
+  // A stream that's shorter or longer is refused.
+  claim every stream: List<u8> {
+    if succeeds and io.holds(reader.name, stream) { stream.size == (old reader).position() + size }
+  }
+
+  spec start = reader.position()
   var copied = 0
   while reader.fill(1) > 0 {
+    invariant reader.name == old reader.name and reader.end == system.no_limit
+    invariant 0 <= copied <= size and reader.position() == start + copied
+    invariant every stream: List<u8> {
+      if copied > 0 and io.holds(reader.name, stream) { reader.position() <= stream.size }
+    }
+
+    invariant every offset in 0..copied {
+      any io.File.write_at(_, at, bytes) returned _ { at <= offset < at + bytes.size }
+    }
+
     count = reader.buffered().size
     if count > size - copied { fail Problem.extra_bytes }
     spool.write_at(copied, reader.buffered())

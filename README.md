@@ -12,11 +12,23 @@ Stores a giant scan of a pressed plant so that any window can be read at any zoo
     ./herbarium extract sheet.herb hairs.ppm --window 2900,3000,800,600 --stats
     ./herbarium verify sheet.herb scan.ppm                # the worst error in each class
 
-Scans and extracts are binary PPM (P6) with 8 bits a channel. An output may be `-`, but an input has to be a file. Zoom 0 is full zoom, and each next one halves the sheet. A window is `X,Y,WIDTH,HEIGHT` in the pixels of its zoom. The exit code is 1 if the work fails, and 2 if the command line is wrong.
+Scans and extracts are binary PPM (P6) with 8 bits a channel. A scan may be `-` for standard input, and an output `-` for standard output, but a sheet that's read has to be a file. A file that's really named `-` is written `./-`. Zoom 0 is full zoom, and each next one halves the sheet. A window is `X,Y,WIDTH,HEIGHT` in the pixels of its zoom. The exit code is 1 if the work fails, and 2 if the command line is wrong.
 
 `pack` and `extract` refuse an output that's a file with anything in it, or a link to one, unless you pass `--force`. An empty file, `-`, a pipe and a device don't need that. An output that's the input is always refused.
 
 To cap the memory, a scan or a sheet is at most 131,072 pixels wide, and a sheet has at most 256 marked labels, 256 marked plant areas and a fringe of 256 pixels. Older sheets that are past those caps are refused too.
+
+## Straight from the converter
+
+    tifftopnm scan.tif | ./herbarium pack - sheet.herb --fringe 100
+    tifftopnm scan.tif | ./herbarium verify sheet.herb -
+    ./herbarium pack - - < scan.ppm > sheet.herb
+
+With any options, the sheet, the report and the refusal of a bad scan are the same as for a named file. The converter may pause for as long as it likes. If it fails partway, the scan is refused as cut short.
+
+A scan is read several times, so **a piped one is copied to `$TMPDIR`, which needs room for all of it.** If that's unset it's /tmp, so point it at a disk if your /tmp is small or kept in memory. The copy has no name, and is gone however the command ends. A file given with `<` is read where it is.
+
+A pipe doesn't show which file feeds it, so `--force` will replace even the converter's input if you name that as the output.
 
 ## Classes and limits
 
@@ -62,7 +74,7 @@ These are made-up sheets, on four cores with the files in the page cache. Real s
 | 7,000 x 10,000 | 210 MB | 13 MB | 0.3 s | 0.1 s | 15 MB |
 | 28,000 x 40,000 | 3.4 GB | 180 MB | 5.3 s | 1.2 s | 42 MB |
 
-A 1920 by 1080 window of the larger one reads 1.3 MB, and takes 20 ms. At the widest, a scan of pure noise takes about 200 MB, or up to 240 MB with a fringe. A fringe costs `pack` and `verify` one more read of the scan. With `--fringe 256`, the smaller sheet takes about 1.6 times as long, and about the same memory.
+A 1920 by 1080 window of the larger one reads 1.3 MB, and takes 20 ms. At the widest, a scan of pure noise takes about 200 MB, or up to 240 MB with a fringe. A fringe costs `pack` and `verify` one more read of the scan. With `--fringe 256`, the smaller sheet takes about 1.6 times as long, and about the same memory. A pipe adds about 0.1 s for the smaller scan and 2.5 s for the larger, and no memory.
 
 ## What's proved
 
@@ -73,6 +85,7 @@ src/proofs/whole.stet defines the whole sheet: each pixel at each zoom, from the
 - **Paper within the fringe's distance of solid plant meets the plant's limit,** in any direction and at any zoom, measured in the same way. src/proofs/solid.stet defines which pixels those are, from the scan's own bytes.
 - **A fringe never loosens a limit.** Every pixel also meets the limit for the class that it would have without one.
 - **A tile with any fringe, or any pixel that clearly differs from the paper, is never stored as blank.**
+- **A piped scan's pixels are each written to their own place in its copy,** with none left out, and the pipe is refused if it has too few bytes or too many. The rules above are then about that copy. That it reads back as it was written is only tested.
 - **Any window at any zoom is exactly that part of the whole sheet,** with its rows in order and none left out. So a reader gets the pixels that the rules above are about. Reading `--zoom` and `--window`, and saving the rows as a PPM, are only tested.
 - **A sheet that `pack` wrote is never refused as damaged** when it's opened or extracted, and gives back its size, paper, marked areas, fringe and limits.
 - **No header, index record or tile is used unless its checksum is right,** and a tile that doesn't decode exactly to its end is refused. The checksums are tested at run time, on the parts that are read. That they catch flipped, lost and added bytes, and parts of another sheet, is only tested, and a forgery that's well formed in every way is just another sheet.
@@ -86,9 +99,10 @@ The entropy coder's tables aren't proved. A proved check tries them as the progr
 ## What's only tested
 
 - That `pack` succeeds on a good scan, and that each command ends. Coding a tile is proved not to panic. Elsewhere in `pack`, and in opening a scan, the indexes and sums that the compiler can't prove safe are checked at run time.
+- A scan from standard input gives the same sheet, report or refusal as from a named file, wherever the pipe pauses.
 - A scan that changes while it's being packed or verified is refused. The tests change it before each file operation in turn. It's proved only that `pack`'s check comes after the last read of a pixel, and before the index is written.
 - Ctrl-C, SIGTERM and SIGHUP leave the whole output or no file, and a pack that fails or loses power leaves the old sheet or the new one.
-- No command writes to its own input, even through a link or `>>`. It's proved only that each input is compared with another file before it's opened. A shell's `>` empties a file before the command can refuse.
+- No command writes to its own input, even through a link, `<` or `>>`. It's proved only that each input is compared with another file before it's opened, unless it's a socket or a character device, such as a terminal, on standard input. A shell's `>` empties a file before the command can refuse.
 - A window reads a small part of the sheet, and still works if another part is damaged. Memory stays far below the scan's size.
 - That blank paper goes coarse, even beside a fringe, and a sheet is small. The proofs only limit the errors, so they'd hold for a lossless sheet too.
 - The widest fringe takes less than three times the processor time and the memory on the smaller sheet above.

@@ -78,29 +78,39 @@ A 1920 by 1080 window of the larger one reads 1.3 MB, and takes 20 ms. At the wi
 
 ## What's proved
 
-src/proofs/whole.stet defines the whole sheet: each pixel at each zoom, from the bytes of a file. `pack` and `extract` are both proved against it. The proofs suppose that a file doesn't change while it's read, and they say nothing of running out of memory or time.
+The proofs suppose that no file changes while it's read, and say nothing of running out of memory or time. They start from the options, the scan's size and the paper's color, and end at the bytes to be saved. **Reading the options and the PPM header, learning the paper's color and saving the output are only tested.**
 
-- **Every pixel meets its limit.** In the bytes that a successful `pack` writes, each pixel at full zoom is within the limit for its class, as the sections above define the classes. Reading the options and the PPM header, learning the paper's color and saving those bytes are only tested.
-- **So does every pixel when zoomed out,** where limits are at most 6, 3, 1 and then 0, and a marked area keeps its own. That's measured against the halved scan in the scratch file. Halving a strip is proved, but putting each one in its place in that file is only tested.
-- **Paper within the fringe's distance of solid plant meets the plant's limit,** in any direction and at any zoom, measured in the same way. src/proofs/solid.stet defines which pixels those are, from the scan's own bytes.
-- **A fringe never loosens a limit.** Every pixel also meets the limit for the class that it would have without one.
+What a sheet keeps:
+
+- **At full zoom, every pixel is within the limit for its class,** as the sections above define the classes.
+- **So is every pixel when zoomed out,** measured against the halved scan. Limits are at most 6 at zoom 1, 3 at zoom 2, 1 at zoom 3 and 0 beyond, and a marked area keeps its class. Halving each strip is proved, but putting the strips together into the halved scan is only tested.
+- **Paper within the fringe's distance of solid plant meets the plant's limit,** in any direction and at any zoom.
+- **A fringe never loosens a limit.** Every pixel also meets the limit that it would have without one.
 - **A tile with any fringe, or any pixel that clearly differs from the paper, is never stored as blank.**
-- **A piped scan's pixels are each written to their own place in its copy,** with none left out, and the pipe is refused if it has too few bytes or too many. The rules above are then about that copy. That it reads back as it was written is only tested.
-- **Any window at any zoom is exactly that part of the whole sheet,** with its rows in order and none left out. So a reader gets the pixels that the rules above are about. Reading `--zoom` and `--window`, and saving the rows as a PPM, are only tested.
-- **A sheet that `pack` wrote is never refused as damaged** when it's opened or extracted, and gives back its size, paper, marked areas, fringe and limits.
-- **No header, index record or tile is used unless its checksum is right,** and a tile that doesn't decode exactly to its end is refused. The checksums are tested at run time, on the parts that are read. That they catch flipped, lost and added bytes, and parts of another sheet, is only tested, and a forgery that's well formed in every way is just another sheet.
-- **Without `--force`, no output is saved unless it was first found to be missing, empty or not a regular file.** It's looked at once, so another program could still fill it during the run. The refusal's message and exit code, and that the other outputs are accepted, are only tested.
-- **No sheet is packed against paper whose red, green and blue are all below 100,** unless `--paper-color` gave that color. That the refusal writes nothing, and that other paper is accepted, are only tested.
-- **No scan or sheet is accepted if it's too wide, or has too many marked areas or too wide a fringe,** and no read made to open a sheet is over 8,235 bytes, whatever its header says. That a scan is refused from its header alone, the messages and the memory that's used are only tested.
-- **No sheet can make `extract`, `verify` or `info` panic,** whatever its bytes and its checksums are.
+- **Any window at any zoom is exactly that part of the whole sheet.** So `extract` gives you the pixels that the rules above are about. src/proofs/whole.stet defines them.
+- **A piped scan's pixels are all written to its temporary copy, each in its right place,** and too few or too many are refused. The rules above are then about that copy. That it reads back as it was written is only tested.
 
-The entropy coder's tables aren't proved. A proved check tries them as the program is built, and stops the build if one is wrong.
+Reading a sheet:
+
+- **A sheet that's still as `pack` wrote it is never refused as damaged** when it's opened or extracted. It gives back its size, paper, marked areas, fringe and limits.
+- **No part of a sheet is used unless its checksum is right,** and a malformed tile is refused. That's checked on every run, but only on the parts that are read: `info` reads no tiles, and a window only those that it needs. That the checksums catch flipped, lost and added bytes, and parts of another sheet, is only tested. They can miss a mix of two sheets in the old version 1 format, and they don't catch a careful forgery.
+- **No sheet can crash `extract`, `verify` or `info`,** whatever its bytes are.
+
+What's refused:
+
+- **Without `--force`, a named output isn't saved if it was a file with anything in it when the command began.** A file that appears there later, even while `pack` waits for a converter, is replaced. An output of `-` goes wherever the shell sends it.
+- **No sheet is packed against paper whose red, green and blue are all below 100,** unless `--paper-color` gave that color.
+- **No scan or sheet is accepted if it's too wide, or has too many marked areas or too wide a fringe.** Opening a sheet reads at most 8,235 bytes at a time, whatever its header says. That a scan is refused from its header alone, and that these refusals take little memory, are only tested.
+
+It's only tested that these three refusals give the right message and exit code, write nothing, and stop no good run.
+
+The tables that compress the tiles aren't proved. They're checked on every build, which stops if one is wrong, and that check is proved.
 
 ## What's only tested
 
 - That `pack` succeeds on a good scan, and that each command ends. Coding a tile is proved not to panic. Elsewhere in `pack`, and in opening a scan, the indexes and sums that the compiler can't prove safe are checked at run time.
 - A scan from standard input gives the same sheet, report or refusal as from a named file, wherever the pipe pauses.
-- A scan that changes while it's being packed or verified is refused. The tests change it before each file operation in turn. It's proved only that `pack`'s check comes after the last read of a pixel, and before the index is written.
+- A scan that changes while it's being packed or verified is refused, if it's named or given whole with `<`. A change to the file that feeds a pipe isn't noticed. The tests change the scan before each file operation in turn. It's proved only that `pack`'s check comes after the last read of a pixel, and before the index is written.
 - Ctrl-C, SIGTERM and SIGHUP leave the whole output or no file, and a pack that fails or loses power leaves the old sheet or the new one.
 - No command writes to its own input, even through a link, `<` or `>>`. It's proved only that each input is compared with another file before it's opened, unless it's a socket or a character device, such as a terminal, on standard input. A shell's `>` empties a file before the command can refuse.
 - A window reads a small part of the sheet, and still works if another part is damaged. Memory stays far below the scan's size.

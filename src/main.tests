@@ -64,6 +64,18 @@ fn needs_force(output: Str) -> CommandResult {
   refusal(2, "\"{output}\" already exists; use --force to replace it")
 }
 
+test "--force doesn't replace the scan that feeds a pipe" with scenarios {
+  picture = specks(2, 2, 0)
+  with_scan(picture, () => {
+    expect run_command("pack - scan --force", picture.ppm()) == not_a_sheet("scan")
+    expect contents_of("scan") == picture.ppm()
+  })
+}
+
+fn not_a_sheet(output: Str) -> CommandResult {
+  refusal(2, "\"{output}\" isn't a packed sheet, and --force won't replace it")
+}
+
 test "whatever fails, the sheet is the old one or the new one" with scenarios {
   with_scan(specimen(66, 2, 1), () => {
     write_file("sheet", "old")

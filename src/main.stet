@@ -66,6 +66,21 @@ spec fn was_found_vacant(output: Path) -> Bool {
   }
 }
 
+// Whatever its options are, `pack` saves over nothing but an empty file or a sheet.
+claim before io.save_or_print(output, _) {
+  if is_packing() and output is some(path) { was_found_vacant(path) or was_found_a_sheet(path) }
+}
+
+spec fn is_packing() -> Bool {
+  any cli.read<Command>(_, _, _, _, _) returned command { command is :pack(_, _, _) }
+}
+
+spec fn was_found_a_sheet(output: Path) -> Bool {
+  any io.File.read_exact(file, at, _) returned some(bytes) {
+    file.name == output.display() and at == 0 and bytes == "HERBPYR".bytes
+  }
+}
+
 // No sheet is packed against dark paper, unless that color was on the command line.
 claim before pack.pack(_, classifier, _, _) {
   was_given(classifier.paper) or any sample in classifier.paper { sample >= 100 }

@@ -14,7 +14,7 @@ Stores a giant scan of a pressed plant so that any window can be read at any zoo
 
 Scans and extracts are binary PPM (P6) with 8 bits a channel. A scan may be `-` for standard input, and an output `-` for standard output, but a sheet that's read has to be a file. A file that's really named `-` is written `./-`. Zoom 0 is full zoom, and each next one halves the sheet. A window is `X,Y,WIDTH,HEIGHT` in the pixels of its zoom. The exit code is 1 if the work fails, and 2 if the command line is wrong.
 
-`pack` and `extract` refuse an output that's a file with anything in it, or a link to one, unless you pass `--force`. An empty file, `-`, a pipe and a device don't need that. An output that's the input is always refused.
+`pack` and `extract` refuse an output that's a file with anything in it, or a link to one, unless you pass `--force`. An empty file, `-`, a pipe and a device don't need that. An output that's the input is always refused. **Even with `--force`, `pack` replaces only a sheet,** which is any file that begins with `HERBPYR`, however damaged the rest is. `extract --force` replaces any file but its input.
 
 To cap the memory, a scan or a sheet is at most 131,072 pixels wide, and a sheet has at most 256 marked labels, 256 marked plant areas and a fringe of 256 pixels. Older sheets that are past those caps are refused too.
 
@@ -28,7 +28,7 @@ With any options, the sheet, the report and the refusal of a bad scan are the sa
 
 A scan is read several times, so **a piped one is copied to `$TMPDIR`, which needs room for all of it.** If that's unset it's /tmp, so point it at a disk if your /tmp is small or kept in memory. The copy has no name, and is gone however the command ends. A file given with `<` is read where it is.
 
-A pipe doesn't show which file feeds it, so `--force` will replace even the converter's input if you name that as the output.
+A pipe doesn't show which file feeds it. `pack` won't replace the converter's input, since that isn't a sheet, but it can't stop a shell's `>>` or `2>>` from adding to it.
 
 ## Classes and limits
 

@@ -129,7 +129,7 @@ fn run_pack(input: Path?, output: Path?, settings: Pack) {
   claim before io.save_or_print(saved, _) { refuse_to_overwrite(input, saved) returned _ }
 
   refuse_to_overwrite(input, output)
-  if not settings.force { refuse_to_replace(output) }
+  refuse_to_replace(output, settings.force, only_a_sheet: true)
   if settings.labels.size > classes.max_labels {
     fail Misuse { message: "a sheet can have at most {classes.max_labels} marked labels" }
   }
@@ -170,7 +170,7 @@ fn run_extract(input: Path, output: Path?, view: Extract) {
   claim never panics
 
   refuse_to_overwrite(input, output)
-  if not view.force { refuse_to_replace(output) }
+  refuse_to_replace(output, view.force, only_a_sheet: false)
   var packed = Sheet.open(input)
   level = packed.levels.get(view.zoom)
     else fail Misuse { message: "--zoom must be from 0 to {packed.levels.size - 1} for this sheet" }
@@ -217,9 +217,17 @@ fn refuse_to_overwrite(input: Path?, output: Path?) {
 // A terminal or a socket is often the output too, and writing to it doesn't change what's read.
 fn is_stdin_two_way() -> Bool { io.stat(stdin_path)?.kind is some(:char_device | :socket) }
 
-fn refuse_to_replace(output: Path?) {
+fn refuse_to_replace(output: Path?, is_forced: Bool, only_a_sheet: Bool) {
   path = output else return
-  if io.stat(path) is some(stat) and stat.kind is :file and stat.size > 0 {
+  found = io.stat(path) else return
+  if found.kind is not :file or found.size <= 0 { return }
+  if only_a_sheet and not sheet.has_magic(path) {
+    fail Misuse {
+      message: "\"{path.display()}\" isn't a packed sheet, and --force won't replace it",
+    }
+  }
+
+  if not is_forced {
     fail Misuse { message: "\"{path.display()}\" already exists; use --force to replace it" }
   }
 }

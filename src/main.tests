@@ -50,12 +50,17 @@ test "a pack that's refused leaves the scan alone, and writes nothing" with scen
 }
 
 test "a scan that's named as the output by a slip is left alone" with scenarios {
-  command = each("pack scan master", "extract sheet master -z 2")
+  (command, refused) = each(
+    ("pack scan master", not_a_sheet("master")),
+    ("pack scan master --force", not_a_sheet("master")),
+    ("extract sheet master -z 2", needs_force("master")),
+  )
+
   master = specimen(130, 2, 2).ppm()
   with_scan(specimen(130, 2, 1), () => {
     write_file("master", master)
     expect run_command("pack scan sheet") == CommandResult {}
-    expect run_command(command) == needs_force("master")
+    expect run_command(command) == refused
     expect contents_of("master") == master
   })
 }
@@ -76,9 +81,45 @@ fn not_a_sheet(output: Str) -> CommandResult {
   refusal(2, "\"{output}\" isn't a packed sheet, and --force won't replace it")
 }
 
+test "pack refuses any file that isn't a sheet, without waiting for the scan" with scenarios {
+  contents = each("x", "HERBPY", "HERBPYr\n", " HERBPYR", "II*a master scan, HERBPYR")
+  force = each("", "--force")
+  with_scan(specks(2, 2, 0), () => {
+    write_file("out", contents)
+    process = start_command("pack - out {force}")
+    expect process.wait_for_exit(1m) == 2 and process.stderr() == not_a_sheet("out").stderr
+    expect contents_of("out") == contents.bytes
+  })
+}
+
+test "pack replaces even a damaged sheet, but only with --force" with scenarios {
+  report = """
+    paper: 4 pixels, worst error 0, limit 0
+    plant: 0 pixels, worst error 0, limit 3
+    label: 0 pixels, worst error 0, limit 2
+
+    """
+  leaf = sketched(["........", "###---..", "###.....", "###---..", "........"])
+  with_scan(sketched(["..", ".."]), () => {
+    write_file("sheet", "HERBPYR")
+    expect run_command("pack scan sheet") == needs_force("sheet")
+    expect run_command("pack scan sheet --force --paper-limit 0") == CommandResult {}
+    expect run_command("verify sheet scan") == CommandResult { stdout: report }
+
+    fainter = leaf.ppm().replace("smc", "xrh")
+    expect run_command("pack - sheet --force --fringe 3 --plant-limit 0", fainter)
+      == CommandResult {}
+    expect run_command("extract sheet - --window 2,1,5,3")
+      == CommandResult { stdout: "P6\n5 3\n255\nPF(xrhxrhxrh~xnPF(~xn~xn~xn~xnPF(xrhxrhxrh~xn" }
+  })
+}
+
+// Something that `pack --force` may replace.
+const old_sheet = "HERBPYR old"
+
 test "whatever fails, the sheet is the old one or the new one" with scenarios {
   with_scan(specimen(66, 2, 1), () => {
-    write_file("sheet", "old")
+    write_file("sheet", old_sheet)
     check_all_or_nothing("pack scan sheet --force")
   })
 }
@@ -115,7 +156,7 @@ fn rewrite_scan(picture: Picture, how: Rewrite) {
 fn expect_change_refused(command: Str, before: Picture, after: Picture, how: Rewrite) {
   undisturbed = [before, after].map(picture => {
     write_file("scan", picture.ppm())
-    write_file("out", "old")
+    write_file("out", old_sheet)
     (run_command(command), contents_of("out"))
   })
 
@@ -123,7 +164,7 @@ fn expect_change_refused(command: Str, before: Picture, after: Picture, how: Rew
   var outcomes = List<(CommandResult, List<u8>)>()
   for operation in 1..=many_operations {
     write_file("scan", before.ppm())
-    write_file("out", "old")
+    write_file("out", old_sheet)
     (ended, change) = sim.pause_at_file_operation(
       operation,
       1m,
@@ -140,7 +181,7 @@ fn expect_change_refused(command: Str, before: Picture, after: Picture, how: Rew
   refused = refusal(1, "\"scan\": it has changed since it was read")
   expect outcomes.map(outcome => outcome.0) == [undisturbed[1].0, refused, undisturbed[0].0]
   expect outcomes.map(outcome => outcome.1)
-    == [undisturbed[1].1, copy "old".bytes, undisturbed[0].1]
+    == [undisturbed[1].1, copy old_sheet.bytes, undisturbed[0].1]
 }
 
 test "a scan that changes between any two of pack's reads is refused" with scenarios {
@@ -295,13 +336,13 @@ test "learned paper is refused just when its red, green and blue are all below 1
   color = [each(99, 100), each(99, 100), each(0, 99, 100)]
   output = each("sheet", "-", "old --force")
   with_scan(Picture.drawn(2, 2, (_, _, channel) => color[channel]), () => {
-    write_file("old", "old")
+    write_file("old", old_sheet)
     ended = run_command("pack scan {output}")
     if color.has(100) {
       expect ended.exit_code == 0
     } else {
       expect ended == too_dark("99,99,{color[2]}")
-      expect all_files() == ["old", "scan"] and contents_of("old") == "old".bytes
+      expect all_files() == ["old", "scan"] and contents_of("old") == old_sheet.bytes
     }
   })
 }
@@ -879,11 +920,14 @@ test "a bad scan is refused from a pipe as from a file, and nothing is written" 
 test "a piped scan still needs --force, light paper and areas that fit" with scenarios {
   picture = Picture.drawn(2, 2, (_, _, _) => 99)
   with_scan(picture, () => {
-    expect run_command("pack - scan", picture.ppm()) == needs_force("scan")
+    write_file("old", old_sheet)
+    expect run_command("pack - old", picture.ppm()) == needs_force("old")
+    expect run_command("pack - scan", picture.ppm()) == not_a_sheet("scan")
     expect run_command("pack - sheet", picture.ppm()) == too_dark("99,99,99")
     expect run_command("pack - sheet --plant 0,0,3,1", picture.ppm())
       == refusal(2, "--plant 0,0,3,1 doesn't fit in 2 x 2 pixels")
-    expect all_files() == ["scan"] and contents_of("scan") == picture.ppm()
+    expect all_files() == ["old", "scan"] and contents_of("scan") == picture.ppm()
+    expect contents_of("old") == old_sheet.bytes
   })
 }
 
@@ -906,7 +950,7 @@ test "whatever fails as a piped scan is packed, the sheet is the old one or the 
     with scenarios {
   picture = specimen(66, 2, 1)
   with_scan(picture, () => {
-    write_file("sheet", "old")
+    write_file("sheet", old_sheet)
     check_all_or_nothing("pack - sheet --force", picture.ppm())
   })
 }

@@ -24,7 +24,7 @@ pub data Pack {
   paper_color: Rgb?,        // the paper's color, if the margins aren't mostly paper
   labels: List<Area>,       // treat this area as a label, whatever its colors
   plants: List<Area>,       // treat this area as plant, except where it's a marked label
-  force: Bool,              // replace the output even if it has something in it
+  force: Bool,              // replace the output if it's a packed sheet already
 }
 
 pub data Extract {

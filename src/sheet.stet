@@ -228,6 +228,11 @@ pub fn Writer.finish(self) -> List<u8> {
   index
 }
 
+// Whether a file begins as every sheet does, whatever the rest of it is like.
+pub fn has_magic(path: Path) -> Bool {
+  io.open(path).read_exact(0, magic.size) is some(start) and start == magic.bytes
+}
+
 // An open sheet, which reads only what it's asked for.
 pub type Sheet {
   pub readonly header: Header,

@@ -113,10 +113,10 @@ mkfifo pipe
 for command in 'pack scan.ppm' 'extract sheet.herb'; do
   "$PROGRAM" $command - > wanted
   for output in kept hard_to_kept soft_to_kept twice_to_kept; do
-    printf x > "$output"
+    printf HERBPYR > "$output"
     expect_exit 2 "$PROGRAM" $command "$output"
     expect_text err "\"$output\" already exists; use --force"
-    printf x | cmp - "$output"
+    printf HERBPYR | cmp - "$output"
 
     expect_exit 0 "$PROGRAM" $command --force "$output"
     cmp wanted "$output"
@@ -126,10 +126,10 @@ for command in 'pack scan.ppm' 'extract sheet.herb'; do
     cmp wanted "$output"
   done
 
-  printf x > kept
+  printf HERBPYR > kept
   expect_exit 2 sh -c "\"\$PROGRAM\" $command /dev/stdout >> kept"
   "$PROGRAM" $command - >> kept
-  printf x | cat - wanted | cmp - kept
+  printf HERBPYR | cat - wanted | cmp - kept
 
   "$PROGRAM" $command /dev/stdout | cmp - wanted
   expect_exit 0 "$PROGRAM" $command /dev/null
@@ -139,6 +139,20 @@ for command in 'pack scan.ppm' 'extract sheet.herb'; do
   expect_exit 0 "$PROGRAM" $command pipe 3> pipe
   wait $!
 done
+
+# Even with --force, pack replaces only a sheet. extract replaces any file.
+ln -f kept hard_to_kept
+cp scan.ppm kept
+for output in kept hard_to_kept soft_to_kept twice_to_kept '/dev/stdout >> kept' '/dev/fd/3 3<> kept'
+do
+  for force in '' --force; do
+    expect_exit 2 sh -c "cat kept | \"\$PROGRAM\" pack $force - $output"
+    expect_text err "isn't a packed sheet, and --force won't replace it"
+    cmp kept scan.ppm
+  done
+done
+expect_exit 0 "$PROGRAM" extract sheet.herb kept --force
+"$PROGRAM" extract sheet.herb - | cmp - kept
 
 expect_exit 1 "$PROGRAM" pack missing.ppm new.herb
 expect_text err 'no such file or folder'

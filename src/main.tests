@@ -983,3 +983,17 @@ test "two scans that are piped at the same time don't mix" with scenarios {
     expect contents_of("first") == packed(first) and contents_of("second") == packed(second)
   })
 }
+
+test "a sheet that's saved while pack waits for a converter is left alone" with scenarios {
+  with_scan(specks(2, 2, 0), () => {
+    waiting = start_command("pack - sheet")
+    expect waiting.wait_for_exit(1m) is none
+    expect run_command("pack scan sheet") == CommandResult {}
+    saved = contents_of("sheet")
+
+    waiting.type_bytes(specks(2, 2, 1).ppm())
+    waiting.close_input()
+    expect waiting.wait_for_exit(1m) == 2 and waiting.stderr() == needs_force("sheet").stderr
+    expect contents_of("sheet") == saved and all_files() == ["scan", "sheet"]
+  })
+}

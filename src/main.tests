@@ -997,3 +997,75 @@ test "a sheet that's saved while pack waits for a converter is left alone" with 
     expect contents_of("sheet") == saved and all_files() == ["scan", "sheet"]
   })
 }
+
+// Has a file arrive at "out" before each of a command's file operations in turn, until the output
+// has taken that name. Returns how each run ended, and whether the file was left alone.
+fn race_for_output(
+  command: Str,
+  prepare: fn(),
+  arrive: concurrent fn(),
+) -> List<(CommandResult, Bool)> {
+  var outcomes = List<(CommandResult, Bool)>()
+  for operation in 1..=many_operations {
+    scenarios.main_host().run_function(() => io.remove("out"))
+    prepare()
+    at_first = read_file_bytes("out")
+    (ended, paused) = sim.pause_at_file_operation(
+      operation,
+      1m,
+      () => run_command(command),
+      _ => {
+        is_too_late = read_file_bytes("out") != at_first
+        arrive()
+        (is_too_late, contents_of("out"), all_files())
+      },
+    )
+
+    (is_too_late, arrived, files) = paused else panic("the output was never saved")
+    if is_too_late { return outcomes }
+    expect all_files() == files.filter(name => name is "out" | "scan" | "sheet")
+    outcomes.push((ended, contents_of("out") == arrived))
+  }
+
+  panic("the command has more file operations than were tried")
+}
+
+test "a file that appears as the output is refused until the last instant" with scenarios {
+  (command, at_first, arrival, refused): (Str, Str?, Str, CommandResult) = each(
+    ("pack scan out", none, old_sheet, needs_force("out")),
+    ("pack scan out", "", old_sheet, needs_force("out")),
+    ("pack scan out --force", none, "P6 a master scan", not_a_sheet("out")),
+    ("pack scan out --force", old_sheet, "P6 a master scan", not_a_sheet("out")),
+    ("extract sheet out", none, "x", needs_force("out")),
+    ("extract sheet out", "", "x", needs_force("out")),
+  )
+
+  with_scan(specimen(66, 2, 1), () => {
+    expect run_command("pack scan sheet") == CommandResult {}
+    outcomes = race_for_output(
+      command,
+      () => if at_first is some(contents) { write_file("out", contents) },
+      () => scenarios.main_host().run_function(() => io.open_to_write("out").write_at(0, arrival)),
+    )
+
+    // The last operation is the rename.
+    expect outcomes.size > 1 and outcomes[..outcomes.size - 1].all(one => one == (refused, true))
+  })
+}
+
+test "an input that's renamed to the output is left alone until the last instant" with scenarios {
+  picture = specimen(66, 2, 1)
+  with_scan(picture, () => {
+    bytes = packed(picture)
+    outcomes = race_for_output(
+      "extract sheet out --force",
+      () => write_file("sheet", bytes),
+      () => scenarios.main_host().run_function(() => io.rename("sheet", "out")),
+    )
+
+    // The earliest runs find their input missing, and the last one is already renaming.
+    in_time = outcomes[..outcomes.size - 1]
+    expect in_time.all(((_, is_kept)) => is_kept)
+    expect in_time.last() == (refusal(2, "the output would overwrite the input"), true)
+  })
+}

@@ -35,7 +35,7 @@ None.
 - A piped scan is waited for with no time limit, and nothing is written until the pipe ends. A bad header, or a byte after the last pixel, is refused as soon as it arrives, so the converter may report a broken pipe.
 - A file on standard input that's partly read already, or is open for writing too (`<>`), is read like a pipe, from where it stands. A change to it during the run isn't looked for.
 - `verify` may miss a write that changes neither a scan's size nor its times, such as one through a memory mapping. `pack` notices it, but only in the pixels.
-- The output is looked at once, before the input is opened, so a file that appears there during the run is replaced. `/dev/stdout` is a link like any other, and needs `--force` if it leads to a file with something in it.
+- An output that's written where it is, such as `/dev/stdout` or `/dev/fd/3`, is judged for the second time before its first byte. A save through a link exits with 1 if the link has changed by the end. `/dev/stdout` is a link like any other, and needs `--force` if it leads to a file with something in it.
 - `pack` can't tell whether an output that it may not read is a sheet, so it leaves that alone and exits with 1.
 - A command whose standard output is one of its inputs is refused. But standard input may be the same terminal, socket or character device as the output. Output to `-` or a pipe may stop partway, with a nonzero exit code.
 - Ctrl-C leaves no file behind, unless it comes so late that the whole output is saved. A kill or a power cut may leave a hidden temporary file beside the output.

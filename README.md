@@ -16,6 +16,8 @@ Scans and extracts are binary PPM (P6) with 8 bits a channel. A scan may be `-` 
 
 `pack` and `extract` refuse an output that's a file with anything in it, or a link to one, unless you pass `--force`. An empty file, `-`, a pipe and a device don't need that. An output that's the input is always refused. **Even with `--force`, `pack` replaces only a sheet,** which is any file that begins with `HERBPYR`, however damaged the rest is. `extract --force` replaces any file but its input.
 
+The output is judged by those rules before the input is read, and again once the finished file is on the disk, just before it takes its name. **A file that appears in the last instant, between that look and the rename, can still be lost.** So can one that appears in the output's folder after you've moved that folder during the run.
+
 To cap the memory, a scan or a sheet is at most 131,072 pixels wide, and a sheet has at most 256 marked labels, 256 marked plant areas and a fringe of 256 pixels. Older sheets that are past those caps are refused too.
 
 ## Straight from the converter

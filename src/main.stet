@@ -10,13 +10,12 @@ import ./geometry { Extent, Rect }
 import ./info
 import ./margins
 import ./options { Area, Command, Extract, Pack, Rgb }
+import ./outputs { refuse_to_overwrite, stdin_path }
 import ./pack
 import ./ppm { Scan }
 import ./sheet { Sheet }
 import ./tile { Color }
 import ./verify
-
-const stdin_path: Path = "/dev/stdin"
 
 // A command line that's well formed, but doesn't suit the files that it names.
 type Misuse { message: Text }
@@ -32,6 +31,10 @@ table Mismatch | message: LogLine {
 claim never uses files except [
   files.read,
   io.save_or_print,
+  file_changes.save_by_writer,
+  file_changes.Writer.add,
+  file_changes.Writer.sync,
+  io.sync_parent,
   file_changes.create_unnamed,
   pack.build_levels,
   ppm.copy_pixels,
@@ -42,12 +45,20 @@ claim before Scan.open(input) { io.is_same_file(input, _) returned false }
 claim before Sheet.open(input) { io.is_same_file(input, _) returned false }
 
 claim before Scan.open_stdin() {
-  io.is_same_file(stdin_path, _) returned false or is_stdin_two_way returned true
+  io.is_same_file(stdin_path, _) returned false or outputs.is_stdin_two_way returned true
 }
 
-// Without --force, nothing is saved over a file that had anything in it.
+// No save begins unless its file may be replaced. `save_by_rename` claims the same of the rename.
+claim before file_changes.save_by_writer(path, _, _) { may_be_replaced(path) }
+
 claim before io.save_or_print(output, _) {
-  if output is some(path) { was_forced() or was_found_vacant(path) }
+  if output is some(path) { may_be_replaced(path) }
+}
+
+// A file that has anything in it needs --force. For `pack`, it has to be a sheet too.
+spec fn may_be_replaced(path: Path) -> Bool {
+  outputs.was_found_vacant(path)
+    or (was_forced() and (not is_packing() or outputs.was_found_a_sheet(path)))
 }
 
 spec fn was_forced() -> Bool {
@@ -60,25 +71,8 @@ spec fn was_forced() -> Bool {
   }
 }
 
-spec fn was_found_vacant(output: Path) -> Bool {
-  any io.stat(path) returned found {
-    path == output and if found is some(stat) { stat.kind is not :file or stat.size <= 0 }
-  }
-}
-
-// Whatever its options are, `pack` saves over nothing but an empty file or a sheet.
-claim before io.save_or_print(output, _) {
-  if is_packing() and output is some(path) { was_found_vacant(path) or was_found_a_sheet(path) }
-}
-
 spec fn is_packing() -> Bool {
   any cli.read<Command>(_, _, _, _, _) returned command { command is :pack(_, _, _) }
-}
-
-spec fn was_found_a_sheet(output: Path) -> Bool {
-  any io.File.read_exact(file, at, _) returned some(bytes) {
-    file.name == output.display() and at == 0 and bytes == "HERBPYR".bytes
-  }
 }
 
 // No sheet is packed against dark paper, unless that color was on the command line.
@@ -106,6 +100,8 @@ fn run_and_report(command: Command) -> u8 {
   run(command) catch e {
     return match e {
       Misuse(misuse) => io.report(2, "herbarium: {system.unquoted_line(misuse.message)}")
+      outputs.Refusal(refusal) =>
+        io.report(2, "herbarium: {system.unquoted_line(refusal.message())}")
       Mismatch(mismatch) => io.report(1, "herbarium: {mismatch.message}")
       ppm.Problem(problem) => io.report(1, "herbarium: {problem.message}")
       sheet.Problem(problem) => io.report(1, "herbarium: {problem.message}")
@@ -127,9 +123,12 @@ fn run(command: Command) {
 
 fn run_pack(input: Path?, output: Path?, settings: Pack) {
   claim before io.save_or_print(saved, _) { refuse_to_overwrite(input, saved) returned _ }
+  claim before file_changes.save_by_writer(saved, _, _) {
+    refuse_to_overwrite(input, saved) returned _
+  }
 
-  refuse_to_overwrite(input, output)
-  refuse_to_replace(output, settings.force, only_a_sheet: true)
+  rules = outputs.Rules(input, settings.force, replaces_only_sheets: true)
+  rules.judge(output)
   if settings.labels.size > classes.max_labels {
     fail Misuse { message: "a sheet can have at most {classes.max_labels} marked labels" }
   }
@@ -150,7 +149,7 @@ fn run_pack(input: Path?, output: Path?, settings: Pack) {
     fringe: settings.fringe?.pixels else 0,
   }
 
-  io.save_or_print(output, write => { _ = pack.pack(scan, classifier, settings.limits(), write) })
+  rules.save(output, write => { _ = pack.pack(scan, classifier, settings.limits(), write) })
 }
 
 fn open_scan(input: Path?) -> Scan {
@@ -167,16 +166,20 @@ fn paper_from_margins(scan: Scan) -> Color {
 
 fn run_extract(input: Path, output: Path?, view: Extract) {
   claim before io.save_or_print(saved, _) { refuse_to_overwrite(input, saved) returned _ }
+  claim before file_changes.save_by_writer(saved, _, _) {
+    refuse_to_overwrite(input, saved) returned _
+  }
+
   claim never panics
 
-  refuse_to_overwrite(input, output)
-  refuse_to_replace(output, view.force, only_a_sheet: false)
+  rules = outputs.Rules(input, view.force, replaces_only_sheets: false)
+  rules.judge(output)
   var packed = Sheet.open(input)
   level = packed.levels.get(view.zoom)
     else fail Misuse { message: "--zoom must be from 0 to {packed.levels.size - 1} for this sheet" }
 
   window = if view.window is some(area) { inside(level, area, "--window") } else { level.whole() }
-  io.save_or_print(output, write => {
+  rules.save(output, write => {
     write(ppm.header(window.width, window.height))
     extract.extract(edit packed, view.zoom, window, write)
   })
@@ -204,32 +207,6 @@ fn report_differences(take packed: Sheet, scan: Scan) {
 fn run_info(input: Path) {
   refuse_to_overwrite(input, none)
   io.write_stdout(info.describe(Sheet.open(input)))
-}
-
-// None is standard input or output, which a shell may have opened on any file.
-fn refuse_to_overwrite(input: Path?, output: Path?) {
-  if input is none and is_stdin_two_way() { return }
-  if io.is_same_file(input else stdin_path, output else "/dev/stdout") {
-    fail Misuse { message: "the output would overwrite the input" }
-  }
-}
-
-// A terminal or a socket is often the output too, and writing to it doesn't change what's read.
-fn is_stdin_two_way() -> Bool { io.stat(stdin_path)?.kind is some(:char_device | :socket) }
-
-fn refuse_to_replace(output: Path?, is_forced: Bool, only_a_sheet: Bool) {
-  path = output else return
-  found = io.stat(path) else return
-  if found.kind is not :file or found.size <= 0 { return }
-  if only_a_sheet and not sheet.has_magic(path) {
-    fail Misuse {
-      message: "\"{path.display()}\" isn't a packed sheet, and --force won't replace it",
-    }
-  }
-
-  if not is_forced {
-    fail Misuse { message: "\"{path.display()}\" already exists; use --force to replace it" }
-  }
 }
 
 fn inside(picture: Extent, area: Area, option: Str) -> Rect {

@@ -1069,3 +1069,31 @@ test "an input that's renamed to the output is left alone until the last instant
     expect in_time.last() == (refusal(2, "the output would overwrite the input"), true)
   })
 }
+
+test "a save through a link is given up if the link no longer leads to its file" with scenarios {
+  with_scan(specimen(66, 2, 1), () => {
+    host = scenarios.main_host()
+    host.run_function(() => file_details.make_symlink("sheet", "out"))
+    for operation in 1..=many_operations {
+      write_file("sheet", "")
+      (ended, was_unlinked) = sim.pause_at_file_operation(
+        operation,
+        1m,
+        () => run_command("pack scan out"),
+        _ => {
+          if not all_files().any(name => name.starts_with(".sheet")) { return false }
+          host.run_function(() => io.remove("out"))
+          write_file("sheet", old_sheet)
+          true
+        },
+      )
+
+      if was_unlinked != true { continue }
+      expect ended == refusal(1, "\"out\": it has changed since it was read")
+      expect contents_of("sheet") == old_sheet.bytes and all_files() == ["scan", "sheet"]
+      return
+    }
+
+    panic("the save never began")
+  })
+}

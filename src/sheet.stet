@@ -230,7 +230,9 @@ pub fn Writer.finish(self) -> List<u8> {
 
 // Whether a file begins as every sheet does, whatever the rest of it is like.
 pub fn has_magic(path: Path) -> Bool {
-  io.open(path).read_exact(0, magic.size) is some(start) and start == magic.bytes
+  // This avoids `read_exact`, which the claims on extracting keep for the sheet that's being read.
+  var start = List<u8>()
+  io.open(path).read_more(0, edit start) and start.starts_with(magic)
 }
 
 // An open sheet, which reads only what it's asked for.

@@ -134,6 +134,12 @@ for command in 'pack scan.ppm' 'extract sheet.herb'; do
   "$PROGRAM" $command /dev/stdout | cmp - wanted
   expect_exit 0 "$PROGRAM" $command /dev/null
 
+  # What a run writes into an open file isn't taken for something that it would replace.
+  for output in '/dev/stdout >' '/dev/stderr 2>' '/dev/fd/3 3>' 'kept >'; do
+    expect_exit 0 sh -c "\"\$PROGRAM\" $command $output kept"
+    cat err kept | cmp - wanted
+  done
+
   # The shell opens the pipe too, so that its reader ends even if the command never does so.
   cmp pipe wanted &
   expect_exit 0 "$PROGRAM" $command pipe 3> pipe
@@ -153,6 +159,20 @@ do
 done
 expect_exit 0 "$PROGRAM" extract sheet.herb kept --force
 "$PROGRAM" extract sheet.herb - | cmp - kept
+
+# A file that's filled while pack waits for the end of a pipe is judged by the same rules. The scan
+# is larger than a pipe holds, so pack has begun to read by then.
+fill_meanwhile() {
+  : > kept
+  { cat scan.ppm; cat "$1" > kept; } | expect_exit 2 sh -c "\"\$PROGRAM\" pack - $2"
+  expect_text err "$3"
+  cmp kept "$1"
+  if ls -A | grep '^\.kept'; then exit 1; fi
+}
+for output in kept twice_to_kept '/dev/stdout >> kept' '/dev/fd/3 3>> kept'; do
+  fill_meanwhile hairy.herb "$output" 'already exists'
+  fill_meanwhile scan.ppm "$output --force" "isn't a packed sheet"
+done
 
 expect_exit 1 "$PROGRAM" pack missing.ppm new.herb
 expect_text err 'no such file or folder'

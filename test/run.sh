@@ -27,6 +27,14 @@ expect_unharmed() {
   cmp input "$1"
 }
 
+# The same, for a refusal that has nowhere safe to be printed.
+expect_silence() {
+  cp "$1" input
+  expect_exit 2 sh -c "\"\$PROGRAM\" $2"
+  cmp input "$1"
+  if [ -s out ] || [ -s err ] || [ -e new ]; then echo "$2: something was written"; exit 1; fi
+}
+
 python3 "$(dirname "$0")/specimen.py" 700 1000 > scan.ppm
 expect_exit 0 "$PROGRAM" pack scan.ppm sheet.herb
 expect_exit 0 "$PROGRAM" verify sheet.herb scan.ppm
@@ -99,6 +107,9 @@ expect_unharmed scan.ppm 'verify sheet.herb input >> input'
 expect_unharmed scan.ppm 'verify sheet.herb - < input >> input'
 expect_unharmed sheet.herb 'verify input scan.ppm >> input'
 expect_unharmed sheet.herb 'info input >> input'
+
+# Nor do its messages go there.
+expect_silence scan.ppm 'pack input - >> input 2>&1'
 
 # But one device may be both standard input and the output.
 expect_exit 1 "$PROGRAM" pack - /dev/null < /dev/null

@@ -10,7 +10,7 @@ import ./geometry { Extent, Rect }
 import ./info
 import ./margins
 import ./options { Area, Command, Extract, Pack, Rgb }
-import ./outputs { refuse_to_overwrite, stdin_path }
+import ./outputs { refuse_to_overwrite, stderr_path, stdin_path }
 import ./pack
 import ./ppm { Scan }
 import ./sheet { Sheet }
@@ -97,6 +97,10 @@ fn main() -> u8 {
 }
 
 fn run_and_report(command: Command) -> u8 {
+  // No message is printed until each of the command's inputs has been compared with standard error.
+  claim before io.report(_, _) { are_inputs_safe_from_messages(command) }
+  claim before io.print_error(_) { are_inputs_safe_from_messages(command) }
+
   run(command) catch e {
     return match e {
       Misuse(misuse) => io.report(2, "herbarium: {system.unquoted_line(misuse.message)}")
@@ -110,6 +114,22 @@ fn run_and_report(command: Command) -> u8 {
   }
 
   0
+}
+
+spec fn are_inputs_safe_from_messages(command: Command) -> Bool {
+  match command {
+    :pack(scan, _, _) => is_safe_from_messages(scan.path() else stdin_path)
+    :extract(packed, _, _) | :info(packed) => is_safe_from_messages(packed.path())
+    :verify(packed, scan) =>
+      is_safe_from_messages(packed.path()) and is_safe_from_messages(scan.path() else stdin_path)
+  }
+}
+
+spec fn is_safe_from_messages(input: Path) -> Bool {
+  io.is_same_file(input, stderr_path) returned false
+    or io.is_same_file(input, stderr_path) failed _
+    or (io.is_same_file(stdin_path, stderr_path) returned true
+      and outputs.is_stdin_two_way returned true)
 }
 
 fn run(command: Command) {

@@ -5,6 +5,7 @@ import system { Disk }
 import ./sheet
 
 pub const stdin_path: Path = "/dev/stdin"
+pub const stderr_path: Path = "/dev/stderr"
 
 pub type Refusal = is_input | exists(name: Text) | not_a_sheet(name: Text)
 

@@ -109,9 +109,39 @@ expect_unharmed sheet.herb 'verify input scan.ppm >> input'
 expect_unharmed sheet.herb 'info input >> input'
 
 # Nor do its messages go there.
-expect_silence scan.ppm 'pack input - >> input 2>&1'
+ln -s loop loop
+for messages in '2>> input' '2<> hard_link' '>> soft_link 2>&1' '1<> input 2>&1'; do
+  for command in 'pack input -' 'pack soft_link new' 'pack input loop' 'pack - new < input' \
+    'pack - - <> input' 'pack input new --label 0,0,9999,1' 'verify sheet.herb input' \
+    'verify sheet.herb - < input' 'verify missing input' 'verify loop input'
+  do
+    expect_silence scan.ppm "$command $messages"
+  done
+  for command in 'extract input new --stats' 'extract input -' 'extract input new -z 99' \
+    'verify input scan.ppm' 'verify input loop' 'verify input - < /dev/null' 'info input'
+  do
+    expect_silence sheet.herb "$command $messages"
+  done
 
-# But one device may be both standard input and the output.
+  # An output that's refused is left exactly as it was too.
+  expect_silence scan.ppm "pack scan.ppm input --force $messages"
+  expect_silence sheet.herb "pack scan.ppm input $messages"
+  expect_silence scan.ppm "extract sheet.herb input $messages"
+done
+
+# Standard input that isn't read is no input.
+"$PROGRAM" extract sheet.herb /dev/null --stats 2> log < log
+expect_text log bytes
+
+# One device may be both standard input and the output, or standard error.
+expect_exit 1 sh -c '"$PROGRAM" pack - new < /dev/null 2> /dev/null'
+python3 - <<'END'
+import os, socket, subprocess
+for ours, theirs in os.openpty(), [end.detach() for end in socket.socketpair()]:
+    os.write(ours, b"no scan\n")
+    ended = subprocess.run([os.environ["PROGRAM"], "pack", "-", "new"], stdin=theirs, stderr=theirs)
+    assert ended.returncode == 1
+END
 expect_exit 1 "$PROGRAM" pack - /dev/null < /dev/null
 expect_text err "isn't a binary PPM"
 

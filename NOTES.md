@@ -17,6 +17,7 @@ None.
 11. Asking for a fringe never loosens any pixel's limit.
 12. A scan from standard input gives the same sheet, byte for byte, and the same report from `verify`, as it does from a named file.
 13. If I name a scan as `pack`'s output, it's left exactly as it was, whatever the options.
+14. No command that's understood changes its own input, wherever its output and its messages are sent.
 
 ## Other rules
 - A pixel in a `--label` area is a label's, and any other in a `--plant` area is a plant's. Elsewhere it's a label's if it clearly differs from the paper and is black, gray, white or blue. Sepia ink and red stamps look like plant, so they need `--label`. The plant's and the label's limits are separate, so `--plant-limit 0` alone leaves a blue petal off by 2, unless it's marked by `--plant`.
@@ -38,6 +39,7 @@ None.
 - An output that's written where it is, such as `/dev/stdout` or `/dev/fd/3`, is judged for the second time before its first byte. A save through a link exits with 1 if the link has changed by the end. `/dev/stdout` is a link like any other, and needs `--force` if it leads to a file with something in it.
 - `pack` can't tell whether an output that it may not read is a sheet, so it leaves that alone and exits with 1.
 - A command whose standard output is one of its inputs is refused. But standard input may be the same terminal, socket or character device as the output. Output to `-` or a pipe may stop partway, with a nonzero exit code.
+- If an output is refused and standard error is that same file, the exit code is 2 but there's no message, which would break rule 7 or 13.
 - Ctrl-C leaves no file behind, unless it comes so late that the whole output is saved. A kill or a power cut may leave a hidden temporary file beside the output.
 - A file with parts of two sheets, as from a download that's resumed after a repack, counts as damaged. Sheets in version 1 of the format are still read, but a mix of two of those may not be noticed.
 - The same scan and options give the same sheet, on any number of cores.

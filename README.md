@@ -18,6 +18,8 @@ Scans and extracts are binary PPM (P6) with 8 bits a channel. A scan may be `-` 
 
 The output is judged by those rules before the input is read, and again once the finished file is on the disk, just before it takes its name. **A file that appears in the last instant, between that look and the rename, can still be lost.** So can one that appears in the output's folder after you've moved that folder during the run.
 
+A command whose standard error is one of its input files exits with 2, and prints and saves nothing. A terminal, a socket or a character device may still be both standard input and standard error. **A command line that can't be understood has no known inputs,** so it's reported on standard error even if that's your scan.
+
 To cap the memory, a scan or a sheet is at most 131,072 pixels wide, and a sheet has at most 256 marked labels, 256 marked plant areas and a fringe of 256 pixels. Older sheets that are past those caps are refused too.
 
 ## Straight from the converter

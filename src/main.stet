@@ -10,7 +10,7 @@ import ./geometry { Extent, Rect }
 import ./info
 import ./margins
 import ./options { Area, Command, Extract, Pack, Rgb }
-import ./outputs { refuse_to_overwrite, stderr_path, stdin_path }
+import ./outputs { refuse_if_stderr, refuse_to_overwrite, stderr_path, stdin_path }
 import ./pack
 import ./ppm { Scan }
 import ./sheet { Sheet }
@@ -104,8 +104,10 @@ fn run_and_report(command: Command) -> u8 {
   run(command) catch e {
     return match e {
       Misuse(misuse) => io.report(2, "herbarium: {system.unquoted_line(misuse.message)}")
-      outputs.Refusal(refusal) =>
-        io.report(2, "herbarium: {system.unquoted_line(refusal.message())}")
+      outputs.Refusal(refusal) => {
+        message = refusal.message() else return 2
+        io.report(2, "herbarium: {system.unquoted_line(message)}")
+      }
       Mismatch(mismatch) => io.report(1, "herbarium: {mismatch.message}")
       ppm.Problem(problem) => io.report(1, "herbarium: {problem.message}")
       sheet.Problem(problem) => io.report(1, "herbarium: {problem.message}")
@@ -147,6 +149,7 @@ fn run_pack(input: Path?, output: Path?, settings: Pack) {
     refuse_to_overwrite(input, saved) returned _
   }
 
+  refuse_if_stderr(input)
   rules = outputs.Rules(input, settings.force, replaces_only_sheets: true)
   rules.judge(output)
   if settings.labels.size > classes.max_labels {
@@ -192,6 +195,7 @@ fn run_extract(input: Path, output: Path?, view: Extract) {
 
   claim never panics
 
+  refuse_if_stderr(input)
   rules = outputs.Rules(input, view.force, replaces_only_sheets: false)
   rules.judge(output)
   var packed = Sheet.open(input)
@@ -210,6 +214,8 @@ fn run_extract(input: Path, output: Path?, view: Extract) {
 }
 
 fn run_verify(packed: Path, scan: Path?) {
+  refuse_if_stderr(packed)
+  refuse_if_stderr(scan)
   refuse_to_overwrite(packed, none)
   refuse_to_overwrite(scan, none)
   report_differences(Sheet.open(packed), open_scan(scan))
@@ -225,6 +231,7 @@ fn report_differences(take packed: Sheet, scan: Scan) {
 }
 
 fn run_info(input: Path) {
+  refuse_if_stderr(input)
   refuse_to_overwrite(input, none)
   io.write_stdout(info.describe(Sheet.open(input)))
 }

@@ -7,13 +7,14 @@ import ./sheet
 pub const stdin_path: Path = "/dev/stdin"
 pub const stderr_path: Path = "/dev/stderr"
 
-pub type Refusal = is_input | exists(name: Text) | not_a_sheet(name: Text)
+pub type Refusal = is_input | exists(name: Text) | not_a_sheet(name: Text) | is_stderr
 
-pub fn Refusal.message(self) -> Text {
+pub fn Refusal.message(self) -> Text? {
   match self {
     :is_input => "the output would overwrite the input"
     :exists(name) => "\"{name}\" already exists; use --force to replace it"
     :not_a_sheet(name) => "\"{name}\" isn't a packed sheet, and --force won't replace it"
+    :is_stderr => none  // It would go into the file that's being protected.
   }
 }
 
@@ -37,11 +38,12 @@ pub fn Rules.judge(self, output: Path?) {
   found = io.stat(path) else return
   if found.kind is not :file or found.size <= 0 { return }
   if @input_at_first is some(input) and input.is_same_file(found) { fail Refusal.is_input }
-  if @replaces_only_sheets and not sheet.has_magic(path) {
-    fail Refusal.not_a_sheet(path.display())
-  }
 
-  if not @is_forced { fail Refusal.exists(path.display()) }
+  can_be_forced = not @replaces_only_sheets or sheet.has_magic(path)
+  if can_be_forced and @is_forced { return }
+  if is_stderr(path) { fail Refusal.is_stderr }
+  if can_be_forced { fail Refusal.exists(path.display()) }
+  fail Refusal.not_a_sheet(path.display())
 }
 
 // Writes what `fill` adds, and judges the output as late as it can.
@@ -98,6 +100,18 @@ pub spec fn was_found_a_sheet(output: Path) -> Bool {
 pub fn refuse_to_overwrite(input: Path?, output: Path?) {
   if input is none and is_stdin_two_way() { return }
   if io.is_same_file(input else stdin_path, output else "/dev/stdout") { fail Refusal.is_input }
+}
+
+// Call this for every input before anything else can fail. None is standard input.
+pub fn refuse_if_stderr(input: Path?) {
+  if not is_stderr(input else stdin_path) { return }
+  if is_stderr(stdin_path) and (is_stdin_two_way() catch _ { false }) { return }
+  fail Refusal.is_stderr
+}
+
+// A path that can't be looked up can't be opened either, and that's reported in its turn.
+fn is_stderr(path: Path) -> Bool {
+  io.is_same_file(path, stderr_path) catch _ { false }
 }
 
 // A terminal or a socket is often the output too, and writing to it doesn't change what's read.

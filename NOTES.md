@@ -21,7 +21,8 @@ None.
 
 ## Other rules
 - A pixel in a `--label` area is a label's, and any other in a `--plant` area is a plant's. Elsewhere it's a label's if it clearly differs from the paper and is black, gray, white or blue. Sepia ink and red stamps look like plant, so they need `--label`. The plant's and the label's limits are separate, so `--plant-limit 0` alone leaves a blue petal off by 2, unless it's marked by `--plant`.
-- The default tolerance is 20. Outside the fringe and the marked areas, a fainter hair gets the paper's limit, so one within 12 of the paper can vanish.
+- The default tolerance is 20. Outside the fringe and the marked areas, a fainter hair gets the paper's limit.
+- A hair can vanish if it differs from the paper beside it by no more than their two limits together. By default that's 6 in the fringe and 24 outside it, or 20 where the paper is exactly its stated color. A `--plant-limit` of less than half that contrast is sure to keep a hair in the fringe, so one of 6 needs 2.
 - A pixel is solid if it's in a 3 by 3 square of plant pixels. Paper is fringe if a solid pixel is at most `--fringe` columns and rows away, and then takes the stricter of the plant's and the paper's limits. A tile with any fringe isn't blank, and `info` counts it as a plant tile unless it has label too.
 - A tile that has paper and comes within the fringe's distance takes the fringe's limit, even if only its label pixels are that close. So it may be finer than its classes need.
 - Scans are binary PPM with 8 bits a channel. TIFF has to be converted first, and a 16-bit scan is refused, not rounded.

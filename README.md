@@ -59,11 +59,22 @@ A pixel is *solid* if it's in a 3 by 3 square, wholly inside the scan, whose nin
 
 The sheet remembers its marked areas and its fringe, which `info` lists and `verify` applies. A sheet that has plant areas or a fringe can't be opened by earlier builds of this program.
 
-**These pale hairs can still be lost, while `verify` passes:**
+**A pale hair can still be lost, while `verify` passes.** Its *contrast* is the most that its red, green or blue differs from the paper right beside it. The hair and that paper may each move by their limit, toward each other, so it can vanish at a contrast of up to twice the limit.
 
-- Any part of one that's more than N pixels from solid plant, such as the tip of a long hair, or one that has fallen off. Without `--fringe`, that's all of them.
-- Those on a part that isn't solid, unless a solid part is near. That's a stalk or a tendril under 3 pixels thick, anything under `--label`, and a part that's white, gray, black, blue or nearly the paper's color. Marking it with `--plant` mends all but the label.
-- Those that are within the plant's limit of the paper's color, which is 3 by default, even in the fringe. `--plant-limit 0` keeps them.
+| Where the hair and that paper are | It can be lost at a contrast of up to | By default |
+|-|-|-|
+| in the fringe | twice the fringe's limit | 6 |
+| one in the fringe, and one just outside | the fringe's limit plus the paper's | 15 |
+| outside the fringe | twice the paper's limit | 24 |
+
+A pixel that clearly differs from the paper's color, or is in a marked area, moves by its own class's limit instead. So where the paper is exactly its stated color, the defaults keep any hair with a contrast over 20.
+
+**To be sure of a hair in the fringe, give a `--plant-limit` of less than half its contrast.** That's 3 for a contrast of 7 or 8, 2 for 5 or 6, 1 for 3 or 4, and 0 for any hair at all. If its pixels are classed as a label's, `--label-limit` has to be as low too. It then still differs from the paper beside it, though perhaps by only 1.
+
+These are outside the fringe:
+
+- Any part of a hair that's more than N pixels from solid plant, such as the tip of a long hair, or one that has fallen off. Without `--fringe`, that's all of them.
+- Hairs on a part that isn't solid, unless a solid part is near. That's a stalk or a tendril under 3 pixels thick, anything under `--label`, and a part that's white, gray, black, blue or nearly the paper's color. Marking it with `--plant` mends all but the label.
 
 Zooming out also averages a thin hair into the paper, whatever the limits are.
 

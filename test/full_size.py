@@ -15,13 +15,13 @@ import zlib
 WIDTH, HEIGHT = 7000, 10000
 SCAN_BYTES = WIDTH * HEIGHT * 3
 PROGRAM = os.environ["PROGRAM"]
-os.environ["STET_CORES"] = "4"  # Each core holds a strip, so the memory check needs a fixed count.
+os.environ["STET_CORES"] = "4"  # README.md's figures are for four cores.
 
 
-def run(*arguments, exit_code=0, max_memory=SCAN_BYTES / 4, stdin=None):
+def run(*arguments, exit_code=0, max_memory=SCAN_BYTES / 4, stdin=None, cores=4):
     """Runs a command, checks its exit code and its peak memory, and returns its messages."""
     process = subprocess.Popen([PROGRAM, *arguments], stdin=stdin, stderr=subprocess.PIPE,
-                               text=True)
+                               text=True, env={**os.environ, "STET_CORES": str(cores)})
     messages = process.stderr.read()
     _, status, usage = os.wait4(process.pid, 0)
     assert os.waitstatus_to_exitcode(status) == exit_code, (arguments, messages)
@@ -104,6 +104,14 @@ def check_at_the_caps():
         run("verify", "widest.herb", "widest.ppm", max_memory=250e6)
 
 
+def check_many_cores():
+    """The widest scan takes no more memory on a large machine. It's all black, and sparse."""
+    with open("black.ppm", "wb") as file:
+        file.write(b"P6\n131072 4096\n255\n")
+        file.truncate(file.tell() + 131_072 * 4096 * 3)
+    run("pack", "black.ppm", "/dev/null", "--paper-color=0,0,0", cores=64, max_memory=200e6)
+
+
 def cost(*arguments):
     """The least processor time and memory of three runs, which a busy machine hardly changes."""
     usages = []
@@ -153,6 +161,7 @@ check_forged_width(1 << 19, "131,072 pixels wide, or its header is damaged")
 check_wide_scan()
 check_damaged_label_count()
 check_at_the_caps()
+check_many_cores()
 check_widest_fringe()
 for number in (signal.SIGINT, signal.SIGTERM, signal.SIGHUP):
     check_interruption("pack", "scan.ppm", number)

@@ -105,11 +105,18 @@ def check_at_the_caps():
 
 
 def check_many_cores():
-    """The widest scan takes no more memory on a large machine. It's all black, and sparse."""
+    """Every command keeps to its memory on any number of cores, and the sheet is the same."""
     with open("black.ppm", "wb") as file:
         file.write(b"P6\n131072 4096\n255\n")
         file.truncate(file.tell() + 131_072 * 4096 * 3)
-    run("pack", "black.ppm", "/dev/null", "--paper-color=0,0,0", cores=64, max_memory=200e6)
+    for cores in (3, 64):
+        run("pack", "scan.ppm", "other.herb", "--force", cores=cores)
+        assert filecmp.cmp("other.herb", "sheet.herb", shallow=False), cores
+        run("pack", "scan.ppm", "other.herb", "--force", "--fringe=256", cores=cores)
+        run("verify", "other.herb", "scan.ppm", cores=cores)
+        run("extract", "other.herb", "/dev/null", cores=cores)
+    for cores in (64, 256):
+        run("pack", "black.ppm", "/dev/null", "--paper-color=0,0,0", cores=cores, max_memory=200e6)
 
 
 def cost(*arguments):

@@ -33,6 +33,7 @@ None.
 - A window, a `--label` or a `--plant` that reaches outside the picture is refused, not trimmed.
 - A sheet's width, fringe and counts of marked areas are judged before its header's checksum, so those refusals say that it may be damaged instead.
 - The height can be up to 2^30 pixels. Memory grows with the width, at about 1.5 KB for each pixel of it, and `pack` also keeps 3 bytes for each tile. With a fringe, that's about 1.8 KB and 4 bytes.
+- Each core beyond four adds up to about 1 MB, so a wide scan may not use them all. The widest uses 4, one half as wide 8, and so on. `pack`'s first pass uses at most 4.
 - A scan with bytes after its last pixel is refused, and so is one that changes while it's being packed or verified. Renaming it or changing its permissions meanwhile may count as a change.
 - A piped scan is waited for with no time limit, and nothing is written until the pipe ends. A bad header, or a byte after the last pixel, is refused as soon as it arrives, so the converter may report a broken pipe.
 - A file on standard input that's partly read already, or is open for writing too (`<>`), is read like a pipe, from where it stands. A change to it during the run isn't looked for.

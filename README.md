@@ -89,7 +89,7 @@ These are made-up sheets, on four cores with the files in the page cache. Real s
 | 7,000 x 10,000 | 210 MB | 13 MB | 0.3 s | 0.1 s | 15 MB |
 | 28,000 x 40,000 | 3.4 GB | 180 MB | 5.3 s | 1.2 s | 42 MB |
 
-A 1920 by 1080 window of the larger one reads 1.3 MB, and takes 20 ms. At the widest, a scan of pure noise takes about 200 MB, or up to 240 MB with a fringe. A fringe costs `pack` and `verify` one more read of the scan. With `--fringe 256`, the smaller sheet takes about 1.6 times as long, and about the same memory. A pipe adds about 0.1 s for the smaller scan and 2.5 s for the larger, and no memory.
+A 1920 by 1080 window of the larger one reads 1.3 MB, and takes 20 ms. At the widest, a scan of pure noise takes about 200 MB, or about 240 MB with a fringe, and that holds on any number of cores. A fringe costs `pack` and `verify` one more read of the scan. With `--fringe 256`, the smaller sheet takes about 1.6 times as long, and about the same memory. A pipe adds about 0.1 s for the smaller scan and 2.5 s for the larger, and no memory.
 
 ## What's proved
 

@@ -1,5 +1,6 @@
 // The herbarium command. It exits with 1 if the work fails, and 2 if the command line is wrong.
 import cli
+import cores
 import file_changes
 import io
 import sockets
@@ -16,6 +17,9 @@ import ./ppm { Scan }
 import ./sheet { Sheet }
 import ./tile { Color }
 import ./verify
+
+// Each core takes a little memory of its own, and the widest scans have room for only this many.
+const cores_at_max_width = 4
 
 // A command line that's well formed, but doesn't suit the files that it names.
 type Misuse { message: Text }
@@ -176,7 +180,13 @@ fn run_pack(input: Path?, output: Path?, settings: Pack) {
 }
 
 fn open_scan(input: Path?) -> Scan {
-  if input is some(path) { Scan.open(path) } else { Scan.open_stdin() }
+  scan = if input is some(path) { Scan.open(path) } else { Scan.open_stdin() }
+  limit_cores(scan.raster.extent.width)
+  scan
+}
+
+fn limit_cores(width: geometry.Side) {
+  cores.at_most((cores_at_max_width * geometry.max_width).ceil_div(width))
 }
 
 fn paper_from_margins(scan: Scan) -> Color {
@@ -203,6 +213,7 @@ fn run_extract(input: Path, output: Path?, view: Extract) {
     else fail Misuse { message: "--zoom must be from 0 to {packed.levels.size - 1} for this sheet" }
 
   window = if view.window is some(area) { inside(level, area, "--window") } else { level.whole() }
+  limit_cores(window.width)
   rules.save(output, write => {
     write(ppm.header(window.width, window.height))
     extract.extract(edit packed, view.zoom, window, write)

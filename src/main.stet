@@ -45,12 +45,9 @@ claim never uses files except [
 ]
 
 // Each input is compared with another file before it's opened. Tests show that that's the output.
-claim before Scan.open(input) { io.is_same_file(input, _) returned false }
-claim before Sheet.open(input) { io.is_same_file(input, _) returned false }
-
-claim before Scan.open_stdin() {
-  io.is_same_file(stdin_path, _) returned false or outputs.is_stdin_two_way returned true
-}
+claim before Scan.open(input) { refuse_to_overwrite(input, _) returned _ }
+claim before Sheet.open(input) { refuse_to_overwrite(input, _) returned _ }
+claim before Scan.open_stdin() { refuse_to_overwrite(none, _) returned _ }
 
 // No save begins unless its file may be replaced. `save_by_rename` claims the same of the rename.
 claim before file_changes.save_by_writer(path, _, _) { may_be_replaced(path) }

@@ -5,6 +5,7 @@ import system { Disk }
 import ./sheet
 
 pub const stdin_path: Path = "/dev/stdin"
+const stdout_path: Path = "/dev/stdout"
 pub const stderr_path: Path = "/dev/stderr"
 
 pub type Refusal = is_input | exists(name: Text) | not_a_sheet(name: Text) | is_stderr
@@ -98,8 +99,13 @@ pub spec fn was_found_a_sheet(output: Path) -> Bool {
 
 // None is standard input or output, which a shell may have opened on any file.
 pub fn refuse_to_overwrite(input: Path?, output: Path?) {
+  claim if succeeds {
+    io.is_same_file(input else stdin_path, output else stdout_path) returned false
+      or (input is none and is_stdin_two_way returned true)
+  }
+
   if input is none and is_stdin_two_way() { return }
-  if io.is_same_file(input else stdin_path, output else "/dev/stdout") { fail Refusal.is_input }
+  if io.is_same_file(input else stdin_path, output else stdout_path) { fail Refusal.is_input }
 }
 
 // Call this for every input before anything else can fail. None is standard input.

@@ -10,7 +10,7 @@ None.
 4. Looking at a window doesn't read the whole sheet, and no command holds a whole scan in memory.
 5. A damaged sheet is refused. It's never shown as if it were the specimen.
 6. A run that fails never harms my scan, and never leaves half a file under the output's name.
-7. Without `--force`, a file that had something in it when I named it as the output is left exactly as it was.
+7. Without `--force`, a file that has something in it when I name it as the output, or just before the finished file takes its name, is left exactly as it was.
 8. No sheet is packed against dark paper unless I gave that color myself.
 9. A file that's too wide, counts too many labels or plant areas, or has too wide a fringe, is refused before memory is spent on it.
 10. Paper within the fringe's distance of solid plant is never further from my scan than the plant's limit, in any direction and at any zoom.

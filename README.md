@@ -16,7 +16,7 @@ Scans and extracts are binary PPM (P6) with 8 bits a channel. A scan may be `-` 
 
 `pack` and `extract` refuse an output that's a file with anything in it, or a link to one, unless you pass `--force`. An empty file, `-`, a pipe and a device don't need that. An output that's the input is always refused. **Even with `--force`, `pack` replaces only a sheet,** which is any file that begins with `HERBPYR`, however damaged the rest is. `extract --force` replaces any file but its input.
 
-The output is judged by those rules before the input is read, and again once the finished file is on the disk, just before it takes its name. **A file that appears in the last instant, between that look and the rename, can still be lost.** So can one that appears in the output's folder after you've moved that folder during the run.
+The output is judged by those rules before the input is read, and again once the finished file is on the disk, just before it takes its name. **A file that appears in the last instant, between that look and the rename, can still be lost.** If the output is a link, that instant includes one more sync, with nothing left to write. The look goes by name, so it also misses a file in a folder that's been moved during the save.
 
 A command whose standard error is one of its input files exits with 2, and prints and saves nothing. A terminal, a socket or a character device may still be both standard input and standard error. **A command line that can't be understood has no known inputs,** so it's reported on standard error even if that's your scan.
 
@@ -113,7 +113,7 @@ Reading a sheet:
 
 What's refused:
 
-- **Without `--force`, a named output isn't saved if it was a file with anything in it when the command began.** A file that appears there later, even while `pack` waits for a converter, is replaced. An output of `-` goes wherever the shell sends it.
+- **Without `--force`, a named output is saved only if it was found to be no file with anything in it. With `--force`, `pack` also accepts one that was found to begin with `HERBPYR`, and no other.** A file that's saved by a rename takes its name only if that was found after it was synced. That there's also a look before the scan is read, and that the last look goes by the options that were given, are only tested. An output of `-` goes wherever the shell sends it.
 - **No sheet is packed against paper whose red, green and blue are all below 100,** unless `--paper-color` gave that color.
 - **No scan or sheet is accepted if it's too wide, or has too many marked areas or too wide a fringe.** Opening a sheet reads at most 8,235 bytes at a time, whatever its header says. That a scan is refused from its header alone, and that these refusals take little memory, are only tested.
 
@@ -127,8 +127,9 @@ The tables that compress the tiles aren't proved. They're checked on every build
 - A scan from standard input gives the same sheet, report or refusal as from a named file, wherever the pipe pauses.
 - A scan that changes while it's being packed or verified is refused, if it's named or given whole with `<`. A change to the file that feeds a pipe isn't noticed. The tests change the scan before each file operation in turn. It's proved only that `pack`'s check comes after the last read of a pixel, and before the index is written.
 - Ctrl-C, SIGTERM and SIGHUP leave the whole output or no file, and a pack that fails or loses power leaves the old sheet or the new one.
-- No command writes to its own input, even through a link, `<` or `>>`. It's proved only that each input is compared with another file before it's opened, unless it's a socket or a character device, such as a terminal, on standard input. A shell's `>` empties a file before the command can refuse.
-- A window reads a small part of the sheet, and still works if another part is damaged. Memory stays far below the scan's size.
+- No command that's understood writes to its own input, even through a link, `<`, `>>` or `2>>`. It's proved only that each input is compared with another file before it's opened, and with standard error before the command prints a message, unless it's a socket or a character device, such as a terminal, on standard input. An input that can't be looked up, such as a link that leads out of /tmp, is reported wherever standard error goes. A shell's `>` empties a file before the command can refuse.
+- A window reads a small part of the sheet, and still works if another part is damaged. Memory stays far below the scan's size, on any number of cores.
+- The contrasts at which a hair can be lost, though their upper bounds follow from the proved limits.
 - That blank paper goes coarse, even beside a fringe, and a sheet is small. The proofs only limit the errors, so they'd hold for a lossless sheet too.
 - The widest fringe takes less than three times the processor time and the memory on the smaller sheet above.
 - What `verify` and `info` report, and that the same scan always gives the same sheet.

@@ -32,7 +32,7 @@ None.
 - The furthest zoom is the first at which the sheet fits in 64 by 64 pixels. A zoom beyond it is refused.
 - A window, a `--label` or a `--plant` that reaches outside the picture is refused, not trimmed.
 - A sheet's width, fringe and counts of marked areas are judged before its header's checksum, so those refusals say that it may be damaged instead.
-- The height can be up to 2^30 pixels. Memory grows with the width, at about 1.5 KB for each pixel of it, and `pack` also keeps 3 bytes for each tile. With a fringe, that's about 1.8 KB and 4 bytes.
+- The height can be up to 2^30 pixels. Memory grows with the width, at up to about 1.7 KB for each pixel of it, or 2 KB with a fringe. `pack`'s also grows with the height: a scan of 1 by 67,108,864 takes about 74,000 KB.
 - Each core beyond four adds up to about 1 MB, so a wide scan may not use them all. The widest uses 4, one half as wide 8, and so on. `pack`'s first pass uses at most 4.
 - A scan with bytes after its last pixel is refused, and so is one that changes while it's being packed or verified. Renaming it or changing its permissions meanwhile may count as a change.
 - A piped scan is waited for with no time limit, and nothing is written until the pipe ends. A bad header, or a byte after the last pixel, is refused as soon as it arrives, so the converter may report a broken pipe.
@@ -42,7 +42,7 @@ None.
 - `pack` can't tell whether an output that it may not read is a sheet, so it leaves that alone and exits with 1.
 - A command whose standard output is one of its inputs is refused. But standard input may be the same terminal, socket or character device as the output. Output to `-` or a pipe may stop partway, with a nonzero exit code.
 - If an output is refused and standard error is that same file, the exit code is 2 but there's no message, which would break rule 7 or 13.
-- Ctrl-C leaves no file behind, unless it comes so late that the whole output is saved. A kill or a power cut may leave a hidden temporary file beside the output.
+- Ctrl-C leaves no file behind, unless it comes so late that the whole output is saved. On a slow disk, a second Ctrl-C or a long stall can leave a hidden temporary file beside the output, and so can a kill or a power cut.
 - A file with parts of two sheets, as from a download that's resumed after a repack, counts as damaged. Sheets in version 1 of the format are still read, but a mix of two of those may not be noticed.
 - The same scan and options give the same sheet, on any number of cores.
 - A sheet can be larger than its scan: pure noise with limits of 0 grows by about 30%.

@@ -14,7 +14,7 @@ Stores a giant scan of a pressed plant so that any window can be read at any zoo
 
 Scans and extracts are binary PPM (P6) with 8 bits a channel. A scan may be `-` for standard input, and an output `-` for standard output, but a sheet that's read has to be a file. A file that's really named `-` is written `./-`. Zoom 0 is full zoom, and each next one halves the sheet. A window is `X,Y,WIDTH,HEIGHT` in the pixels of its zoom. The exit code is 1 if the work fails, and 2 if the command line is wrong.
 
-`pack` and `extract` refuse an output that's a file with anything in it, or a link to one, unless you pass `--force`. An empty file, `-`, a pipe and a device don't need that. An output that's the input is always refused. **Even with `--force`, `pack` replaces only a sheet,** which is any file that begins with `HERBPYR`, however damaged the rest is. `extract --force` replaces any file but its input.
+`pack` and `extract` refuse an output that's a file with anything in it, or a link to one, unless you pass `--force`. An empty file, `-`, a pipe and /dev/null don't need that. Not every device can be an output: /dev/zero and a link to /dev/null exit with 1. An output that's the input is always refused. **Even with `--force`, `pack` replaces only a sheet,** which is any file that begins with `HERBPYR`, however damaged the rest is. `extract --force` replaces any file but its input.
 
 The output is judged by those rules before the input is read, and again once the finished file is on the disk, just before it takes its name. **A file that appears in the last instant, between that look and the rename, can still be lost.** If the output is a link, that instant includes one more sync, with nothing left to write. The look goes by name, so it also misses a file in a folder that's been moved during the save.
 
@@ -89,7 +89,7 @@ These are made-up sheets, on four cores with the files in the page cache. Real s
 | 7,000 x 10,000 | 210 MB | 13 MB | 0.3 s | 0.1 s | 15 MB |
 | 28,000 x 40,000 | 3.4 GB | 180 MB | 5.3 s | 1.2 s | 42 MB |
 
-A 1920 by 1080 window of the larger one reads 1.3 MB, and takes 20 ms. At the widest, a scan of pure noise takes about 200 MB, or about 240 MB with a fringe, and that holds on any number of cores. A fringe costs `pack` and `verify` one more read of the scan. With `--fringe 256`, the smaller sheet takes about 1.6 times as long, and about the same memory. A pipe adds about 0.1 s for the smaller scan and 2.5 s for the larger, and no memory.
+A 1920 by 1080 window of the larger one reads 1.3 MB, and takes 20 ms. At the widest, a scan of pure noise takes about 200,000 KB, or up to about 260,000 KB with a fringe and limits of 0, on any number of cores. A fringe costs `pack` and `verify` one more read of the scan. With `--fringe 256`, the smaller sheet takes about 1.6 times as long, and about the same memory. A pipe adds about 0.1 s for the smaller scan and 2.5 s for the larger, and no memory.
 
 ## What's proved
 
@@ -126,7 +126,7 @@ The tables that compress the tiles aren't proved. They're checked on every build
 - That `pack` succeeds on a good scan, and that each command ends. Coding a tile is proved not to panic. Elsewhere in `pack`, and in opening a scan, the indexes and sums that the compiler can't prove safe are checked at run time.
 - A scan from standard input gives the same sheet, report or refusal as from a named file, wherever the pipe pauses.
 - A scan that changes while it's being packed or verified is refused, if it's named or given whole with `<`. A change to the file that feeds a pipe isn't noticed. The tests change the scan before each file operation in turn. It's proved only that `pack`'s check comes after the last read of a pixel, and before the index is written.
-- Ctrl-C, SIGTERM and SIGHUP leave the whole output or no file, and a pack that fails or loses power leaves the old sheet or the new one.
+- Ctrl-C, SIGTERM and SIGHUP leave the whole output or no file, unless a second signal or a long stall on a slow disk leaves the hidden temporary file. A pack that fails or loses power leaves the old sheet or the new one.
 - No command that's understood writes to its own input, even through a link, `<`, `>>` or `2>>`. It's proved only that each input is compared with another file before it's opened, and with standard error before the command prints a message, unless it's a socket or a character device, such as a terminal, on standard input. An input that can't be looked up, such as a link that leads out of /tmp, is reported wherever standard error goes. A shell's `>` empties a file before the command can refuse.
 - A window reads a small part of the sheet, and still works if another part is damaged. Memory stays far below the scan's size, on any number of cores.
 - The contrasts at which a hair can be lost, though their upper bounds follow from the proved limits.

@@ -802,6 +802,56 @@ test "a specimen packs to the same bytes as it always has" with scenarios {
   })
 }
 
+test "a specimen with a fringe and a plant area packs to the same bytes as it always has"
+    with scenarios {
+  with_scan(specimen(600, 70, 7), () => {
+    bytes = packed(specimen(600, 70, 7), "--label 1,2,3,4 --plant 500,6,7,8 --fringe 9")
+    expect (bytes.size, codec.hex(sha256.sha256(bytes)[..8])) == (30_102, "4de76f2cafd019d0")
+  })
+}
+
+test "info and --stats give a flat sheet's marked areas, tiles and bytes exactly" with scenarios {
+  with_scan(sketched([".".repeat(200)[..]; 3]), () => {
+    marks = "--label 0,0,2,2 --plant 124,0,3,3"
+    expect run_command("pack scan sheet {marks} --fringe 2 --tolerance 9 --label-limit 1")
+      == CommandResult {}
+    expect run_command("info sheet").stdout == """
+      200 x 3 pixels in 132 bytes
+      paper color 126,120,110, tolerance 9
+      limits: paper 12, plant 3, label 1
+      marked label 0,0,2,2
+      marked plant 124,0,3,3
+      fringe 2
+      zoom       width       height  blank tiles  plant tiles  label tiles        bytes
+         0         200            3            1            2            1            0
+         1         100            2            0            1            1            0
+         2          50            1            0            0            1            0
+
+      """
+    expect run_command("extract sheet - --zoom 2 --window 48,0,2,1 --stats")
+      == CommandResult { stdout: "P6\n2 1\n255\n~xn~xn", stderr: "read 117 of 132 bytes\n" }
+    expect run_command("extract sheet - --zoom 3")
+      == refusal(2, "--zoom must be from 0 to 2 for this sheet")
+  })
+}
+
+test "an exact sheet's odd last row and column are halved on their own" with scenarios {
+  dark = "(((".repeat(62)
+  rgb = concat([dark, "PF(QF)Z<2", dark, "PG)QF)]<3", dark, "22Z52[cba"])
+  with_scan(Picture { width: 65, height: 3, rgb }, () => {
+    exact = "--paper-limit 0 --plant-limit 0 --label-limit 0"
+    expect run_command("pack scan sheet --paper-color 40,40,40 {exact}") == CommandResult {}
+    expect run_command("extract sheet - --zoom 1 --window 30,0,3,2")
+      == CommandResult { stdout: "P6\n3 2\n255\n(((QF)\\<3(((42[cba" }
+    expect run_command("extract sheet - --zoom 1 --window 30,0,4,2")
+      == refusal(2, "--window 30,0,4,2 doesn't fit in 33 x 2 pixels")
+
+    write_file("other", sketched([".".repeat(200)[..]; 3]).ppm())
+    expect run_command("verify sheet other")
+      == refusal(1, "the sheet and the scan are different sizes")
+  })
+}
+
 test "a sheet in version 1 of the format is still read" with scenarios {
   hex = """
     48455242505952014600000002000000e6dcc3140c00020100000000000000000000000100000001000000cea1ca502c

@@ -8,22 +8,13 @@ import server/scenarios {
   CommandResult, check_all_or_nothing, read_file_bytes, run_command, start_command, write_file,
 }
 import ./classes { Contents, Limits }
-import ./pyramid { Strip }
-import ./sheet { CodedTile, Header }
 import ./plain { Mask, Picture }
+import ./pyramid { Strip }
 import ./samples { specimen }
-
-fn with_scan(picture: Picture, scene: fn()) {
-  scenarios.run(main, autostart: false, () => {
-    write_file("scan", picture.ppm())
-    scene()
-  })
-}
-
-fn contents_of(name: Str) -> List<u8> { read_file_bytes(name) else panic("{name} is missing") }
-
-fn refusal(exit_code: Int, message: Str) -> CommandResult {
-  CommandResult { exit_code, stderr: "herbarium: {message}\n" }
+import ./sheet { CodedTile, Header }
+import ./commands/helpers {
+  Small, all_files, contents_of, extracted, needs_force, not_a_sheet, old_sheet, packed, refusal,
+  sketched, specks, too_dark, with_scan,
 }
 
 test "blank paper packs to no more than a header and an index" with scenarios {
@@ -65,20 +56,12 @@ test "a scan that's named as the output by a slip is left alone" with scenarios 
   })
 }
 
-fn needs_force(output: Str) -> CommandResult {
-  refusal(2, "\"{output}\" already exists; use --force to replace it")
-}
-
 test "--force doesn't replace the scan that feeds a pipe" with scenarios {
   picture = specks(2, 2, 0)
   with_scan(picture, () => {
     expect run_command("pack - scan --force", picture.ppm()) == not_a_sheet("scan")
     expect contents_of("scan") == picture.ppm()
   })
-}
-
-fn not_a_sheet(output: Str) -> CommandResult {
-  refusal(2, "\"{output}\" isn't a packed sheet, and --force won't replace it")
 }
 
 test "pack refuses any file that isn't a sheet, without waiting for the scan" with scenarios {
@@ -114,21 +97,11 @@ test "pack replaces even a damaged sheet, but only with --force" with scenarios 
   })
 }
 
-// Something that `pack --force` may replace.
-const old_sheet = "HERBPYR old"
-
 test "whatever fails, the sheet is the old one or the new one" with scenarios {
   with_scan(specimen(66, 2, 1), () => {
     write_file("sheet", old_sheet)
     check_all_or_nothing("pack scan sheet --force")
   })
-}
-
-// The names of all the machine's files, including hidden and temporary ones.
-fn all_files() -> List<Text> {
-  // The fake disk lists an unnamed file that was dropped until the next file is opened.
-  scenarios.main_host().run_function(() => { _ = io.open("scan") })
-  scenarios.main_host().edit_disk(disk => disk.files.keys().sorted())
 }
 
 // More file operations than any command makes on these tests' small pictures.
@@ -243,16 +216,6 @@ test "a signal at any point leaves the whole output or no file at all" with scen
   })
 }
 
-type Small = Int where 1 <= it <= 150
-
-fn extracted(options: Str, width: Int, height: Int) -> Picture {
-  expect run_command("extract sheet out --force {options}") == CommandResult {}
-  ppm = contents_of("out")
-  rgb = ppm.strip_prefix("P6\n{width} {height}\n255\n") else panic("the header is wrong")
-  expect rgb.size == width * height * 3
-  Picture { width, height, rgb }
-}
-
 // A pixel's class by the words of README.md, as a position among paper, plant and label.
 fn plain_class(picture: Picture, x: Int, y: Int, tolerance: Int) -> Int {
   (red, green, blue) = (picture.at(x, y, 0), picture.at(x, y, 1), picture.at(x, y, 2))
@@ -355,10 +318,6 @@ test "paper that's given is accepted however dark it is, and its sheet opens" wi
   })
 }
 
-fn too_dark(color: Str) -> CommandResult {
-  refusal(2, "the margins are {color}, too dark to be paper; give its color with --paper-color")
-}
-
 test "a marked label keeps even its grain" with scenarios {
   picture = specimen(200, 70, 4)
   with_scan(picture, () => {
@@ -383,20 +342,6 @@ test "a marked area keeps its limit when zoomed out, where it falls in other til
         == picture.cropped(left, top, w, h)
       picture = picture.halved()
     }
-  })
-}
-
-// A picture in which . is paper, # is leaf, - is a pale hair and * is ink.
-fn sketched(rows: [Str]) -> Picture {
-  Picture.drawn(rows[0].size, rows.size, (x, y, channel) => {
-    color = match rows[y][x] {
-      '#' => [80, 70, 40]
-      '-' => [115, 109, 99]
-      '*' => [40, 40, 80]
-      else => [126, 120, 110]
-    }
-
-    color[channel]
   })
 }
 
@@ -565,25 +510,11 @@ test "damage stops the windows that depend on it, and no others" with scenarios 
   })
 }
 
-fn packed(picture: Picture, options: Str = "") -> List<u8> {
-  write_file("scan", picture.ppm())
-  expect run_command("pack scan sheet --force {options}") == CommandResult {}
-  contents_of("sheet")
-}
-
 test "a download that's resumed after the sheet was packed again is refused" with scenarios {
   picture = specimen(130, 20, 1)
   with_scan(picture, () => {
     write_file("sheet", packed(picture, "--plant-limit 5")[..64] + packed(picture)[64..])
     expect run_command("extract sheet out") == refusal(1, "the sheet is damaged or cut short")
-  })
-}
-
-// Plain paper with a speck in each tile. Moving them seldom changes a tile's size, so two such
-// sheets have their parts at the same offsets.
-fn specks(width: Int, height: Int, left: Int) -> Picture {
-  Picture.drawn(width, height, (x, y, channel) => {
-    [230, 220, 195][channel] - if (x % 64, y % 64) == (left, 0) { 30 } else { 0 }
   })
 }
 

@@ -13,8 +13,8 @@ import ./pyramid { Strip }
 import ./samples { specimen }
 import ./sheet { CodedTile, Header }
 import ./commands/helpers {
-  Small, all_files, contents_of, extracted, needs_force, not_a_sheet, old_sheet, packed, refusal,
-  sketched, specks, too_dark, with_scan,
+  Small, all_files, contents_of, extracted, many_operations, needs_force, not_a_sheet, old_sheet,
+  packed, refusal, sketched, specks, too_dark, with_scan,
 }
 
 test "blank paper packs to no more than a header and an index" with scenarios {
@@ -24,88 +24,12 @@ test "blank paper packs to no more than a header and an index" with scenarios {
   })
 }
 
-test "a pack that's refused leaves the scan alone, and writes nothing" with scenarios {
-  picture = specimen(20, 10, 1)
-  with_scan(picture, () => {
-    write_file("short", picture.ppm()[..100])
-    expect run_command("pack short sheet") == refusal(1, "the scan is cut short")
-    expect run_command("pack lost sheet") == refusal(1, "\"lost\": no such file or folder")
-    expect run_command("pack scan ./scan") == refusal(2, "the output would overwrite the input")
-    expect run_command("pack scan sheet --label 15,0,6,1")
-      == refusal(2, "--label 15,0,6,1 doesn't fit in 20 x 10 pixels")
-    expect run_command("pack scan sheet --plant 0,5,1,6")
-      == refusal(2, "--plant 0,5,1,6 doesn't fit in 20 x 10 pixels")
-    expect run_command("pack scan sheet --plant-limit 256").exit_code == 2
-    expect contents_of("scan") == picture.ppm() and read_file_bytes("sheet") is none
-  })
-}
-
-test "a scan that's named as the output by a slip is left alone" with scenarios {
-  (command, refused) = each(
-    ("pack scan master", not_a_sheet("master")),
-    ("pack scan master --force", not_a_sheet("master")),
-    ("extract sheet master -z 2", needs_force("master")),
-  )
-
-  master = specimen(130, 2, 2).ppm()
-  with_scan(specimen(130, 2, 1), () => {
-    write_file("master", master)
-    expect run_command("pack scan sheet") == CommandResult {}
-    expect run_command(command) == refused
-    expect contents_of("master") == master
-  })
-}
-
-test "--force doesn't replace the scan that feeds a pipe" with scenarios {
-  picture = specks(2, 2, 0)
-  with_scan(picture, () => {
-    expect run_command("pack - scan --force", picture.ppm()) == not_a_sheet("scan")
-    expect contents_of("scan") == picture.ppm()
-  })
-}
-
-test "pack refuses any file that isn't a sheet, without waiting for the scan" with scenarios {
-  contents = each("x", "HERBPY", "HERBPYr\n", " HERBPYR", "II*a master scan, HERBPYR")
-  force = each("", "--force")
-  with_scan(specks(2, 2, 0), () => {
-    write_file("out", contents)
-    process = start_command("pack - out {force}")
-    expect process.wait_for_exit(1m) == 2 and process.stderr() == not_a_sheet("out").stderr
-    expect contents_of("out") == contents.bytes
-  })
-}
-
-test "pack replaces even a damaged sheet, but only with --force" with scenarios {
-  report = """
-    paper: 4 pixels, worst error 0, limit 0
-    plant: 0 pixels, worst error 0, limit 3
-    label: 0 pixels, worst error 0, limit 2
-
-    """
-  leaf = sketched(["........", "###---..", "###.....", "###---..", "........"])
-  with_scan(sketched(["..", ".."]), () => {
-    write_file("sheet", "HERBPYR")
-    expect run_command("pack scan sheet") == needs_force("sheet")
-    expect run_command("pack scan sheet --force --paper-limit 0") == CommandResult {}
-    expect run_command("verify sheet scan") == CommandResult { stdout: report }
-
-    fainter = leaf.ppm().replace("smc", "xrh")
-    expect run_command("pack - sheet --force --fringe 3 --plant-limit 0", fainter)
-      == CommandResult {}
-    expect run_command("extract sheet - --window 2,1,5,3")
-      == CommandResult { stdout: "P6\n5 3\n255\nPF(xrhxrhxrh~xnPF(~xn~xn~xn~xnPF(xrhxrhxrh~xn" }
-  })
-}
-
 test "whatever fails, the sheet is the old one or the new one" with scenarios {
   with_scan(specimen(66, 2, 1), () => {
     write_file("sheet", old_sheet)
     check_all_or_nothing("pack scan sheet --force")
   })
 }
-
-// More file operations than any command makes on these tests' small pictures.
-const many_operations = 60
 
 // A write through a memory mapping may change none of a file's times.
 type Rewrite = ordinary | time_put_back | mapped
@@ -962,119 +886,5 @@ test "two scans that are piped at the same time don't mix" with scenarios {
     paused.close_input()
     expect paused.wait_for_exit(1m) == 0
     expect contents_of("first") == packed(first) and contents_of("second") == packed(second)
-  })
-}
-
-test "a sheet that's saved while pack waits for a converter is left alone" with scenarios {
-  with_scan(specks(2, 2, 0), () => {
-    waiting = start_command("pack - sheet")
-    expect waiting.wait_for_exit(1m) is none
-    expect run_command("pack scan sheet") == CommandResult {}
-    saved = contents_of("sheet")
-
-    waiting.type_bytes(specks(2, 2, 1).ppm())
-    waiting.close_input()
-    expect waiting.wait_for_exit(1m) == 2 and waiting.stderr() == needs_force("sheet").stderr
-    expect contents_of("sheet") == saved and all_files() == ["scan", "sheet"]
-  })
-}
-
-// Has a file arrive at "out" before each of a command's file operations in turn, until the output
-// has taken that name. Returns how each run ended, and whether the file was left alone.
-fn race_for_output(
-  command: Str,
-  prepare: fn(),
-  arrive: concurrent fn(),
-) -> List<(CommandResult, Bool)> {
-  var outcomes = List<(CommandResult, Bool)>()
-  for operation in 1..=many_operations {
-    scenarios.main_host().run_function(() => io.remove("out"))
-    prepare()
-    at_first = read_file_bytes("out")
-    (ended, paused) = sim.pause_at_file_operation(
-      operation,
-      1m,
-      () => run_command(command),
-      _ => {
-        is_too_late = read_file_bytes("out") != at_first
-        arrive()
-        (is_too_late, contents_of("out"), all_files())
-      },
-    )
-
-    (is_too_late, arrived, files) = paused else panic("the output was never saved")
-    if is_too_late { return outcomes }
-    expect all_files() == files.filter(name => name is "out" | "scan" | "sheet")
-    outcomes.push((ended, contents_of("out") == arrived))
-  }
-
-  panic("the command has more file operations than were tried")
-}
-
-test "a file that appears as the output is refused until the last instant" with scenarios {
-  (command, at_first, arrival, refused): (Str, Str?, Str, CommandResult) = each(
-    ("pack scan out", none, old_sheet, needs_force("out")),
-    ("pack scan out", "", old_sheet, needs_force("out")),
-    ("pack scan out --force", none, "P6 a master scan", not_a_sheet("out")),
-    ("pack scan out --force", old_sheet, "P6 a master scan", not_a_sheet("out")),
-    ("extract sheet out", none, "x", needs_force("out")),
-    ("extract sheet out", "", "x", needs_force("out")),
-  )
-
-  with_scan(specimen(66, 2, 1), () => {
-    expect run_command("pack scan sheet") == CommandResult {}
-    outcomes = race_for_output(
-      command,
-      () => if at_first is some(contents) { write_file("out", contents) },
-      () => scenarios.main_host().run_function(() => io.open_to_write("out").write_at(0, arrival)),
-    )
-
-    // The last operation is the rename.
-    expect outcomes.size > 1 and outcomes[..outcomes.size - 1].all(one => one == (refused, true))
-  })
-}
-
-test "an input that's renamed to the output is left alone until the last instant" with scenarios {
-  picture = specimen(66, 2, 1)
-  with_scan(picture, () => {
-    bytes = packed(picture)
-    outcomes = race_for_output(
-      "extract sheet out --force",
-      () => write_file("sheet", bytes),
-      () => scenarios.main_host().run_function(() => io.rename("sheet", "out")),
-    )
-
-    // The earliest runs find their input missing, and the last one is already renaming.
-    in_time = outcomes[..outcomes.size - 1]
-    expect in_time.all(((_, is_kept)) => is_kept)
-    expect in_time.last() == (refusal(2, "the output would overwrite the input"), true)
-  })
-}
-
-test "a save through a link is given up if the link no longer leads to its file" with scenarios {
-  with_scan(specimen(66, 2, 1), () => {
-    host = scenarios.main_host()
-    host.run_function(() => file_details.make_symlink("sheet", "out"))
-    for operation in 1..=many_operations {
-      write_file("sheet", "")
-      (ended, was_unlinked) = sim.pause_at_file_operation(
-        operation,
-        1m,
-        () => run_command("pack scan out"),
-        _ => {
-          if not all_files().any(name => name.starts_with(".sheet")) { return false }
-          host.run_function(() => io.remove("out"))
-          write_file("sheet", old_sheet)
-          true
-        },
-      )
-
-      if was_unlinked != true { continue }
-      expect ended == refusal(1, "\"out\": it has changed since it was read")
-      expect contents_of("sheet") == old_sheet.bytes and all_files() == ["scan", "sheet"]
-      return
-    }
-
-    panic("the save never began")
   })
 }

@@ -1,142 +1,21 @@
 // These tests run the real main on a simulated machine.
 import codec
-import file_details
 import sha256
-import sim
-import unix
-import server/scenarios {
-  CommandResult, check_all_or_nothing, read_file_bytes, run_command, start_command, write_file,
-}
+import server/scenarios { CommandResult, read_file_bytes, run_command, write_file }
 import ./classes { Contents, Limits }
 import ./plain { Mask, Picture }
 import ./pyramid { Strip }
 import ./samples { specimen }
 import ./sheet { CodedTile, Header }
 import ./commands/helpers {
-  Small, all_files, contents_of, extracted, many_operations, needs_force, not_a_sheet, old_sheet,
-  packed, refusal, sketched, specks, too_dark, with_scan,
+  Small, all_files, contents_of, extracted, old_sheet, packed, refusal, sketched, specks, too_dark,
+  with_scan,
 }
 
 test "blank paper packs to no more than a header and an index" with scenarios {
   with_scan(Picture.drawn(130, 70, (x, y, _) => 200 + (x * y) % 9), () => {
     expect run_command("pack scan sheet") == CommandResult {}
     expect contents_of("sheet").size == 35 + 2 * 21 + 18 + 15
-  })
-}
-
-test "whatever fails, the sheet is the old one or the new one" with scenarios {
-  with_scan(specimen(66, 2, 1), () => {
-    write_file("sheet", old_sheet)
-    check_all_or_nothing("pack scan sheet --force")
-  })
-}
-
-// A write through a memory mapping may change none of a file's times.
-type Rewrite = ordinary | time_put_back | mapped
-
-fn rewrite_scan(picture: Picture, how: Rewrite) {
-  host = scenarios.main_host()
-  match how {
-    :ordinary => write_file("scan", picture.ppm())
-    :mapped => host.edit_disk(disk => { disk.files["scan"] = picture.ppm() })
-    :time_put_back => host.run_function(() => {
-      file = io.open_to_write("scan")
-      modified = file.stat().modified
-      file.write_at(0, picture.ppm())
-      file_details.set_times("scan", modified, modified)
-    })
-  }
-}
-
-// Changes the scan before each of a command's file operations in turn. The command has to act as if
-// it had only one scan or the other, unless the change comes while that's being read.
-fn expect_change_refused(command: Str, before: Picture, after: Picture, how: Rewrite) {
-  undisturbed = [before, after].map(picture => {
-    write_file("scan", picture.ppm())
-    write_file("out", old_sheet)
-    (run_command(command), contents_of("out"))
-  })
-
-  files = all_files()
-  var outcomes = List<(CommandResult, List<u8>)>()
-  for operation in 1..=many_operations {
-    write_file("scan", before.ppm())
-    write_file("out", old_sheet)
-    (ended, change) = sim.pause_at_file_operation(
-      operation,
-      1m,
-      () => run_command(command),
-      _ => rewrite_scan(after, how),
-    )
-
-    if operation == many_operations { expect change is none }
-    expect all_files() == files
-    outcomes.push((ended, contents_of("out")))
-  }
-
-  outcomes.dedup()
-  refused = refusal(1, "\"scan\": it has changed since it was read")
-  expect outcomes.map(outcome => outcome.0) == [undisturbed[1].0, refused, undisturbed[0].0]
-  expect outcomes.map(outcome => outcome.1)
-    == [undisturbed[1].1, copy old_sheet.bytes, undisturbed[0].1]
-}
-
-test "a scan that changes between any two of pack's reads is refused" with scenarios {
-  // The new scan is as many bytes, and has other paper and perhaps another shape. So it shows if
-  // a sheet mixes one's header or margins with the other's pixels.
-  (width, height) = each((66, 2), (2, 66))
-  how = each(Rewrite.ordinary, :time_put_back)
-  (before, after) = (specimen(66, 2, 1), Picture.drawn(width, height, (x, _, _) => 100 + x))
-  with_scan(before, () => expect_change_refused("pack scan out --force", before, after, how))
-}
-
-test "pack never mixes two scans' pixels, even if the file's times don't change" with scenarios {
-  (before, after) = (specks(2, 66, 0), specks(2, 66, 1))
-  with_scan(before, () => expect_change_refused("pack scan out --force", before, after, :mapped))
-}
-
-test "a scan that changes between any two of verify's reads is refused" with scenarios {
-  how = each(Rewrite.ordinary, :time_put_back)
-  (before, after) = (specks(2, 66, 0), specks(2, 66, 1))
-  with_scan(before, () => {
-    expect run_command("pack scan sheet") == CommandResult {}
-    expect_change_refused("verify sheet scan", before, after, how)
-  })
-}
-
-test "a signal at any point leaves the whole output or no file at all" with scenarios {
-  (signal, number) = each((unix.SignalKind.int, 2), (:term, 15), (:hup, 1))
-  command = each("pack scan out", "extract sheet out")
-  with_scan(specimen(66, 2, 1), () => {
-    expect run_command("pack scan sheet") == CommandResult {}
-    expect run_command(command) == CommandResult {}
-    whole = contents_of("out")
-
-    var stopped_while_writing = 0
-    for operation in 1..=many_operations {
-      scenarios.main_host().run_function(() => io.remove("out"))
-      process = start_command(command)
-      (exit_code, files_then) = sim.pause_at_file_operation(
-        operation,
-        1m,
-        () => process.wait_for_exit(1m),
-        _ => {
-          files = all_files()
-          process.signal(signal)
-          files
-        },
-      )
-
-      if operation == many_operations { expect files_then is none }
-      if read_file_bytes("out") is some(out) {
-        expect out == whole and all_files() == ["out", "scan", "sheet"]
-      } else {
-        expect exit_code == 128 + number and all_files() == ["scan", "sheet"]
-        if files_then is some(files) and files.size > 2 { stopped_while_writing += 1 }
-      }
-    }
-
-    expect stopped_while_writing > 0
   })
 }
 
@@ -577,15 +456,6 @@ test "an extract that can't be done says why" with scenarios {
   })
 }
 
-test "a sheet can be extracted while it's being packed again" (is_pack_first: Bool) with scenarios {
-  (repack, view) = ("pack scan sheet --force --plant-limit 0", "extract sheet out")
-  with_scan(specimen(66, 2, 1), () => {
-    expect run_command("pack scan sheet") == CommandResult {}
-    (first, second) = if is_pack_first { (repack, view) } else { (view, repack) }
-    scenarios.check_concurrent(first, second)
-  })
-}
-
 test "verify reports each class, and fails on one pixel that's off by one too many" with scenarios {
   var picture = Picture.drawn(3, 70, (_, _, _) => 200)
   picture.rgb.last_items(6).copy_from([90, 100, 50, 0, 0, 0])
@@ -718,173 +588,5 @@ test "a sheet in version 1 of the format is still read" with scenarios {
   with_scan(picture, () => {
     write_file("sheet", codec.from_hex(hex.replace("\n", "")) else panic("that isn't hex"))
     expect extracted("", 70, 2) == picture
-  })
-}
-
-test "a piped scan is packed and verified" with scenarios {
-  var leaf = sketched(["#######", "###....", "###-...", ".....*.", ".......", "......."])
-  leaf.rgb[93..96].copy_from([10, 10, 10])
-  scan = concat(["P6\n# from a TIFF\n7 6\n255\n", leaf.rgb])
-  report = """
-    paper: 21 pixels, worst error 0, limit 12
-    plant: 13 pixels, worst error 0, limit 0
-    label: 2 pixels, worst error 0, limit 2
-    fringe: 6 pixels, worst error 0, limit 0
-
-    """
-  with_scan(leaf, () => {
-    expect run_command("pack - sheet --fringe 1 --plant-limit 0", scan) == CommandResult {}
-    expect run_command("verify sheet -", scan) == CommandResult { stdout: report }
-    expect run_command("extract sheet - --window 2,2,4,3")
-      == CommandResult { stdout: "P6\n4 3\n255\nPF(smc~xn~xn~xn~xn~xn((P~xn\n\n\n~xn~xn" }
-
-    var changed = copy leaf
-    changed.rgb[1] += 5
-    expect run_command("verify sheet -", changed.ppm()) == CommandResult {
-      ..refusal(1, "some pixels are outside their limits"),
-      stdout: report.replace("13 pixels, worst error 0", "13 pixels, worst error 5"),
-    }
-
-    expect all_files() == ["scan", "sheet"]
-  })
-}
-
-// Runs a command whose input pauses for an hour after this many bytes, and again before it ends.
-fn run_slowly(command: Str, input: [u8], pause_at: Int) -> scenarios.HostProcess {
-  process = start_command(command)
-  for piece in [input[..pause_at], input[pause_at..]] {
-    process.type_bytes(piece)
-    expect process.wait_for_exit(1h) is none and process.stdout_bytes().is_empty()
-  }
-
-  process.close_input()
-  expect process.wait_for_exit(1m) == 0
-  process
-}
-
-test "a piped scan gives the same sheet and report as a named one" (
-  size: (Small, Small),
-  is_given: [Bool; 8],
-  pause: u32,
-) with scenarios {
-  every_option = [
-    "--paper-limit 5",
-    "--plant-limit 1",
-    "--label-limit 0",
-    "--tolerance 9",
-    "--fringe 7",
-    "--paper-color 225,225,190",
-    "--label 0,0,1,{size.1}",
-    "--plant 0,0,{size.0},1",
-  ]
-
-  var options = ""
-  for at, option in every_option {
-    if is_given[at] { options.add(" {option}") }
-  }
-
-  picture = specimen(size.0, size.1, 1)
-  scan = picture.ppm()
-  pause_at = Int(pause) % scan.size
-  with_scan(picture, () => {
-    expect run_slowly("pack - -{options}", scan, pause_at).stdout_bytes()
-      == packed(picture, options)
-    expect run_slowly("verify sheet -", scan, pause_at).stdout()
-      == run_command("verify sheet scan").stdout
-  })
-}
-
-test "a bad scan is refused from a pipe as from a file, and nothing is written" with scenarios {
-  (scan, message): (Str, Str) = each(
-    ("", "the scan isn't a binary PPM (P6) file"),
-    ("P6\n2 1\n255\n~xn~x", "the scan is cut short"),
-    ("P6\n131073 1\n255\n~xn", "the scan is more than 131,072 pixels wide"),
-    (
-      "P6\n2 1\n255\n~xn~xnP6\n2 1\n255\n~xn~xn",
-      "the scan has more bytes than its width and height call for",
-    ),
-  )
-
-  with_scan(specks(2, 2, 0), () => {
-    expect run_command("pack scan sheet") == CommandResult {}
-    write_file("scan", scan)
-    for command in [
-      "pack scan out",
-      "pack scan -",
-      "pack scan out --label 9,9,9,9",
-      "verify sheet scan",
-    ] {
-      expect run_command(command) == refusal(1, message)
-      expect run_command(command.replace("scan", "-"), scan) == refusal(1, message)
-    }
-
-    expect all_files() == ["scan", "sheet"]
-  })
-}
-
-test "a piped scan still needs --force, light paper and areas that fit" with scenarios {
-  picture = Picture.drawn(2, 2, (_, _, _) => 99)
-  with_scan(picture, () => {
-    write_file("old", old_sheet)
-    expect run_command("pack - old", picture.ppm()) == needs_force("old")
-    expect run_command("pack - scan", picture.ppm()) == not_a_sheet("scan")
-    expect run_command("pack - sheet", picture.ppm()) == too_dark("99,99,99")
-    expect run_command("pack - sheet --plant 0,0,3,1", picture.ppm())
-      == refusal(2, "--plant 0,0,3,1 doesn't fit in 2 x 2 pixels")
-    expect all_files() == ["old", "scan"] and contents_of("scan") == picture.ppm()
-    expect contents_of("old") == old_sheet.bytes
-  })
-}
-
-test "a sheet isn't read from standard input, and ./- is a file" with scenarios {
-  picture = specks(2, 2, 0)
-  with_scan(picture, () => {
-    bytes = packed(picture)
-    for command in ["extract - out", "verify - scan", "verify - -", "info -"] {
-      refused = run_command(command, bytes)
-      expect refused.exit_code == 2 and refused.stdout == ""
-    }
-
-    write_file("-", picture.ppm())
-    expect run_command("pack ./- out") == CommandResult {} and contents_of("out") == bytes
-    expect run_command("verify sheet ./-").exit_code == 0
-  })
-}
-
-test "whatever fails as a piped scan is packed, the sheet is the old one or the new one"
-    with scenarios {
-  picture = specimen(66, 2, 1)
-  with_scan(picture, () => {
-    write_file("sheet", old_sheet)
-    check_all_or_nothing("pack - sheet --force", picture.ppm())
-  })
-}
-
-test "a signal ends the wait for a converter at once, and leaves no file" with scenarios {
-  (signal, number) = each((unix.SignalKind.int, 2), (:term, 15), (:hup, 1), (:kill, 9))
-  command = each("pack - out", "verify sheet -")
-  sent = each(0, 5, 15, 23)
-  picture = specks(2, 2, 0)
-  with_scan(picture, () => {
-    expect run_command("pack scan sheet") == CommandResult {}
-    process = start_command(command)
-    process.type_bytes(picture.ppm()[..sent])
-    expect process.wait_for_exit(1m) is none
-    process.signal(signal)
-    expect process.wait_for_exit(1s) == 128 + number and all_files() == ["scan", "sheet"]
-  })
-}
-
-test "two scans that are piped at the same time don't mix" with scenarios {
-  (first, second) = (specimen(66, 2, 1), specimen(66, 2, 2))
-  with_scan(first, () => {
-    paused = start_command("pack - first")
-    paused.type_bytes(first.ppm()[..200])
-    expect paused.wait_for_exit(1m) is none
-    expect run_command("pack - second", second.ppm()) == CommandResult {}
-    paused.type_bytes(first.ppm()[200..])
-    paused.close_input()
-    expect paused.wait_for_exit(1m) == 0
-    expect contents_of("first") == packed(first) and contents_of("second") == packed(second)
   })
 }

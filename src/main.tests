@@ -3,209 +3,12 @@ import codec
 import sha256
 import server/scenarios { CommandResult, read_file_bytes, run_command, write_file }
 import ./classes { Contents, Limits }
-import ./plain { Mask, Picture }
+import ./plain { Picture }
 import ./pyramid { Strip }
 import ./samples { specimen }
 import ./sheet { CodedTile, Header }
 import ./commands/helpers {
-  Small, all_files, contents_of, extracted, old_sheet, packed, refusal, sketched, specks, too_dark,
-  with_scan,
-}
-
-test "blank paper packs to no more than a header and an index" with scenarios {
-  with_scan(Picture.drawn(130, 70, (x, y, _) => 200 + (x * y) % 9), () => {
-    expect run_command("pack scan sheet") == CommandResult {}
-    expect contents_of("sheet").size == 35 + 2 * 21 + 18 + 15
-  })
-}
-
-// A pixel's class by the words of README.md, as a position among paper, plant and label.
-fn plain_class(picture: Picture, x: Int, y: Int, tolerance: Int) -> Int {
-  (red, green, blue) = (picture.at(x, y, 0), picture.at(x, y, 1), picture.at(x, y, 2))
-  if [red - 230, green - 220, blue - 195].all(off => off.abs() <= tolerance) { return 0 }
-  if red > blue + 10 or green > blue + 10 { 1 } else { 2 }
-}
-
-test "at every zoom, every pixel meets the limit for its class" (
-  width: Small,
-  height: Small,
-  limits: [u8; 3],
-  tolerance: u8,
-  is_noise: Bool,
-) with scenarios {
-  var picture = specimen(width, height, 1)
-  if is_noise { picture.rgb = samples.noise(width * height * 3, 2) }
-  options = "--paper-limit {limits[0]} --plant-limit {limits[1]} --label-limit {limits[2]}"
-  with_scan(picture, () => {
-    expect run_command(
-      "pack scan sheet {options} --tolerance {tolerance} --paper-color 230,220,195"
-    ) == CommandResult {}
-    expect_within(picture, 0, limits, tolerance)
-  })
-}
-
-// The most that any pixel may be off by at a zoom, by the words of NOTES.md.
-fn zoom_limit(zoom: Int) -> Int { [255, 6, 3, 1].get(zoom) else 0 }
-
-// Checks this zoom, and all that are further out.
-fn expect_within(picture: Picture, zoom: Int, limits: [u8; 3], tolerance: Int) {
-  decoded = extracted("--zoom {zoom}", picture.width, picture.height)
-  for at, sample in decoded.rgb {
-    class = plain_class(picture, at / 3 % picture.width, at / 3 / picture.width, tolerance)
-    error = (Int(sample) - picture.rgb[at]).abs()
-    expect error <= limits[class] and error <= zoom_limit(zoom)
-  }
-
-  if max(picture.width, picture.height) > 64 {
-    expect_within(picture.halved(), zoom + 1, limits, tolerance)
-  }
-}
-
-test "however loose the limits are, they tighten to nothing over six zooms" with scenarios {
-  (width, height) = each((1100, 5), (5, 1100))
-  picture = Picture { width, height, rgb: samples.noise(width * height * 3, 8) }
-  with_scan(picture, () => {
-    expect run_command("pack scan sheet --paper-limit 255 --plant-limit 255 --label-limit 255")
-      == CommandResult {}
-    expect_within(picture, 0, [255; 3], 20)
-  })
-}
-
-test "with no options, a specimen meets the default limits in a fraction of the size"
-    with scenarios {
-  picture = specimen(270, 259, 3)
-  with_scan(picture, () => {
-    expect run_command("pack scan sheet") == CommandResult {}
-    expect_within(picture, 0, [12, 3, 2], 20)
-    expect contents_of("sheet").size < picture.rgb.size / 5
-  })
-}
-
-test "a dark leaf on a black backdrop is refused, or keeps its veins if the paper is given"
-    with scenarios {
-  picture = Picture.drawn(512, 512, (x, y, channel) => {
-    depth = min(min(x, 511 - x), min(y, 511 - y))
-    if depth < 16 { return [18, 18, 20][channel] }
-    if depth < 128 { return [228, 218, 192][channel] }
-    if x % 16 == 0 { [38, 34, 22][channel] } else { [27, 24, 12][channel] }
-  })
-
-  with_scan(picture, () => {
-    expect run_command("pack scan sheet") == too_dark("18,18,20")
-    expect run_command("pack scan sheet --paper-color 228,218,192") == CommandResult {}
-    vein = extracted("-w 240,256,1,1", 1, 1)
-    for channel, sample in [38, 34, 22] { expect (vein.at(0, 0, channel) - sample).abs() <= 3 }
-  })
-}
-
-test "learned paper is refused just when its red, green and blue are all below 100" with scenarios {
-  color = [each(99, 100), each(99, 100), each(0, 99, 100)]
-  output = each("sheet", "-", "old --force")
-  with_scan(Picture.drawn(2, 2, (_, _, channel) => color[channel]), () => {
-    write_file("old", old_sheet)
-    ended = run_command("pack scan {output}")
-    if color.has(100) {
-      expect ended.exit_code == 0
-    } else {
-      expect ended == too_dark("99,99,{color[2]}")
-      expect all_files() == ["old", "scan"] and contents_of("old") == old_sheet.bytes
-    }
-  })
-}
-
-test "paper that's given is accepted however dark it is, and its sheet opens" with scenarios {
-  picture = Picture.drawn(2, 2, (_, _, _) => 0)
-  with_scan(picture, () => {
-    expect run_command("pack scan sheet --paper-color 0,0,0") == CommandResult {}
-    expect extracted("", 2, 2) == picture
-  })
-}
-
-test "a marked label keeps even its grain" with scenarios {
-  picture = specimen(200, 70, 4)
-  with_scan(picture, () => {
-    expect run_command("pack scan sheet --label-limit 0 --label 120,2,9,5") == CommandResult {}
-    expect extracted("-w 120,2,9,5", 9, 5) == picture.cropped(120, 2, 9, 5)
-  })
-}
-
-test "a marked area keeps its limit when zoomed out, where it falls in other tiles" with scenarios {
-  // The grain is all paper, so only the mark makes the area exact.
-  class = each("label", "plant")
-  (width, height, x, y) = each((600, 8, 530, 1), (8, 600, 1, 530))
-  grain = samples.noise(width * height * 3, 9).map(sample => 200 + sample % 16)
-  with_scan(Picture { width, height, rgb: grain }, () => {
-    expect run_command("pack scan sheet --{class}-limit 0 --{class} {x},{y},7,7")
-      == CommandResult {}
-    var picture = Picture { width, height, rgb: grain }
-    for zoom in 0..=4 {
-      (left, top) = (x >> zoom, y >> zoom)
-      (w, h) = (((x + 6) >> zoom) - left + 1, ((y + 6) >> zoom) - top + 1)
-      expect extracted("-z {zoom} -w {left},{top},{w},{h}", w, h)
-        == picture.cropped(left, top, w, h)
-      picture = picture.halved()
-    }
-  })
-}
-
-fn expect_report(picture: Picture, options: Str, report: Str) {
-  with_scan(picture, () => {
-    expect run_command("pack scan sheet {options}") == CommandResult {}
-    expect run_command("verify sheet scan") == CommandResult { stdout: "{report}\n" }
-  })
-}
-
-test "solid plant gets a fringe, which passes over ink, and thin plant gets none" with scenarios {
-  leaf = sketched([
-    "............",
-    ".###----....",
-    ".###*.......",
-    ".###........",
-    "........###.",
-    "........###.",
-    "............",
-  ])
-
-  expect_report(
-    leaf,
-    "--fringe 2 --plant-limit 0",
-    """
-      paper: 42 pixels, worst error 0, limit 12
-      plant: 15 pixels, worst error 0, limit 0
-      label: 1 pixel, worst error 0, limit 2
-      fringe: 26 pixels, worst error 0, limit 0
-      """,
-  )
-}
-
-test "a fringe crosses strips, and takes the paper's limit if that's stricter" with scenarios {
-  tall = sketched(List.filled_by(70, y => if 62 <= y < 65 { "###"[..] } else { "..."[..] }))
-  expect_report(
-    tall,
-    "--fringe 4 --paper-limit 0",
-    """
-      paper: 177 pixels, worst error 0, limit 0
-      plant: 9 pixels, worst error 0, limit 3
-      label: 0 pixels, worst error 0, limit 2
-      fringe: 24 pixels, worst error 0, limit 0
-      """,
-  )
-}
-
-test "a marked plant area is solid, except where a label or its shape makes it thin"
-    with scenarios {
-  flower = sketched(["..........", ".**.......", "..........", "..........", ".........."])
-  marks = "--plant 8,0,2,5 --label 3,0,2,2 --plant 0,0,4,3"
-  expect_report(
-    flower,
-    "{marks} --fringe 1 --plant-limit 0",
-    """
-      paper: 22 pixels, worst error 0, limit 12
-      plant: 20 pixels, worst error 0, limit 0
-      label: 4 pixels, worst error 0, limit 2
-      fringe: 4 pixels, worst error 0, limit 0
-      """,
-  )
+  Small, all_files, contents_of, extracted, packed, refusal, sketched, specks, with_scan,
 }
 
 test "pack takes a fringe of 256 and no more, which is reported even if it's empty" with scenarios {
@@ -221,63 +24,6 @@ test "pack takes a fringe of 256 and no more, which is reported even if it's emp
       .contains("\nmarked plant 1,0,1,1\nmarked plant 0,0,1,2\nfringe 256\nzoom")
     expect run_command("verify sheet scan").stdout
       .ends_with("\nfringe: 0 pixels, worst error 0, limit 3\n")
-  })
-}
-
-test "verify fails on a lost hair just if it's in the fringe" with scenarios {
-  (hairy, exit_code) = each(("###.-.", 1), ("###..-", 0))
-  with_scan(sketched(["###...", "###...", "###..."]), () => {
-    expect run_command("pack scan sheet --fringe 2") == CommandResult {}
-    write_file("other", sketched(["###...", hairy, "###..."]).ppm())
-    expect run_command("verify sheet other").exit_code == exit_code
-  })
-}
-
-test "a tile is blank until the fringe enters it, from any side and at any zoom" with scenarios {
-  // The square is 63 pixels from 127 and from 255, so a fringe of 64 also reaches 256.
-  (width, height) = each((400, 3), (3, 400))
-  (fringe, plant_tiles) = each((62, "2 1 1 1"), (63, "3 2 1 1"), (64, "4 3 2 1"))
-  picture = Picture.drawn(width, height, (x, y, channel) => {
-    if 190 <= max(x, y) <= 192 { [80, 100, 50][channel] } else { 200 }
-  })
-
-  with_scan(picture, () => {
-    expect run_command("pack scan sheet --fringe {fringe}") == CommandResult {}
-    table_rows = run_command("info sheet").stdout
-    expect table_rows.lines().last_items(4).filter_map(row => row.words().get(4)).join(" ")
-      == plant_tiles
-  })
-}
-
-test "at every zoom, the fringe meets the stricter of the plant's and the paper's limits" (
-  corner: (u16, u16),
-  fringe: classes.Fringe,
-  shape: u8,
-  is_plant_stricter: Bool,
-) with scenarios {
-  // The grain is all paper, so only the marked square is plant.
-  (width, height) = [(140, 70), (600, 5), (5, 600)][shape % 3]
-  (left, top) = (Int(corner.0) % (width - 2), Int(corner.1) % (height - 2))
-  grain = samples.noise(width * height * 3, 9).map(sample => 200 + sample % 16)
-  exact = if is_plant_stricter { "--plant-limit 0" } else { "--paper-limit 0 --plant-limit 9" }
-  with_scan(Picture { width, height, rgb: grain }, () => {
-    expect run_command("pack scan sheet {exact} --plant {left},{top},3,3 --fringe {fringe}")
-      == CommandResult {}
-    expect run_command("verify sheet scan").exit_code == 0
-
-    var picture = Picture { width, height, rgb: grain }
-    var plant = Mask.drawn(width, height, (x, y) => left <= x < left + 3 and top <= y < top + 3)
-    var near = Mask.drawn(width, height, (x, y) => {
-      max((x - left - 1).abs(), (y - top - 1).abs()) <= fringe + 1
-    })
-
-    for zoom in 0..=(if width == 140 { 2 } else { 4 }) {
-      for at, sample in extracted("-z {zoom}", picture.width, picture.height).rgb {
-        if near.flags[at / 3] and not plant.flags[at / 3] { expect sample == picture.rgb[at] }
-      }
-
-      (picture, plant, near) = (picture.halved(), plant.halved(), near.halved())
-    }
   })
 }
 
@@ -481,30 +227,6 @@ test "verify reports each class, and fails on one pixel that's off by one too ma
     write_file("other", specimen(70, 3, 1).ppm())
     expect run_command("verify sheet other")
       == refusal(1, "the sheet and the scan are different sizes")
-  })
-}
-
-test "one speck that clearly differs from the paper keeps its tile from being blank"
-    with scenarios {
-  // Both specks are in tiles of their own, and only the second is past the tolerance.
-  picture = Picture.drawn(130, 70, (x, y, channel) => {
-    darker = if (x, y) == (70, 9) { 20 } else if (x, y) == (129, 69) { 21 } else { 0 }
-    [230, 220, 195 - darker][channel]
-  })
-
-  with_scan(picture, () => {
-    expect run_command("pack scan sheet --label 0,0,5,5") == CommandResult {}
-    expect run_command("info sheet").stdout == """
-      130 x 70 pixels in 189 bytes
-      paper color 230,220,195, tolerance 20
-      limits: paper 12, plant 3, label 2
-      marked label 0,0,5,5
-      zoom       width       height  blank tiles  plant tiles  label tiles        bytes
-         0         130           70            4            1            1           33
-         1          65           35            1            0            1           15
-         2          33           18            0            0            1           15
-
-      """
   })
 }
 

@@ -10,9 +10,6 @@ pub type Small = Int where 1 <= it <= 150
 // Something that `pack --force` may replace.
 pub const old_sheet = "HERBPYR old"
 
-// More file operations than any command makes on these tests' small pictures.
-pub const many_operations = 60
-
 // A picture in which . is paper, # is leaf, - is a pale hair and * is ink.
 pub fn sketched(rows: [Str]) -> Picture {
   Picture.drawn(rows[0].size, rows.size, (x, y, channel) => {

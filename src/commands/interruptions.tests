@@ -1,14 +1,14 @@
 // What's left when a run fails, is signaled, or has its files changed under it.
 import file_details
 import io
-import sim
 import unix
 import server/scenarios {
   CommandResult, check_all_or_nothing, read_file_bytes, run_command, start_command, write_file,
 }
 import /src/plain { Picture }
 import /src/samples { specimen }
-import ./helpers { all_files, contents_of, many_operations, old_sheet, refusal, specks, with_scan }
+import ./disturb { disturbed_runs }
+import ./helpers { all_files, contents_of, old_sheet, refusal, specks, with_scan }
 
 // A write through a memory mapping may change none of a file's times.
 type Rewrite = ordinary | time_put_back | mapped
@@ -37,22 +37,17 @@ fn expect_change_refused(command: Str, before: Picture, after: Picture, how: Rew
   })
 
   files = all_files()
-  var outcomes = List<(CommandResult, List<u8>)>()
-  for operation in 1..=many_operations {
-    write_file("scan", before.ppm())
-    write_file("out", old_sheet)
-    (ended, change) = sim.pause_at_file_operation(
-      operation,
-      1m,
-      () => run_command(command),
-      _ => rewrite_scan(after, how),
-    )
+  runs = disturbed_runs(
+    command,
+    () => {
+      write_file("scan", before.ppm())
+      write_file("out", old_sheet)
+    },
+    _ => rewrite_scan(after, how),
+  )
 
-    if operation == many_operations { expect change is none }
-    expect all_files() == files
-    outcomes.push((ended, contents_of("out")))
-  }
-
+  expect runs.all(run => run.files == files)
+  var outcomes = runs.map(run => (run.ended, run.out else panic("out is missing")))
   outcomes.dedup()
   refused = refusal(1, "\"scan\": it has changed since it was read")
   expect outcomes.map(outcome => outcome.0) == [undisturbed[1].0, refused, undisturbed[0].0]
@@ -91,31 +86,26 @@ test "a signal at any point leaves the whole output or no file at all" with scen
     expect run_command(command) == CommandResult {}
     whole = contents_of("out")
 
-    var stopped_while_writing = 0
-    for operation in 1..=many_operations {
-      scenarios.main_host().run_function(() => io.remove("out"))
-      process = start_command(command)
-      (exit_code, files_then) = sim.pause_at_file_operation(
-        operation,
-        1m,
-        () => process.wait_for_exit(1m),
-        _ => {
-          files = all_files()
-          process.signal(signal)
-          files
-        },
-      )
+    runs = disturbed_runs(
+      command,
+      () => {},
+      process => {
+        is_writing = all_files().size > 2
+        process.signal(signal)
+        is_writing
+      },
+    )
 
-      if operation == many_operations { expect files_then is none }
-      if read_file_bytes("out") is some(out) {
-        expect out == whole and all_files() == ["out", "scan", "sheet"]
+    for run in runs {
+      if run.out is some(out) {
+        expect out == whole and run.files == ["out", "scan", "sheet"]
       } else {
-        expect exit_code == 128 + number and all_files() == ["scan", "sheet"]
-        if files_then is some(files) and files.size > 2 { stopped_while_writing += 1 }
+        expect run.ended.exit_code == 128 + number and run.files == ["scan", "sheet"]
       }
     }
 
-    expect stopped_while_writing > 0
+    // Some run was stopped while it had a temporary file.
+    expect runs.any(run => run.out is none and run.noted == true)
   })
 }
 

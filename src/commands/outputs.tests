@@ -1,13 +1,16 @@
 // What a command may replace, with and without --force, and when it judges that.
 import file_details
 import io
-import sim
 import server/scenarios { CommandResult, read_file_bytes, run_command, start_command, write_file }
 import /src/samples { specimen }
+import ./disturb { disturbed_runs }
 import ./helpers {
-  all_files, contents_of, many_operations, needs_force, not_a_sheet, old_sheet, packed, refusal,
-  sketched, specks, with_scan,
+  all_files, contents_of, needs_force, not_a_sheet, old_sheet, packed, refusal, sketched, specks,
+  with_scan,
 }
+
+// What "out" held just before and after a file arrived there, and all the files at that moment.
+data Arrival { before: List<u8>?, after: List<u8>, files: List<Text> }
 
 // Has a file arrive at "out" before each of a command's file operations in turn, until the output
 // has taken that name. Returns how each run ended, and whether the file was left alone.
@@ -16,29 +19,22 @@ fn race_for_output(
   prepare: fn(),
   arrive: concurrent fn(),
 ) -> List<(CommandResult, Bool)> {
-  var outcomes = List<(CommandResult, Bool)>()
-  for operation in 1..=many_operations {
-    scenarios.main_host().run_function(() => io.remove("out"))
-    prepare()
-    at_first = read_file_bytes("out")
-    (ended, paused) = sim.pause_at_file_operation(
-      operation,
-      1m,
-      () => run_command(command),
-      _ => {
-        is_too_late = read_file_bytes("out") != at_first
-        arrive()
-        (is_too_late, contents_of("out"), all_files())
-      },
-    )
+  runs = disturbed_runs(command, prepare, _ => {
+    before = read_file_bytes("out")
+    arrive()
+    Arrival { before, after: contents_of("out"), files: all_files() }
+  })
 
-    (is_too_late, arrived, files) = paused else panic("the output was never saved")
-    if is_too_late { return outcomes }
-    expect all_files() == files.filter(name => name is "out" | "scan" | "sheet")
-    outcomes.push((ended, contents_of("out") == arrived))
+  at_first = runs[0].noted?.before
+  var outcomes = List<(CommandResult, Bool)>()
+  for run in runs {
+    arrival = run.noted else break
+    if arrival.before != at_first { return outcomes }
+    expect run.files == arrival.files.filter(name => name is "out" | "scan" | "sheet")
+    outcomes.push((run.ended, run.out == arrival.after))
   }
 
-  panic("the command has more file operations than were tried")
+  panic("the output was never saved")
 }
 
 test "a pack that's refused leaves the scan alone, and writes nothing" with scenarios {
@@ -171,27 +167,26 @@ test "an input that's renamed to the output is left alone until the last instant
 test "a save through a link is given up if the link no longer leads to its file" with scenarios {
   with_scan(specimen(66, 2, 1), () => {
     host = scenarios.main_host()
-    host.run_function(() => file_details.make_symlink("sheet", "out"))
-    for operation in 1..=many_operations {
-      write_file("sheet", "")
-      (ended, was_unlinked) = sim.pause_at_file_operation(
-        operation,
-        1m,
-        () => run_command("pack scan out"),
-        _ => {
-          if not all_files().any(name => name.starts_with(".sheet")) { return false }
-          host.run_function(() => io.remove("out"))
-          write_file("sheet", old_sheet)
-          true
-        },
-      )
+    runs = disturbed_runs(
+      "pack scan link",
+      () => {
+        host.run_function(() => {
+          io.remove("link")
+          file_details.make_symlink("out", "link")
+        })
 
-      if was_unlinked != true { continue }
-      expect ended == refusal(1, "\"out\": it has changed since it was read")
-      expect contents_of("sheet") == old_sheet.bytes and all_files() == ["scan", "sheet"]
-      return
-    }
+        write_file("out", "")
+      },
+      _ => {
+        if not all_files().any(name => name.starts_with(".out")) { return false }
+        host.run_function(() => io.remove("link"))
+        write_file("out", old_sheet)
+        true
+      },
+    )
 
-    panic("the save never began")
+    run = runs.first_where(one => one.noted == true) else panic("the save never began")
+    expect run.ended == refusal(1, "\"link\": it has changed since it was read")
+    expect run.out == old_sheet.bytes and run.files == ["out", "scan"]
   })
 }

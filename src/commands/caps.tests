@@ -2,7 +2,7 @@
 import server/scenarios { CommandResult, run_command, write_file }
 import ./helpers { all_files, contents_of, packed, refusal, sketched, specks, with_scan }
 
-test "every command refuses a file that's past a cap, and writes nothing" with scenarios {
+test "pack and verify refuse a scan that's too wide, and write nothing" with scenarios {
   with_scan(specks(2, 2, 0), () => {
     expect run_command("pack scan sheet") == CommandResult {}
     write_file("huge", "P6\n131073 1\n255\nxxx")
@@ -10,32 +10,29 @@ test "every command refuses a file that's past a cap, and writes nothing" with s
       expect run_command(command) == refusal(1, "the scan is more than 131,072 pixels wide")
     }
 
-    (at, number, problem) = each(
-      (8, 131_073, "is more than 131,072 pixels wide"),
-      (23, 257, "has more than 256 marked labels"),
-    )
-
-    var bytes = contents_of("sheet")
-    bytes.store_le32(at, u32(number))
-    write_file("huge", bytes)
-    for command in ["extract huge out", "verify huge scan", "info huge"] {
-      expect run_command(command) == refusal(1, "the sheet {problem}, or its header is damaged")
-    }
-
     expect all_files() == ["huge", "scan", "sheet"]
   })
 }
 
-test "every command refuses a sheet with too many plant areas or too wide a fringe" with scenarios {
-  (at, problem) =
-    each((27, "more than 256 marked plant areas"), (31, "a fringe of more than 256 pixels"))
-  with_scan(specks(2, 2, 0), () => {
-    var bytes = packed(specks(2, 2, 0), "--fringe 1")
-    bytes.store_le32(at, 257)
+test "every command refuses a sheet that's past a cap, and writes nothing" with scenarios {
+  // Each case puts a number at an offset in the header. A fringe gives that its last two fields.
+  (options, at, number, problem) = each(
+    ("", 8, 131_073, "is more than 131,072 pixels wide"),
+    ("", 23, 257, "has more than 256 marked labels"),
+    ("--fringe 1", 27, 257, "has more than 256 marked plant areas"),
+    ("--fringe 1", 31, 257, "has a fringe of more than 256 pixels"),
+  )
+
+  picture = specks(2, 2, 0)
+  with_scan(picture, () => {
+    var bytes = packed(picture, options)
+    bytes.store_le32(at, u32(number))
     write_file("sheet", bytes)
     for command in ["extract sheet out", "verify sheet scan", "info sheet"] {
-      expect run_command(command) == refusal(1, "the sheet has {problem}, or its header is damaged")
+      expect run_command(command) == refusal(1, "the sheet {problem}, or its header is damaged")
     }
+
+    expect all_files() == ["scan", "sheet"]
   })
 }
 

@@ -65,6 +65,14 @@ test "a marked plant area is solid, except where a label or its shape makes it t
   )
 }
 
+test "a plant limit of 0 keeps even a faint hair in the fringe exactly" with scenarios {
+  leaf = sketched(["........", "###,,,..", "###.....", "###,,,..", "........"])
+  with_scan(leaf, () => {
+    expect run_command("pack - sheet --fringe 3 --plant-limit 0", leaf.ppm()) == CommandResult {}
+    expect extracted("--window 2,1,5,3", 5, 3) == sketched(["#,,,.", "#....", "#,,,."])
+  })
+}
+
 test "verify fails on a lost hair just if it's in the fringe" with scenarios {
   (hairy, exit_code) = each(("###.-.", 1), ("###..-", 0))
   with_scan(sketched(["###...", "###...", "###..."]), () => {

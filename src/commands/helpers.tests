@@ -10,12 +10,14 @@ pub type Small = Int where 1 <= it <= 150
 // Something that `pack --force` may replace.
 pub const old_sheet = "HERBPYR old"
 
-// A picture in which . is paper, # is leaf, - is a pale hair and * is ink.
+// A picture in which . is paper, # is leaf and * is ink. - is a hair that's 11 darker than the
+// paper, and , is one that's only 6 darker.
 pub fn sketched(rows: [Str]) -> Picture {
   Picture.drawn(rows[0].size, rows.size, (x, y, channel) => {
     color = match rows[y][x] {
       '#' => [80, 70, 40]
       '-' => [115, 109, 99]
+      ',' => [120, 114, 104]
       '*' => [40, 40, 80]
       else => [126, 120, 110]
     }

@@ -95,18 +95,17 @@ test "pack replaces even a damaged sheet, but only with --force" with scenarios 
     label: 0 pixels, worst error 0, limit 2
 
     """
-  leaf = sketched(["........", "###---..", "###.....", "###---..", "........"])
   with_scan(sketched(["..", ".."]), () => {
     write_file("sheet", "HERBPYR")
     expect run_command("pack scan sheet") == needs_force("sheet")
     expect run_command("pack scan sheet --force --paper-limit 0") == CommandResult {}
     expect run_command("verify sheet scan") == CommandResult { stdout: report }
 
-    fainter = leaf.ppm().replace("smc", "xrh")
-    expect run_command("pack - sheet --force --fringe 3 --plant-limit 0", fainter)
-      == CommandResult {}
-    expect run_command("extract sheet - --window 2,1,5,3")
-      == CommandResult { stdout: "P6\n5 3\n255\nPF(xrhxrhxrh~xnPF(~xn~xn~xn~xnPF(xrhxrhxrh~xn" }
+    // A sound sheet is replaced too, here from a pipe.
+    other = specks(2, 2, 0)
+    expect run_command("pack - sheet --force", other.ppm()) == CommandResult {}
+    expect run_command("pack - fresh", other.ppm()) == CommandResult {}
+    expect contents_of("sheet") == contents_of("fresh")
   })
 }
 

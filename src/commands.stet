@@ -1,0 +1,144 @@
+// What each of the four commands does.
+import cores
+import file_changes
+import io
+import ./classes { Classifier }
+import ./extract
+import ./geometry { Extent, Rect }
+import ./info
+import ./margins
+import ./options { Area, Command, Extract, Pack, Rgb }
+import ./outputs { refuse_if_stderr, refuse_to_overwrite }
+import ./pack
+import ./ppm { Scan }
+import ./sheet { Sheet }
+import ./tile { Color }
+import ./verify
+
+// Each core takes a little memory of its own, and the widest scans have room for only this many.
+const cores_at_max_width = 4
+
+// A command line that's well formed, but doesn't suit the files that it names.
+pub data Misuse { message: Text }
+
+// A sheet that fails `verify`.
+pub table Mismatch | message: LogLine {
+  size             | "the sheet and the scan are different sizes"
+  pixels           | "some pixels are outside their limits"
+}
+
+pub fn run(command: Command) {
+  match command {
+    :pack(scan, output, settings) => run_pack(scan.path(), output.path(), settings)
+    :extract(packed, output, view) => run_extract(packed.path(), output.path(), view)
+    :verify(packed, scan) => run_verify(packed.path(), scan.path())
+    :info(packed) => run_info(packed.path())
+  }
+}
+
+fn run_pack(input: Path?, output: Path?, settings: Pack) {
+  claim before io.save_or_print(saved, _) { refuse_to_overwrite(input, saved) returned _ }
+  claim before file_changes.save_by_writer(saved, _, _) {
+    refuse_to_overwrite(input, saved) returned _
+  }
+
+  refuse_if_stderr(input)
+  rules = outputs.Rules(input, settings.force, replaces_only_sheets: true)
+  rules.judge(output)
+  if settings.labels.size > classes.max_labels {
+    fail Misuse { message: "a sheet can have at most {classes.max_labels} marked labels" }
+  }
+
+  if settings.plants.size > classes.max_plants {
+    fail Misuse { message: "a sheet can have at most {classes.max_plants} marked plant areas" }
+  }
+
+  scan = open_scan(input)
+  labels = settings.labels.map(label => inside(scan.raster.extent, label, "--label"))
+  plants = settings.plants.map(plant => inside(scan.raster.extent, plant, "--plant"))
+  paper = settings.paper_color?.color else paper_from_margins(scan)
+  classifier = Classifier {
+    paper,
+    tolerance: settings.tolerance,
+    labels,
+    plants,
+    fringe: settings.fringe?.pixels else 0,
+  }
+
+  rules.save(output, write => { _ = pack.pack(scan, classifier, settings.limits(), write) })
+}
+
+fn open_scan(input: Path?) -> Scan {
+  scan = if input is some(path) { Scan.open(path) } else { Scan.open_stdin() }
+  limit_cores(scan.raster.extent.width)
+  scan
+}
+
+fn limit_cores(width: geometry.Side) {
+  cores.at_most((cores_at_max_width * geometry.max_width).ceil_div(width))
+}
+
+fn paper_from_margins(scan: Scan) -> Color {
+  learned = Rgb { color: margins.learn_paper(scan) }
+  if margins.could_be_paper(learned.color) { return learned.color }
+  fail Misuse {
+    message: "the margins are {learned}, too dark to be paper; give its color with --paper-color",
+  }
+}
+
+fn run_extract(input: Path, output: Path?, view: Extract) {
+  claim before io.save_or_print(saved, _) { refuse_to_overwrite(input, saved) returned _ }
+  claim before file_changes.save_by_writer(saved, _, _) {
+    refuse_to_overwrite(input, saved) returned _
+  }
+
+  claim never panics
+
+  refuse_if_stderr(input)
+  rules = outputs.Rules(input, view.force, replaces_only_sheets: false)
+  rules.judge(output)
+  var packed = Sheet.open(input)
+  level = packed.levels.get(view.zoom)
+    else fail Misuse { message: "--zoom must be from 0 to {packed.levels.size - 1} for this sheet" }
+
+  window = if view.window is some(area) { inside(level, area, "--window") } else { level.whole() }
+  limit_cores(window.width)
+  rules.save(output, write => {
+    write(ppm.header(window.width, window.height))
+    extract.extract(edit packed, view.zoom, window, write)
+  })
+
+  if view.stats {
+    io.print_error("read {packed.bytes_read.with_commas()} of {packed.size.with_commas()} bytes")
+  }
+}
+
+fn run_verify(packed: Path, scan: Path?) {
+  refuse_if_stderr(packed)
+  refuse_if_stderr(scan)
+  refuse_to_overwrite(packed, none)
+  refuse_to_overwrite(scan, none)
+  report_differences(Sheet.open(packed), open_scan(scan))
+}
+
+fn report_differences(take packed: Sheet, scan: Scan) {
+  claim never panics
+
+  if packed.header.extent != scan.raster.extent { fail Mismatch.size }
+  findings = verify.compare(edit packed, scan)
+  io.write_stdout(findings.report(packed.header.limits, packed.header.classifier.fringe > 0))
+  if not findings.meet(packed.header.limits) { fail Mismatch.pixels }
+}
+
+fn run_info(input: Path) {
+  refuse_if_stderr(input)
+  refuse_to_overwrite(input, none)
+  io.write_stdout(info.describe(Sheet.open(input)))
+}
+
+fn inside(picture: Extent, area: Area, option: Str) -> Rect {
+  if picture.whole().contains(area.rect) { return area.rect }
+  fail Misuse {
+    message: "{option} {area} doesn't fit in {picture.width} x {picture.height} pixels",
+  }
+}

@@ -1,6 +1,5 @@
 // What each of the four commands does.
 import cores
-import file_changes
 import io
 import ./classes { Classifier }
 import ./extract
@@ -8,7 +7,7 @@ import ./geometry { Extent, Rect }
 import ./info
 import ./margins
 import ./options { Area, Command, Extract, Pack, Rgb }
-import ./outputs { refuse_if_stderr, refuse_to_overwrite }
+import ./outputs { Destination, Input, Output }
 import ./pack
 import ./ppm { Scan }
 import ./sheet { Sheet }
@@ -28,23 +27,32 @@ pub table Mismatch | message: LogLine {
 }
 
 pub fn run(command: Command) {
+  outputs.protect_inputs(inputs_of(command), output_of(command))
   match command {
-    :pack(scan, output, settings) => run_pack(scan.path(), output.path(), settings)
-    :extract(packed, output, view) => run_extract(packed.path(), output.path(), view)
-    :verify(packed, scan) => run_verify(packed.path(), scan.path())
+    :pack(scan, output, settings) => run_pack(Input(scan), Output(output), settings)
+    :extract(packed, output, view) => run_extract(packed.path(), Output(output), view)
+    :verify(packed, scan) => run_verify(packed.path(), Input(scan))
     :info(packed) => run_info(packed.path())
   }
 }
 
-fn run_pack(input: Path?, output: Path?, settings: Pack) {
-  claim before io.save_or_print(saved, _) { refuse_to_overwrite(input, saved) returned _ }
-  claim before file_changes.save_by_writer(saved, _, _) {
-    refuse_to_overwrite(input, saved) returned _
+fn inputs_of(command: Command) -> List<Input> {
+  match command {
+    :pack(scan, _, _) => [Input(scan)]
+    :extract(packed, _, _) | :info(packed) => [:file(packed.path())]
+    :verify(packed, scan) => [:file(packed.path()), Input(scan)]
   }
+}
 
-  refuse_if_stderr(input)
-  rules = outputs.Rules(input, settings.force, replaces_only_sheets: true)
-  rules.judge(output)
+fn output_of(command: Command) -> Output {
+  match command {
+    :pack(_, output, _) | :extract(_, output, _) => Output(output)
+    :verify(_, _) | :info(_) => :stdout
+  }
+}
+
+fn run_pack(input: Input, output: Output, settings: Pack) {
+  destination = Destination(input, output, settings.force, replaces_only_sheets: true)
   if settings.labels.size > classes.max_labels {
     fail Misuse { message: "a sheet can have at most {classes.max_labels} marked labels" }
   }
@@ -65,11 +73,11 @@ fn run_pack(input: Path?, output: Path?, settings: Pack) {
     fringe: settings.fringe?.pixels else 0,
   }
 
-  rules.save(output, write => { _ = pack.pack(scan, classifier, settings.limits(), write) })
+  destination.save(write => { _ = pack.pack(scan, classifier, settings.limits(), write) })
 }
 
-fn open_scan(input: Path?) -> Scan {
-  scan = if input is some(path) { Scan.open(path) } else { Scan.open_stdin() }
+fn open_scan(input: Input) -> Scan {
+  scan = if input is :file(path) { Scan.open(path) } else { Scan.open_stdin() }
   limit_cores(scan.raster.extent.width)
   scan
 }
@@ -86,24 +94,17 @@ fn paper_from_margins(scan: Scan) -> Color {
   }
 }
 
-fn run_extract(input: Path, output: Path?, view: Extract) {
-  claim before io.save_or_print(saved, _) { refuse_to_overwrite(input, saved) returned _ }
-  claim before file_changes.save_by_writer(saved, _, _) {
-    refuse_to_overwrite(input, saved) returned _
-  }
-
+fn run_extract(input: Path, output: Output, view: Extract) {
   claim never panics
 
-  refuse_if_stderr(input)
-  rules = outputs.Rules(input, view.force, replaces_only_sheets: false)
-  rules.judge(output)
+  destination = Destination(:file(input), output, view.force, replaces_only_sheets: false)
   var packed = Sheet.open(input)
   level = packed.levels.get(view.zoom)
     else fail Misuse { message: "--zoom must be from 0 to {packed.levels.size - 1} for this sheet" }
 
   window = if view.window is some(area) { inside(level, area, "--window") } else { level.whole() }
   limit_cores(window.width)
-  rules.save(output, write => {
+  destination.save(write => {
     write(ppm.header(window.width, window.height))
     extract.extract(edit packed, view.zoom, window, write)
   })
@@ -113,13 +114,7 @@ fn run_extract(input: Path, output: Path?, view: Extract) {
   }
 }
 
-fn run_verify(packed: Path, scan: Path?) {
-  refuse_if_stderr(packed)
-  refuse_if_stderr(scan)
-  refuse_to_overwrite(packed, none)
-  refuse_to_overwrite(scan, none)
-  report_differences(Sheet.open(packed), open_scan(scan))
-}
+fn run_verify(packed: Path, scan: Input) { report_differences(Sheet.open(packed), open_scan(scan)) }
 
 fn report_differences(take packed: Sheet, scan: Scan) {
   claim never panics
@@ -130,11 +125,7 @@ fn report_differences(take packed: Sheet, scan: Scan) {
   if not findings.meet(packed.header.limits) { fail Mismatch.pixels }
 }
 
-fn run_info(input: Path) {
-  refuse_if_stderr(input)
-  refuse_to_overwrite(input, none)
-  io.write_stdout(info.describe(Sheet.open(input)))
-}
+fn run_info(input: Path) { io.write_stdout(info.describe(Sheet.open(input))) }
 
 fn inside(picture: Extent, area: Area, option: Str) -> Rect {
   if picture.whole().contains(area.rect) { return area.rect }

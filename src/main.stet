@@ -8,14 +8,14 @@ import sockets
 import system
 import ./commands
 import ./options { Command }
-import ./outputs { refuse_to_overwrite, stderr_path, stdin_path }
+import ./outputs { Input, Output, stderr_path, stdin_path }
 import ./pack
 import ./ppm { Scan }
 import ./sheet { Sheet }
 import ./tile { Color }
 
-// Apart from the scratch file and a piped scan's copy, nothing is written but by a save that's all
-// or nothing.
+// Apart from the scratch file and a piped scan's copy, nothing is written but by the calls that
+// `Destination.save` makes.
 claim never uses files except [
   files.read,
   io.save_or_print,
@@ -29,15 +29,30 @@ claim never uses files except [
 ]
 
 // Each input is compared with another file before it's opened. Tests show that that's the output.
-claim before Scan.open(input) { refuse_to_overwrite(input, _) returned _ }
-claim before Sheet.open(input) { refuse_to_overwrite(input, _) returned _ }
-claim before Scan.open_stdin() { refuse_to_overwrite(none, _) returned _ }
+claim before Scan.open(path) { outputs.refuse_to_overwrite(:file(path), _) returned _ }
+claim before Sheet.open(path) { outputs.refuse_to_overwrite(:file(path), _) returned _ }
+claim before Scan.open_stdin() { outputs.refuse_to_overwrite(:stdin, _) returned _ }
 
-// No save begins unless its file may be replaced. `save_by_rename` claims the same of the rename.
-claim before file_changes.save_by_writer(path, _, _) { may_be_replaced(path) }
+// No save begins until its output has been compared with the command's input, or unless its file
+// may be replaced. `save_by_rename` claims the second again of the rename.
+claim before file_changes.save_by_writer(path, _, _) { may_save_to(:file(path)) }
 
-claim before io.save_or_print(output, _) {
-  if output is some(path) { may_be_replaced(path) }
+claim before io.save_or_print(named, _) {
+  if named is some(path) { may_save_to(:file(path)) } else { may_save_to(:stdout) }
+}
+
+spec fn may_save_to(output: Output) -> Bool {
+  was_compared_with_input(output) and if output is :file(path) { may_be_replaced(path) }
+}
+
+spec fn was_compared_with_input(output: Output) -> Bool {
+  any cli.read<Command>(_, _, _, _, _) returned command {
+    match command {
+      :pack(scan, _, _) => outputs.refuse_to_overwrite(Input(scan), output) returned _
+      :extract(packed, _, _) => outputs.refuse_to_overwrite(:file(packed.path()), output) returned _
+      else => false
+    }
+  }
 }
 
 // A file that has anything in it needs --force. For `pack`, it has to be a sheet too.

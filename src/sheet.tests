@@ -108,7 +108,7 @@ fn sized(version: Version, width: Side, label_count: Size) -> List<u8> {
   bytes + List.filled(index_size(Extent { ..header.extent, width }.levels()), u8(0))
 }
 
-test "a sheet of either version opens at the caps, and its first bytes refuse it past them" {
+test "a sheet of version 1 or 2 opens at the caps, and its first bytes refuse it past them" {
   version: Version = each(1, 2)
   expect opened(sized(version, 131_072, 256)) succeeds
 

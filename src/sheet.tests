@@ -99,17 +99,17 @@ test "a sheet that's cut short anywhere, or has lost or gained a byte, is refuse
 fn sized(version: Version, width: Side, label_count: Size) -> List<u8> {
   sample = written()
   var bytes = copy sample[..27]
-  bytes[7] = version
+  bytes[7] = version.number
   bytes.store_le32(8, u32(width))
   bytes.store_le32(23, u32(label_count))
   for _ in 0..label_count { bytes.extend(sample[27..43]) }
-  if version == 2 { bytes.put_le32(1) }
+  if version is :v2 { bytes.put_le32(1) }
   bytes.put_le32(checksum(bytes, 0, none))
   bytes + List.filled(index_size(Extent { ..header.extent, width }.levels()), u8(0))
 }
 
 test "a sheet of version 1 or 2 opens at the caps, and its first bytes refuse it past them" {
-  version: Version = each(1, 2)
+  version: Version = each(:v1, :v2)
   expect opened(sized(version, 131_072, 256)) succeeds
 
   (wide, marked) = (sized(version, 131_073, 1), sized(version, 100, 257))

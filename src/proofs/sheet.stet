@@ -51,15 +51,15 @@ spec fn number_at(bytes: [u8], at: Int) -> Int {
 
 spec fn spells_fields(bytes: [u8], header: Header) -> Bool {
   Header { extent, classifier, limits, .. } = header
-  bytes.size >= fixed_header_size
+  bytes.size >= common_fields_size
     and bytes[..7] == magic.bytes
-    and bytes[7] == header.version()
+    and bytes[7] == header.version().number
     and number_at(bytes, 8) == extent.width
     and number_at(bytes, 12) == extent.height
     and bytes[16..19] == classifier.paper
     and bytes[19..23] == [classifier.tolerance, limits.paper, limits.plant, limits.label]
     and number_at(bytes, 23) == classifier.labels.size
-    and if header.version() == 4 {
+    and if header.version() is :v4 {
       number_at(bytes, 27) == classifier.plants.size and number_at(bytes, 31) == classifier.fringe
     }
 }
@@ -81,10 +81,10 @@ spec fn spells_areas(bytes: [u8], areas: [Rect]) -> Bool {
 // Whether these bytes are this header, without its checksum.
 spec fn spells(bytes: [u8], header: Header) -> Bool {
   Classifier { labels, plants, .. } = header.classifier
-  start = areas_start(header.version())
+  start = header.version().areas_start()
   labels_end = start + labels.size * area_size
   plants_end = labels_end + plants.size * area_size
-  bytes.size == plants_end + stamp_size(header.version())
+  bytes.size == plants_end + header.version().stamp_size()
     and spells_fields(bytes, header)
     and spells_areas(bytes[start..labels_end], labels)
     and spells_areas(bytes[labels_end..plants_end], plants)
@@ -105,9 +105,9 @@ pub spec fn Header.is_within_caps(self) -> Bool {
 pub spec fn Stored.has_header(self) -> Bool {
   opaque
 
-  size = areas_start(@header.version())
+  size = @header.version().areas_start()
     + (@header.classifier.labels.size + @header.classifier.plants.size) * area_size
-    + stamp_size(@header.version())
+    + @header.version().stamp_size()
     + checksum_size
   @header.is_within_caps()
     and size <= @index_start()

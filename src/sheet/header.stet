@@ -2,15 +2,29 @@
 part of sheet
 
 const magic = "HERBPYR"
-const fixed_header_size = 27
+const common_fields_size = 27  // Every version has these, up to the count of labels.
+const plants_and_fringe_size = 8
 const area_size = 16
 
-type Version = u8 where it is 1 | 2 | 4
+table Version | number: u8 | has_stamp: Bool | has_plants_and_fringe: Bool {
+  v1          | 1          | false           | false
+  v2          | 2          | true            | false
+  v4          | 4          | true            | true
+}
+
+// Where the marked areas start.
+fn Version.areas_start(self) -> Size {
+  common_fields_size + if @has_plants_and_fringe { plants_and_fringe_size } else { 0 }
+}
+
+fn Version.stamp_size(self) -> Size {
+  if @has_stamp { 4 } else { 0 }
+}
 
 pub data Header { extent: Extent, classifier: Classifier, limits: Limits, stamp: u32? }
-  where stamp is not none or not needs_version_4(classifier)
+  where stamp is not none or not has_plants_or_fringe(classifier)
 
-fn needs_version_4(classifier: Classifier) -> Bool {
+fn has_plants_or_fringe(classifier: Classifier) -> Bool {
   classifier.plants.size > 0 or classifier.fringe > 0
 }
 
@@ -21,7 +35,10 @@ pub fn Header.new(
   limits: Limits,
   scan_checksums: [u32],
 ) -> Header {
-  placeholder: u32? = if needs_version_4(classifier) { 0 } else { none }
+  // The stamp can't be part of its own hash, so the header is hashed as version 1, which has none.
+  // That has no room for plant areas or a fringe, so a header with those gets a stamp of 0 instead.
+  // Doing either another way would change the bytes that a scan packs to.
+  placeholder: u32? = if has_plants_or_fringe(classifier) { 0 } else { none }
   unstamped = Header { extent, classifier, limits, stamp: placeholder }
   var bytes = encode_header(unstamped)
   for sum in scan_checksums { bytes.put_le32(sum) }
@@ -29,16 +46,7 @@ pub fn Header.new(
 }
 
 fn Header.version(self) -> Version {
-  if @stamp is none { 1 } else if needs_version_4(@classifier) { 4 } else { 2 }
-}
-
-// Where the marked areas start.
-fn areas_start(version: Version) -> Size {
-  if version == 4 { fixed_header_size + 8 } else { fixed_header_size }
-}
-
-fn stamp_size(version: Version) -> Size {
-  if version == 1 { 0 } else { 4 }
+  if @stamp is none { :v1 } else if has_plants_or_fringe(@classifier) { :v4 } else { :v2 }
 }
 
 // Whether a file begins as every sheet does, whatever the rest of it is like.
@@ -54,12 +62,12 @@ fn encode_header(header: Header) -> List<u8> {
 
   Header { extent, classifier, limits, .. } = header
   var bytes = copy magic.bytes
-  bytes.push(header.version())
+  bytes.push(header.version().number)
   for side in [extent.width, extent.height] { bytes.put_le32(u32(side)) }
   bytes.extend(classifier.paper)
   bytes.extend([classifier.tolerance, limits.paper, limits.plant, limits.label])
   bytes.put_le32(u32(classifier.labels.size))
-  if header.version() == 4 {
+  if header.version().has_plants_and_fringe {
     bytes.put_le32(u32(classifier.plants.size))
     bytes.put_le32(u32(classifier.fringe))
   }
@@ -85,10 +93,10 @@ fn encode_areas(areas: [Rect]) -> List<u8> {
 }
 
 fn decode_header(bytes: [u8], version: Version) -> Header {
-  spec area_count = number_at(bytes, 23) + if version == 4 { number_at(bytes, 27) } else { 0 }
+  spec area_count = number_at(bytes, 23) + if version is :v4 { number_at(bytes, 27) } else { 0 }
   spec is_framed = bytes.starts_with(magic)
-    and bytes.get(magic.size) == version
-    and bytes.size == areas_start(version) + area_count * area_size + stamp_size(version)
+    and bytes.get(magic.size) == version.number
+    and bytes.size == version.areas_start() + area_count * area_size + version.stamp_size()
   claim if succeeds and is_framed { spells(bytes, result) }
   claim every header: Header {
     if spells(bytes, header) and header.version() == version { succeeds and result == header }
@@ -100,14 +108,19 @@ fn decode_header(bytes: [u8], version: Version) -> Header {
   tolerance = input.u8()
   limits = Limits { paper: input.u8(), plant: input.u8(), label: input.u8() }
   label_count = Int(input.le32())
-  plant_count = if version == 4 { Int(input.le32()) } else { 0 }
-  fringe = Fringe.of(if version == 4 { input.le32() } else { 0 }) else fail Problem.damaged
+  (plant_count, distance) = if version.has_plants_and_fringe {
+    (Int(input.le32()), input.le32())
+  } else {
+    (0, 0)
+  }
+
+  fringe = Fringe.of(distance) else fail Problem.damaged
   labels = decode_areas(input.bytes(label_count * area_size))
   plants = decode_areas(input.bytes(plant_count * area_size))
   classifier = Classifier { paper, tolerance, labels, plants, fringe }
-  if version == 4 and not needs_version_4(classifier) { fail Problem.damaged }
+  if version.has_plants_and_fringe and not has_plants_or_fringe(classifier) { fail Problem.damaged }
 
-  stamp: u32? = if version == 1 { none } else { input.le32() }
+  stamp: u32? = if version.has_stamp { input.le32() } else { none }
   Header { extent, classifier, limits, stamp }
 }
 

@@ -44,20 +44,25 @@ pub fn Sheet.open(path: Path) -> Sheet {
 
   file = io.open(path)
   size = file.size()
-  fixed = file.read_exact(0, min(size, fixed_header_size)) else fail Problem.damaged
+  fixed = file.read_exact(0, min(size, common_fields_size)) else fail Problem.damaged
   if not fixed.starts_with(magic) { fail Problem.not_a_sheet }
   version_byte = fixed.get(magic.size) else fail Problem.damaged
-  version = Version.of(version_byte) else fail Problem.unknown_version
+  version =
+    Version.all.first_where(known => known.number == version_byte) else fail Problem.unknown_version
 
   // The caps come before the checksum, which is past the areas, so damage can trip them too.
   width = fixed.le32(magic.size + 1) else fail Problem.damaged
   if width > geometry.max_width { fail Problem.too_wide }
-  label_count = fixed.le32(fixed_header_size - 4) else fail Problem.damaged
+  label_count = fixed.le32(common_fields_size - 4) else fail Problem.damaged
   if label_count > classes.max_labels { fail Problem.too_many_labels }
-  (plant_fields, plant_count) = if version == 4 { read_plant_fields(file) } else { (List<u8>(), 0) }
+  (plant_fields, plant_count) = if version.has_plants_and_fringe {
+    read_plant_fields(file)
+  } else {
+    (List<u8>(), 0)
+  }
 
   areas_size = (Int(label_count) + plant_count) * area_size
-  header_size = areas_start(version) + areas_size + stamp_size(version) + checksum_size
+  header_size = version.areas_start() + areas_size + version.stamp_size() + checksum_size
   if header_size > size { fail Problem.damaged }
   bytes = file.read_exact(0, header_size) else fail Problem.damaged
 
@@ -75,7 +80,7 @@ pub fn Sheet.open(path: Path) -> Sheet {
 
 // Returns the bytes that version 4 has before its areas, and its count of plant areas.
 fn read_plant_fields(file: io.File) -> (List<u8>, Int) {
-  fields = file.read_exact(fixed_header_size, 8) else fail Problem.damaged
+  fields = file.read_exact(common_fields_size, 8) else fail Problem.damaged
   count = fields.load_le32(0)
   if count > classes.max_plants { fail Problem.too_many_plants }
   if fields.load_le32(4) > classes.max_fringe { fail Problem.fringe_too_wide }

@@ -28,6 +28,7 @@ import tasks
 import ./classes { Classifier, Contents, Fringe, Limits }
 import ./geometry { Coordinate, Extent, Rect, Side }
 import ./pyramid { Strip }
+import ./tile { Color }
 
 part sheet/header, sheet/writer, sheet/reader
 part proofs/sheet, proofs/sheet_writer

@@ -64,6 +64,24 @@ spec fn spells_fields(bytes: [u8], header: Header) -> Bool {
     }
 }
 
+// Whether these bytes begin with this front.
+spec fn spells_front(bytes: [u8], front: Front) -> Bool {
+  Front { version, limits, .. } = front
+  bytes.size >= version.areas_start()
+    and bytes[..7] == magic.bytes
+    and bytes[7] == version.number
+    and number_at(bytes, 8) == front.width
+    and number_at(bytes, 12) == front.height
+    and bytes[16..19] == front.paper
+    and bytes[19..23] == [front.tolerance, limits.paper, limits.plant, limits.label]
+    and number_at(bytes, 23) == front.label_count
+    and if version is :v4 {
+      number_at(bytes, 27) == front.plant_count and number_at(bytes, 31) == front.fringe
+    } else {
+      front.plant_count == 0 and front.fringe == 0
+    }
+}
+
 spec fn spells_area(bytes: [u8], i: Int, area: Rect) -> Bool {
   at = i * area_size
   number_at(bytes, at) == area.x

@@ -92,31 +92,85 @@ fn encode_areas(areas: [Rect]) -> List<u8> {
   bytes
 }
 
-fn decode_header(bytes: [u8], version: Version) -> Header {
-  spec area_count = number_at(bytes, 23) + if version is :v4 { number_at(bytes, 27) } else { 0 }
-  spec is_framed = bytes.starts_with(magic)
-    and bytes.get(magic.size) == version.number
-    and bytes.size == version.areas_start() + area_count * area_size + version.stamp_size()
-  claim if succeeds and is_framed { spells(bytes, result) }
-  claim every header: Header {
-    if spells(bytes, header) and header.version() == version { succeeds and result == header }
+// The fields before the marked areas, which say how long the whole header is.
+data Front {
+  version: Version,
+  width: u32,
+  height: u32,
+  paper: Color,
+  tolerance: u8,
+  limits: Limits,
+  label_count: u32,
+  plant_count: u32 = 0,
+  fringe: Fringe = 0,
+}
+
+fn Front.header_size(self) -> Size {
+  areas_size = (Int(@label_count) + @plant_count) * area_size
+  @version.areas_start() + areas_size + @version.stamp_size() + checksum_size
+}
+
+// Returns a file's header, and how many bytes that takes.
+fn read_header(file: io.File, file_size: Size) -> (Header, Size) {
+  var start = file.read_exact(0, min(file_size, common_fields_size)) else fail Problem.damaged
+  var front = decode_common_fields(start)
+  if front.version.has_plants_and_fringe {
+    more = file.read_exact(common_fields_size, plants_and_fringe_size) else fail Problem.damaged
+    (front.plant_count, front.fringe) = decode_plants_and_fringe(more)
+    start.extend(more)
   }
 
-  var input = cursor.new(bytes[magic.size + 1..])
-  extent = Extent { width: to_side(input.le32()), height: to_side(input.le32()) }
+  size = front.header_size()
+  if size > file_size { fail Problem.damaged }
+  bytes = file.read_exact(0, size) else fail Problem.damaged
+
+  // The checksum has to cover the same bytes that the front was decoded from.
+  if not bytes.starts_with(start) { fail file.error(:changed) }
+  (decode_header(front, checked(bytes, 0, none)), size)
+}
+
+// The caps are judged as the front is decoded, so that no more is read of a sheet that's past one.
+// That's before the checksum, so damage can trip them too.
+fn decode_common_fields(bytes: [u8]) -> Front {
+  if not bytes.starts_with(magic) { fail Problem.not_a_sheet }
+  var input = cursor.new(bytes[magic.size..])
+  number = input.u8()
+  version =
+    Version.all.first_where(known => known.number == number) else fail Problem.unknown_version
+
+  width = input.le32()
+  if width > geometry.max_width { fail Problem.too_wide }
+  height = input.le32()
   paper = [input.u8(), input.u8(), input.u8()]
   tolerance = input.u8()
   limits = Limits { paper: input.u8(), plant: input.u8(), label: input.u8() }
-  label_count = Int(input.le32())
-  (plant_count, distance) = if version.has_plants_and_fringe {
-    (Int(input.le32()), input.le32())
-  } else {
-    (0, 0)
+  label_count = input.le32()
+  if label_count > classes.max_labels { fail Problem.too_many_labels }
+  Front { version, width, height, paper, tolerance, limits, label_count }
+}
+
+fn decode_plants_and_fringe(bytes: [u8]) -> (u32, Fringe) {
+  var input = cursor.new(bytes)
+  plant_count = input.le32()
+  if plant_count > classes.max_plants { fail Problem.too_many_plants }
+  fringe = Fringe.of(input.le32()) else fail Problem.fringe_too_wide
+  (plant_count, fringe)
+}
+
+// Decodes the rest of the header whose bytes begin with this front.
+fn decode_header(front: Front, bytes: [u8]) -> Header {
+  proved require spells_front(bytes, front) and bytes.size == front.header_size() - checksum_size
+  proved require front.label_count <= classes.max_labels and front.plant_count <= classes.max_plants
+  claim if succeeds { spells(bytes, result) }
+  claim every header: Header {
+    if spells(bytes, header) { succeeds and result == header }
   }
 
-  fringe = Fringe.of(distance) else fail Problem.damaged
-  labels = decode_areas(input.bytes(label_count * area_size))
-  plants = decode_areas(input.bytes(plant_count * area_size))
+  Front { version, paper, tolerance, limits, fringe, .. } = front
+  extent = Extent { width: to_side(front.width), height: to_side(front.height) }
+  var input = cursor.new(bytes[version.areas_start()..])
+  labels = decode_areas(input.bytes(Int(front.label_count) * area_size))
+  plants = decode_areas(input.bytes(Int(front.plant_count) * area_size))
   classifier = Classifier { paper, tolerance, labels, plants, fringe }
   if version.has_plants_and_fringe and not has_plants_or_fringe(classifier) { fail Problem.damaged }
 

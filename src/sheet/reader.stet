@@ -44,47 +44,13 @@ pub fn Sheet.open(path: Path) -> Sheet {
 
   file = io.open(path)
   size = file.size()
-  fixed = file.read_exact(0, min(size, common_fields_size)) else fail Problem.damaged
-  if not fixed.starts_with(magic) { fail Problem.not_a_sheet }
-  version_byte = fixed.get(magic.size) else fail Problem.damaged
-  version =
-    Version.all.first_where(known => known.number == version_byte) else fail Problem.unknown_version
-
-  // The caps come before the checksum, which is past the areas, so damage can trip them too.
-  width = fixed.le32(magic.size + 1) else fail Problem.damaged
-  if width > geometry.max_width { fail Problem.too_wide }
-  label_count = fixed.le32(common_fields_size - 4) else fail Problem.damaged
-  if label_count > classes.max_labels { fail Problem.too_many_labels }
-  (plant_fields, plant_count) = if version.has_plants_and_fringe {
-    read_plant_fields(file)
-  } else {
-    (List<u8>(), 0)
-  }
-
-  areas_size = (Int(label_count) + plant_count) * area_size
-  header_size = version.areas_start() + areas_size + version.stamp_size() + checksum_size
-  if header_size > size { fail Problem.damaged }
-  bytes = file.read_exact(0, header_size) else fail Problem.damaged
-
-  // A file that changed between the reads could otherwise get past the caps.
-  if not bytes.starts_with(fixed + plant_fields) { fail file.error(:changed) }
-  header = decode_header(checked(bytes, 0, none), version) catch cursor.Error(_) {
-    fail Problem.damaged
-  }
-
+  (header, header_size) = read_header(file, size) catch cursor.Error(_) { fail Problem.damaged }
   levels = header.extent.levels()
   index_start = size - index_size(levels)
   if index_start < header_size { fail Problem.damaged }
-  Sheet { header, levels, size, bytes_read: fixed.size + header_size, file, index_start }
-}
 
-// Returns the bytes that version 4 has before its areas, and its count of plant areas.
-fn read_plant_fields(file: io.File) -> (List<u8>, Int) {
-  fields = file.read_exact(common_fields_size, 8) else fail Problem.damaged
-  count = fields.load_le32(0)
-  if count > classes.max_plants { fail Problem.too_many_plants }
-  if fields.load_le32(4) > classes.max_fringe { fail Problem.fringe_too_wide }
-  (fields, Int(count))
+  // The common fields are read twice, and --stats counts that.
+  Sheet { header, levels, size, bytes_read: common_fields_size + header_size, file, index_start }
 }
 
 // Returns what the index says of a whole row of tiles.

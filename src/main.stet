@@ -33,26 +33,11 @@ claim before Scan.open(path) { outputs.refuse_to_overwrite(:file(path), _) retur
 claim before Sheet.open(path) { outputs.refuse_to_overwrite(:file(path), _) returned _ }
 claim before Scan.open_stdin() { outputs.refuse_to_overwrite(:stdin, _) returned _ }
 
-// No save begins until its output has been compared with the command's input, or unless its file
-// may be replaced. `save_by_rename` claims the second again of the rename.
-claim before file_changes.save_by_writer(path, _, _) { may_save_to(:file(path)) }
+// No save begins unless its file may be replaced. `save_by_rename` claims the same of the rename.
+claim before file_changes.save_by_writer(path, _, _) { may_be_replaced(path) }
 
-claim before io.save_or_print(named, _) {
-  if named is some(path) { may_save_to(:file(path)) } else { may_save_to(:stdout) }
-}
-
-spec fn may_save_to(output: Output) -> Bool {
-  was_compared_with_input(output) and if output is :file(path) { may_be_replaced(path) }
-}
-
-spec fn was_compared_with_input(output: Output) -> Bool {
-  any cli.read<Command>(_, _, _, _, _) returned command {
-    match command {
-      :pack(scan, _, _) => outputs.refuse_to_overwrite(Input(scan), output) returned _
-      :extract(packed, _, _) => outputs.refuse_to_overwrite(:file(packed.path()), output) returned _
-      else => false
-    }
-  }
+claim before io.save_or_print(output, _) {
+  if output is some(path) { may_be_replaced(path) }
 }
 
 // A file that has anything in it needs --force. For `pack`, it has to be a sheet too.
@@ -101,6 +86,12 @@ fn run_and_report(command: Command) -> u8 {
   claim before io.report(_, _) { are_inputs_safe_from_messages(command) }
   claim before io.print_error(_) { are_inputs_safe_from_messages(command) }
 
+  // No save begins until its output has been compared with the command's input.
+  claim before file_changes.save_by_writer(path, _, _) { is_input_safe_from(command, :file(path)) }
+  claim before io.save_or_print(named, _) {
+    is_input_safe_from(command, if named is some(path) { :file(path) } else { :stdout })
+  }
+
   commands.run(command) catch e {
     return match e {
       commands.Misuse(misuse) => io.report(2, "herbarium: {system.unquoted_line(misuse.message)}")
@@ -132,4 +123,12 @@ spec fn is_safe_from_messages(input: Path) -> Bool {
     or io.is_same_file(input, stderr_path) failed _
     or (io.is_same_file(stdin_path, stderr_path) returned true
       and outputs.is_stdin_two_way returned true)
+}
+
+spec fn is_input_safe_from(command: Command, output: Output) -> Bool {
+  match command {
+    :pack(scan, _, _) => outputs.refuse_to_overwrite(Input(scan), output) returned _
+    :extract(packed, _, _) => outputs.refuse_to_overwrite(:file(packed.path()), output) returned _
+    :verify(_, _) | :info(_) => false  // These save nothing.
+  }
 }

@@ -3,15 +3,10 @@ import ./geometry { Coordinate, Rect, zoomed_out }
 import ./quantize { Limit, distance }
 import ./tile { Color, Tile }
 
-// Fringe is paper that's near solid plant, so a pixel's own color and place never make it that.
-pub type Class = paper | plant | label | fringe
+// What a pixel's own color and place make it. Paper that's near solid plant is fringe as well.
+pub type Class = paper | plant | label
 
-pub fn Class.with_fringe(self, is_near_solid: Bool) -> Class {
-  if is_near_solid and self is :paper { :fringe } else { self }
-}
-
-// The classes that a tile's pixels have. Fringe counts as both paper and plant, which gives its
-// tile the stricter of their limits.
+// The classes whose limits a tile has to meet.
 pub data Contents { paper: Bool = false, plant: Bool = false, label: Bool = false }
 
 pub data Limits { paper: Limit, plant: Limit, label: Limit }
@@ -238,7 +233,6 @@ pub fn Contents.has(self, class: Class) -> Bool {
     :paper => @paper
     :plant => @plant
     :label => @label
-    :fringe => @paper and @plant
   }
 }
 
@@ -247,18 +241,16 @@ pub fn Contents.add(edit self, class: Class) {
     :paper => @paper = true
     :plant => @plant = true
     :label => @label = true
-    :fringe => (@paper, @plant) = (true, true)
   }
 }
 
 pub fn Contents.is_blank(self) -> Bool { not @plant and not @label }
 
-pub fn Limits.of_class(self, class: Class) -> Limit {
+pub spec fn Limits.of_class(self, class: Class) -> Limit {
   match class {
     :paper => @paper
     :plant => @plant
     :label => @label
-    :fringe => min(@paper, @plant)
   }
 }
 

@@ -378,7 +378,9 @@ fn pack_tile(
   claim tile_codec.decodes_to(result.stream, limit, old predicted, predicted)
 
   var contents = classifier.contents(actual, place)
-  if is_near and contents.paper { contents.add(:fringe) }
+
+  // Fringe is stored as both paper and plant, which gives its tile the stricter of their limits.
+  if is_near and contents.paper { contents.add(:plant) }
   stream = tile_codec.encode(actual, limits.of_tile(contents, level), edit predicted)
   CodedTile { contents, stream }
 }

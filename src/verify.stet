@@ -7,11 +7,30 @@ import ./fringe { Sweep }
 import ./geometry { Rect }
 import ./ppm { Scan }
 import ./pyramid { Descent }
-import ./quantize { distance }
+import ./quantize { Limit, distance }
 import ./sheet { Sheet }
 import ./tile { channels }
 
-// For each class: how many pixels it has, and the most that any of their channels is off by.
+// What a pixel is counted as: its class, or fringe if it's paper that's near solid plant.
+type Group = paper | plant | label | fringe
+
+table group_of(class: Class, is_near: Bool) -> Group {
+  :paper | false => :paper
+  :paper | true  => :fringe
+  :plant | _     => :plant
+  :label | _     => :label
+}
+
+fn Group.limit(self, limits: Limits) -> Limit {
+  match self {
+    :paper => limits.paper
+    :plant => limits.plant
+    :label => limits.label
+    :fringe => min(limits.paper, limits.plant)
+  }
+}
+
+// For each group: how many pixels it has, and the most that any of their channels is off by.
 pub type Findings { pixels: [Int; 4] = [0; 4], worst: [u8; 4] = [0; 4] }
 
 pub fn compare(edit packed: Sheet, scan: Scan) -> Findings {
@@ -107,31 +126,31 @@ fn compare_row(
       error = max(error, distance(color[channel], decoded[3 * x + channel]))
     }
 
-    class = Int(classifier.class_of(color, x, y).with_fringe(near is some(flags) and flags[x]))
-    findings.pixels[class] += 1
-    findings.worst[class] = max(findings.worst[class], error)
+    group = Int(group_of(classifier.class_of(color, x, y), near is some(flags) and flags[x]))
+    findings.pixels[group] += 1
+    findings.worst[group] = max(findings.worst[group], error)
   }
 
   findings
 }
 
 fn Findings.add(edit self, other: Findings) {
-  for class in 0..Class.all.size {
-    @pixels[class] += other.pixels[class]
-    @worst[class] = max(@worst[class], other.worst[class])
+  for group in 0..Group.all.size {
+    @pixels[group] += other.pixels[group]
+    @worst[group] = max(@worst[group], other.worst[group])
   }
 }
 
 pub fn Findings.meet(self, limits: Limits) -> Bool {
-  Class.all.all(class => @worst[Int(class)] <= limits.of_class(class))
+  Group.all.all(group => @worst[Int(group)] <= group.limit(limits))
 }
 
 pub fn Findings.report(self, limits: Limits, has_fringe: Bool) -> Text {
   var report = ""
-  for at, class in Class.all {
-    if class is :fringe and not has_fringe { continue }
-    report.add("{class.name}: {@pixels[at].with_noun("pixel", "pixels")}, ")
-    report.add("worst error {@worst[at]}, limit {limits.of_class(class)}\n")
+  for at, group in Group.all {
+    if group is :fringe and not has_fringe { continue }
+    report.add("{group.name}: {@pixels[at].with_noun("pixel", "pixels")}, ")
+    report.add("worst error {@worst[at]}, limit {group.limit(limits)}\n")
   }
 
   report

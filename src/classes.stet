@@ -27,6 +27,8 @@ pub data Classifier {
   fringe: Fringe = 0,
 } where labels.size <= max_labels and plants.size <= max_plants
 
+pub fn Classifier.has_fringe(self) -> Bool { @fringe > 0 }
+
 // Dried plants are green, yellow, red or brown. Ink and label stock are neutral or blue, which
 // means that neither red nor green is more than this above blue.
 const max_label_warmth = 10

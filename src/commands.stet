@@ -121,7 +121,7 @@ fn report_differences(take packed: Sheet, scan: Scan) {
 
   if packed.header.extent != scan.raster.extent { fail Mismatch.size }
   findings = verify.compare(edit packed, scan)
-  io.write_stdout(findings.report(packed.header.limits, packed.header.classifier.fringe > 0))
+  io.write_stdout(findings.report(packed.header.limits, packed.header.classifier.has_fringe()))
   if not findings.meet(packed.header.limits) { fail Mismatch.pixels }
 }
 

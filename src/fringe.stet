@@ -10,16 +10,17 @@ import ./tile { channels }
 part proofs/fringe
 
 // A flag for each pixel in one of the scan's rows.
-type Row = List<Bool>
+pub type Row = List<Bool>
 
-// Goes down a scan a strip at a time. It has to read as far ahead as the fringe is wide, but keeps
-// only a number for each column, so a wider fringe takes no more memory.
+// Goes down a scan a row at a time. Before each `next_row`, pass `add_strip` any strips that
+// `wanted_strip` asks for. It has to look as far ahead as the fringe is wide, but keeps only a
+// number for each column, so a wider fringe takes no more memory.
 pub type Sweep {
   pub readonly classifier: Classifier,
   pub readonly extent: Extent,
   pub readonly rows_returned: Size = 0,
   rows_seen: Size = 0,
-  rows_read: Size = 0,
+  pub readonly rows_read: Size = 0,
   // For each column, the first row that's beyond the squares in the rows seen.
   reach: List<u32>,
   // For each row of the last strip read, the columns that are near a square that ends in that row.
@@ -27,6 +28,7 @@ pub type Sweep {
   // The plant's pixels in the last two rows read.
   last_plants: List<Row>,
 }
+  claim @classifier.fringe > 0
   claim @rows_seen <= @rows_read <= @extent.height
   claim @rows_seen <= @rows_returned + @classifier.fringe + 2
   claim @rows_read % tile_side == 0 or @rows_read == @extent.height
@@ -37,63 +39,46 @@ pub type Sweep {
     identical(@classifier, old @classifier) and @extent == old @extent
   }
 
-pub fn Sweep.new(classifier: Classifier, extent: Extent) -> Sweep {
-  claim identical(result.classifier, classifier) and result.extent == extent
-  claim result.rows_returned == 0
-  claim every specimen: Specimen {
-    if specimen.raster.extent == extent { result.shows(specimen) }
+// Returns none if there's no fringe.
+pub fn Sweep.start(classifier: Classifier, extent: Extent) -> Sweep? {
+  claim (result is none) == (classifier.fringe == 0)
+  claim if result is some(sweep) {
+    identical(sweep.classifier, classifier) and sweep.extent == extent and sweep.rows_returned == 0
   }
 
+  claim every specimen: Specimen {
+    if result is some(sweep) and specimen.raster.extent == extent { sweep.shows(specimen) }
+  }
+
+  if not classifier.has_fringe() { return none }
   last_plants = List.filled(2, List.filled(extent.width, false))
   Sweep { classifier, extent, reach: List.filled(extent.width, u32(0)), last_plants }
 }
 
-// Returns which of the next row's pixels are near solid plant. It reads any strips that it needs
-// into the buffer `rgb`, and passes each to `inspect`.
-pub fn Sweep.next_row(
-  edit self,
-  scan: Scan,
-  edit rgb: List<u8>,
-  inspect: fn(Int, [u8]) fails io.Error,
-) -> Row {
-  proved require scan.raster.extent == @extent and @rows_returned < @extent.height
-  claim if succeeds {
-    result.size == @extent.width and @rows_returned == old @rows_returned + 1
-  }
+// How many of the scan's rows the next row depends on. A square's top row is two above the one that
+// it ends in.
+fn Sweep.rows_needed(self) -> Int { min(@rows_returned + @classifier.fringe + 3, @extent.height) }
 
+pub fn Sweep.wanted_strip(self) -> Size? {
+  if @rows_read < @rows_needed() { @rows_read / tile_side } else { none }
+}
+
+// Returns which of the next row's pixels are near solid plant.
+pub fn Sweep.next_row(edit self) -> Row {
+  proved require @rows_returned < @extent.height and @wanted_strip() is none
+  claim result.size == @extent.width and @rows_returned == old @rows_returned + 1
   claim every specimen: Specimen {
-    if succeeds and is_specimen_of(specimen, scan, @classifier) and (old self).shows(specimen) {
+    if (old self).is_about(specimen) and (old self).shows(specimen) {
       @shows(specimen)
         and every x, flag in result { flag == specimen.is_near(x, old @rows_returned) }
     }
   }
 
-  y = @rows_returned
+  (y, needed) = (@rows_returned, @rows_needed())
   @rows_returned += 1
-  if @classifier.fringe == 0 { return List.filled(@extent.width, false) }
-
-  // A square's top row is two above the one that it ends in.
-  while @rows_seen <= min(y + @classifier.fringe + 2, @extent.height - 1) {
-    invariant @rows_returned == y + 1
-    invariant every specimen: Specimen {
-      if is_specimen_of(specimen, scan, @classifier) and (old self).shows(specimen) {
-        @shows(specimen)
-      }
-    }
-
-    if @rows_seen == @rows_read {
-      scan.raster.read_strip(scan.file, @rows_read / tile_side, edit rgb)
-      inspect(@rows_read / tile_side, rgb)
-      @add_strip(rgb)
-    }
-
-    @see_row()
-  }
-
+  @see_rows(needed)
   prove every x in 0..@extent.width, specimen: Specimen {
-    if is_specimen_of(specimen, scan, @classifier) and @shows(specimen) {
-      (y < @reach[x]) == specimen.is_near(x, y)
-    }
+    if @is_about(specimen) and @shows(specimen) { (y < @reach[x]) == specimen.is_near(x, y) }
   } by {
     reached_is_near(specimen, x, y, @rows_seen)
   }
@@ -101,16 +86,18 @@ pub fn Sweep.next_row(
   reached(@reach, u32(y))
 }
 
-fn Sweep.add_strip(edit self, rgb: [u8]) {
-  proved require @rows_seen == @rows_read < @extent.height
+// Takes the pixels of the strip that it wants.
+pub fn Sweep.add_strip(edit self, rgb: [u8]) {
+  proved require @wanted_strip() is not none
   proved require rgb.size == min(tile_side, @extent.height - @rows_read) * @extent.width * channels
-  claim @rows_returned == old @rows_returned and old @rows_seen == @rows_seen < @rows_read
+  claim @rows_returned == old @rows_returned and old @rows_read < @rows_read
   claim every specimen: Specimen {
     if (old self).comes_to(specimen, rgb) { @shows(specimen) }
   }
 
   claim never panics
 
+  @see_rows(@rows_read)  // The last strip's rows are about to be dropped.
   part = @extent.whole().part_in(@rows_read / tile_side)
   var plants = copy @last_plants
   plants.append(plants_in_strip(rgb, part, @classifier))
@@ -188,10 +175,11 @@ fn columns_near_squares(upper: [Bool], middle: [Bool], lower: [Bool], distance: 
   near
 }
 
-// Extends the reach by the squares that end in the next row.
-fn Sweep.see_row(edit self) {
-  proved require @rows_seen < min(@rows_read, @rows_returned + @classifier.fringe + 2)
-  claim @rows_returned == old @rows_returned and @rows_seen == old @rows_seen + 1
+// Extends the reach by the squares that end in the scan's first `count` rows.
+fn Sweep.see_rows(edit self, count: Int) {
+  proved require @rows_seen <= count <= min(@rows_read, @rows_returned + @classifier.fringe + 2)
+  claim @rows_returned == old @rows_returned and @rows_read == old @rows_read
+  claim @rows_seen == count
   claim every specimen: Specimen {
     if specimen.classifier.fringe == @classifier.fringe and (old self).shows(specimen) {
       @shows(specimen)
@@ -200,9 +188,17 @@ fn Sweep.see_row(edit self) {
 
   claim never panics
 
-  end = u32(@rows_seen + @classifier.fringe + 1)
-  extend_reach(@near_columns[@rows_seen % tile_side], end, edit @reach)
-  @rows_seen += 1
+  while @rows_seen < count {
+    invariant every specimen: Specimen {
+      if specimen.classifier.fringe == @classifier.fringe and (old self).shows(specimen) {
+        @shows(specimen)
+      }
+    }
+
+    end = u32(@rows_seen + @classifier.fringe + 1)
+    extend_reach(@near_columns[@rows_seen % tile_side], end, edit @reach)
+    @rows_seen += 1
+  }
 }
 
 simd fn extend_reach(columns: [Bool], end: u32, edit reach: [u32]) {

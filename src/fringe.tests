@@ -1,26 +1,25 @@
-import system { FakeDisk }
 import ./geometry { Rect }
 import ./plain { Mask, Picture }
 import ./samples
 
-with Fs, Disk, FileInfo, FileControl = FakeDisk.new()
-
 const by_color = Classifier { paper: [230, 220, 195], tolerance: 20 }
 
-fn scan_of(green: Mask) -> Scan {
-  picture = Picture.drawn(green.width, green.height, (x, y, channel) => {
+fn swept(green: Mask, classifier: Classifier) -> Mask {
+  Mask { width, height, .. } = green
+  picture = Picture.drawn(width, height, (x, y, channel) => {
     if green.has(x, y) { [80, 100, 50][channel] } else { Int(by_color.paper[channel]) }
   })
 
-  io.save("scan", picture.ppm())
-  Scan.open("scan")
-}
+  var sweep = Sweep.start(classifier, Extent { width, height })
+    else return Mask.drawn(width, height, (_, _) => false)
 
-fn swept(green: Mask, classifier: Classifier) -> Mask {
-  scan = scan_of(green)
-  var sweep = Sweep.new(classifier, scan.raster.extent), rgb = List<u8>(), flags = List<Bool>()
-  for _ in 0..green.height {
-    flags.append(sweep.next_row(scan, edit rgb, (_, _) => {}))
+  var flags = List<Bool>()
+  for _ in 0..height {
+    while sweep.wanted_strip() is some(strip) {
+      sweep.add_strip(picture.cropped(0, 64 * strip, width, min(64, height - 64 * strip)).rgb)
+    }
+
+    flags.append(sweep.next_row())
   }
 
   Mask { ..green, flags }

@@ -17,7 +17,7 @@ pub fn describe(take packed: Sheet) -> Text {
     text.add("marked plant {plant.x},{plant.y},{plant.width},{plant.height}\n")
   }
 
-  if classifier.fringe > 0 { text.add("fringe {classifier.fringe}\n") }
+  if classifier.has_fringe() { text.add("fringe {classifier.fringe}\n") }
   text.add(table_row("zoom", [
     "width", "height", "blank tiles", "plant tiles", "label tiles", "bytes",
   ]))

@@ -10,7 +10,8 @@ import ./proofs/solid { Specimen }
 // A flag for each tile of a level. It's held by columns, since there can be millions of rows.
 type Grid { columns: List<List<Bool>> }
 
-pub type NearTiles { levels: List<Grid> }
+// It has none if there's no fringe.
+pub type NearTiles { levels: List<Grid>? }
 
 // Whether it has the tile that each near pixel of the scan's first `rows` rows is averaged into.
 spec fn Grid.covers(self, specimen: Specimen, level: Int, rows: Size) -> Bool {
@@ -43,9 +44,8 @@ pub fn NearTiles.find(
     if succeeds and is_specimen_of(specimen, scan, classifier) { result.covers(specimen) }
   }
 
-  if classifier.fringe == 0 { return NearTiles { levels: [] } }
-
-  var levels: List<Grid> = [at_full_zoom(scan, classifier, inspect)]
+  first = at_full_zoom(scan, classifier, inspect) else return NearTiles { levels: none }
+  var levels: List<Grid> = [first]
   for below, extent in scan.raster.extent.levels()[1..] {
     invariant levels.size == below + 1
     invariant every level in 0..levels.size, specimen: Specimen {
@@ -61,12 +61,16 @@ pub fn NearTiles.find(
 }
 
 pub fn NearTiles.has(self, level: Int, column: Int, row: Int) -> Bool {
-  @levels.get(level) is some(grid) and grid.has(column, row)
+  @levels is some(levels) and levels.get(level) is some(grid) and grid.has(column, row)
 }
 
-fn at_full_zoom(scan: Scan, classifier: Classifier, inspect: fn(Int, [u8]) fails io.Error) -> Grid {
+fn at_full_zoom(
+  scan: Scan,
+  classifier: Classifier,
+  inspect: fn(Int, [u8]) fails io.Error,
+) -> Grid? {
   extent = scan.raster.extent
-  var sweep = Sweep.new(classifier, extent), rgb = List<u8>()
+  var sweep = try Sweep.start(classifier, extent), rgb = List<u8>()
   var grid = Grid { columns: List.filled(extent.columns(), List.filled(extent.rows(), false)) }
   for y in 0..extent.height {
     invariant sweep.rows_returned == y
@@ -76,7 +80,18 @@ fn at_full_zoom(scan: Scan, classifier: Classifier, inspect: fn(Int, [u8]) fails
       }
     }
 
-    grid.add(y / tile_side, sweep.next_row(scan, edit rgb, inspect))
+    while sweep.wanted_strip() is some(strip) {
+      invariant sweep.rows_returned == y
+      invariant every specimen: Specimen {
+        if is_specimen_of(specimen, scan, classifier) { sweep.shows(specimen) }
+      }
+
+      scan.raster.read_strip(scan.file, strip, edit rgb)
+      inspect(strip, rgb)
+      sweep.add_strip(rgb)
+    }
+
+    grid.add(y / tile_side, sweep.next_row())
   }
 
   grid

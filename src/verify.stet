@@ -3,9 +3,10 @@
 import parallel
 import ./classes { Class, Classifier, Limits }
 import ./extract
-import ./fringe { Sweep }
+import ./fringe { Row, Sweep, is_specimen_of }
 import ./geometry { Rect }
 import ./ppm { Scan }
+import ./proofs/solid { Specimen }
 import ./pyramid { Descent }
 import ./quantize { Limit, distance }
 import ./sheet { Sheet }
@@ -39,22 +40,24 @@ pub fn compare(edit packed: Sheet, scan: Scan) -> Findings {
 
   (whole, classifier) = (scan.raster.extent.whole(), packed.header.classifier)
   var descent = Descent.new(scan.raster.extent, classifier.paper, 0, whole)
-  var sweep = Sweep.new(classifier, scan.raster.extent)
+  var sweep = Sweep.start(classifier, scan.raster.extent)
   var findings = Findings {}, actual = List<u8>(), decoded = List<u8>()
   for strip in 0..scan.raster.extent.rows() {
     invariant descent.next_row() == strip and findings.fits_rows(strip * geometry.tile_side)
-    invariant classifier.fringe == 0
-      or sweep.rows_returned == min(strip * geometry.tile_side, whole.height)
+    invariant if sweep is some(started) {
+      started.extent == scan.raster.extent
+        and started.rows_returned == min(strip * geometry.tile_side, whole.height)
+    }
 
     extract.read_strip(edit packed, edit descent, edit decoded)
     part = whole.part_in(strip)
-    var near = List<List<Bool>>()
-    if classifier.fringe > 0 {
-      for y in part.y..part.bottom() {
-        invariant sweep.rows_returned == y
 
-        near.push(sweep.next_row(scan, edit actual, (_, _) => {}))
-      }
+    // The sweep is ahead of this strip, and reads its own into `actual` before that's filled. A
+    // buffer of its own would take 25 MB more at the widest.
+    near: List<Row>? = if edit sweep is some(started) {
+      near_rows(edit started, scan, part.height, edit actual)
+    } else {
+      none
     }
 
     scan.raster.read(scan.file, part, edit actual)
@@ -65,16 +68,61 @@ pub fn compare(edit packed: Sheet, scan: Scan) -> Findings {
   findings
 }
 
-// `near` has each row's pixels that are near solid plant, or no rows if there's no fringe.
+// Returns which pixels of the next `count` rows are near solid plant. It overwrites `buffer`.
+fn near_rows(edit sweep: Sweep, scan: Scan, count: Size, edit buffer: List<u8>) -> List<Row> {
+  proved require sweep.extent == scan.raster.extent
+  proved require sweep.rows_returned + count <= sweep.extent.height
+  claim if succeeds {
+    sweep.rows_returned == old sweep.rows_returned + count
+      and result.size == count
+      and every row in result { row.size == sweep.extent.width }
+  }
+
+  claim every specimen: Specimen {
+    if succeeds
+        and is_specimen_of(specimen, scan, sweep.classifier)
+        and (old sweep).shows(specimen) {
+      sweep.shows(specimen) and every i, row in result {
+        every x, flag in row { flag == specimen.is_near(x, old sweep.rows_returned + i) }
+      }
+    }
+  }
+
+  var rows = List<Row>()
+  while rows.size < count {
+    invariant rows.size <= count and sweep.rows_returned == old sweep.rows_returned + rows.size
+    invariant every specimen: Specimen {
+      if is_specimen_of(specimen, scan, sweep.classifier) and (old sweep).shows(specimen) {
+        sweep.shows(specimen) and every i, row in rows {
+          every x, flag in row { flag == specimen.is_near(x, old sweep.rows_returned + i) }
+        }
+      }
+    }
+
+    if sweep.wanted_strip() is some(strip) {
+      scan.raster.read_strip(scan.file, strip, edit buffer)
+      sweep.add_strip(buffer)
+    } else {
+      rows.push(sweep.next_row())
+    }
+  }
+
+  rows
+}
+
+// `near` has each row's pixels that are near solid plant, or is none if there's no fringe.
 fn compare_strip(
   actual: [u8],
   decoded: [u8],
-  near: [List<Bool>],
+  near: List<Row>?,
   classifier: Classifier,
   part: Rect,
 ) -> Findings {
   require decoded.size == actual.size == part.height * part.width * channels
-  proved require every row in near { row.size == part.width }
+  proved require if near is some(rows) {
+    rows.size == part.height and every row in rows { row.size == part.width }
+  }
+
   claim result.fits_rows(part.height)
   claim never panics
 
@@ -83,7 +131,7 @@ fn compare_strip(
     compare_row(
       actual.chunk(y, row_size),
       decoded.chunk(y, row_size),
-      near.get(y),
+      if near is some(flags) { flags[y] } else { none },
       classifier,
       part.y + y,
     )
@@ -107,7 +155,7 @@ spec fn Findings.fits_rows(self, rows: Int) -> Bool {
 fn compare_row(
   actual: [u8],
   decoded: [u8],
-  near: read List<Bool>?,
+  near: read Row?,
   classifier: Classifier,
   y: Int,
 ) -> Findings {

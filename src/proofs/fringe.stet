@@ -62,11 +62,15 @@ spec fn is_strip_of(
     and specimen.raster.has_strip(specimen.bytes, part.y / tile_side, rgb)
 }
 
+// Whether this scan has its size and its classes.
+pub spec fn Sweep.is_about(self, specimen: Specimen) -> Bool {
+  identical(specimen.classifier, @classifier) and specimen.raster.extent == @extent
+}
+
 // Whether it shows this scan, whose next strip is `rgb`.
-spec fn Sweep.comes_to(self, specimen: Specimen, rgb: [u8]) -> Bool {
+pub spec fn Sweep.comes_to(self, specimen: Specimen, rgb: [u8]) -> Bool {
   @shows(specimen)
-    and identical(specimen.classifier, @classifier)
-    and specimen.raster.extent == @extent
+    and @is_about(specimen)
     and specimen.raster.has_strip(specimen.bytes, @rows_read / tile_side, rgb)
 }
 

@@ -1,7 +1,7 @@
 // What each of the four commands does.
-import cores
 import io
 import ./classes { Classifier }
+import ./core_limits
 import ./extract
 import ./geometry { Extent, Rect }
 import ./info
@@ -13,9 +13,6 @@ import ./ppm { Scan }
 import ./sheet { Sheet }
 import ./tile { Color }
 import ./verify
-
-// Each core takes a little memory of its own, and the widest scans have room for only this many.
-const cores_at_max_width = 4
 
 // A command line that's well formed, but doesn't suit the files that it names.
 pub data Misuse { message: Text }
@@ -62,6 +59,7 @@ fn run_pack(input: Input, output: Output, settings: Pack) {
   }
 
   scan = open_scan(input)
+  core_limits.limit_by_width(scan.raster.extent.width)
   labels = settings.labels.map(label => inside(scan.raster.extent, label, "--label"))
   plants = settings.plants.map(plant => inside(scan.raster.extent, plant, "--plant"))
   paper = settings.paper_color?.color else paper_from_margins(scan)
@@ -77,13 +75,7 @@ fn run_pack(input: Input, output: Output, settings: Pack) {
 }
 
 fn open_scan(input: Input) -> Scan {
-  scan = if input is :file(path) { Scan.open(path) } else { Scan.open_stdin() }
-  limit_cores(scan.raster.extent.width)
-  scan
-}
-
-fn limit_cores(width: geometry.Side) {
-  cores.at_most((cores_at_max_width * geometry.max_width).ceil_div(width))
+  if input is :file(path) { Scan.open(path) } else { Scan.open_stdin() }
 }
 
 fn paper_from_margins(scan: Scan) -> Color {
@@ -103,7 +95,7 @@ fn run_extract(input: Path, output: Output, view: Extract) {
     else fail Misuse { message: "--zoom must be from 0 to {packed.levels.size - 1} for this sheet" }
 
   window = if view.window is some(area) { inside(level, area, "--window") } else { level.whole() }
-  limit_cores(window.width)
+  core_limits.limit_by_width(window.width)
   destination.save(write => {
     write(ppm.header(window.width, window.height))
     extract.extract(edit packed, view.zoom, window, write)
@@ -120,6 +112,7 @@ fn report_differences(take packed: Sheet, scan: Scan) {
   claim never panics
 
   if packed.header.extent != scan.raster.extent { fail Mismatch.size }
+  core_limits.limit_by_width(scan.raster.extent.width)
   findings = verify.compare(edit packed, scan)
   io.write_stdout(findings.report(packed.header.limits, packed.header.classifier.has_fringe()))
   if not findings.meet(packed.header.limits) { fail Mismatch.pixels }

@@ -6,6 +6,7 @@ import crc
 import file_changes
 import io
 import ./classes { Classifier, Contents, Limits }
+import ./core_limits
 import ./fringe { is_specimen_of }
 import ./geometry { Extent, Rect, tile_side }
 import ./near_tiles { NearTiles }
@@ -21,9 +22,7 @@ import ./tile_codec
 
 part proofs/pack
 
-// A job halves its strips in turn, so that they share one buffer. Those buffers are most of the
-// first pass's memory, so a level has only a few jobs, however many cores there are.
-const max_jobs = 4
+// A job halves its strips in turn, so that they share one buffer.
 const min_strips_per_job = 8
 
 // For its claims, it returns the header, and all the bytes that it has passed to `write`.
@@ -404,7 +403,7 @@ fn build_levels(scan: Scan, scratch: io.File, levels: [Raster]) -> List<List<u32
   var checksums = List<List<u32>>()
   for level, source in levels {
     rows = List.filled_by(source.extent.rows(), row => row)
-    strips_per_job = max(rows.size.ceil_div(min(cores.count(), max_jobs)), min_strips_per_job)
+    strips_per_job = max(rows.size.ceil_div(core_limits.first_pass_jobs()), min_strips_per_job)
     by_job = cores.map(rows.chunks(strips_per_job).list(), job => {
       var rgb = List<u8>(), sums = List<u32>()
       for row in job {

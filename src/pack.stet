@@ -51,7 +51,7 @@ pub fn pack(
   // A sheet gets its index, without which it's refused, only if the scan was found unchanged after
   // the last read.
   claim before sheet.Writer.finish(_) {
-    after Raster.read(_, _, _, _) returned _ { Scan.fail_if_changed returned _ }
+    after Raster.read(_, _, _, _) returned _ { Scan.fail_if_metadata_changed returned _ }
   }
 
   scratch = file_changes.create_unnamed(io.temp_folder())
@@ -92,7 +92,7 @@ fn write_sheet(
   }
 
   near = NearTiles.find(scan, header.classifier, (row, pixels) => {
-    fail_if_changed(scan.file, pixels, checksums[0][row])
+    fail_if_pixels_changed(scan.file, pixels, checksums[0][row])
   })
 
   var (writer, first_bytes) = sheet.Writer.start(header)
@@ -129,7 +129,7 @@ fn write_sheet(
     raster = levels[strip.level]
     input = if strip.level == 0 { scan.file } else { scratch }
     raster.read_strip(input, strip.row, edit rgb)
-    fail_if_changed(input, rgb, checksums[strip.level][strip.row])
+    fail_if_pixels_changed(input, rgb, checksums[strip.level][strip.row])
     write_strip(rgb, strip, header, near, write, edit descent, edit writer, edit written)
     prove every file: Stored, source: List<u8> {
       if could_be(file, header, writer, written) and is_source(source, strip.level, scan, scratch) {
@@ -140,7 +140,7 @@ fn write_sheet(
     }
   }
 
-  scan.fail_if_changed()
+  scan.fail_if_metadata_changed()
   proof pyramid.passes_every_strip(descent)
   spec before_index = written
   put(writer.finish(), write, edit written)
@@ -171,7 +171,7 @@ fn write_sheet(
 }
 
 // A file's times don't show every change, so a strip's pixels have to match the first pass's too.
-fn fail_if_changed(input: io.File, rgb: [u8], checksum: u32) {
+fn fail_if_pixels_changed(input: io.File, rgb: [u8], checksum: u32) {
   if crc.crc32(0, rgb) != checksum { fail input.error(:changed) }
 }
 

@@ -107,7 +107,7 @@ pub fn copy_pixels(edit reader: io.Reader, size: Int, spool: io.File) {
 
 // Fails if the file's size or times aren't what they were before its header was read. A program can
 // put `modified` back, but not `changed`.
-pub fn Scan.fail_if_changed(self) {
+pub fn Scan.fail_if_metadata_changed(self) {
   (then, now) = (@when_opened, file_details.metadata_of(@file))
   if now.size != then.size or now.modified != then.modified or now.changed != then.changed {
     fail @file.error(:changed)

@@ -43,13 +43,13 @@ test "a scan that's too wide is refused as that, however wide or short it is" {
 
 test "a scan that shrinks or grows after it was opened is refused" {
   scan = opened(header(1, 2) + "aaabbb")
-  expect scan.fail_if_changed() succeeds
+  expect scan.fail_if_metadata_changed() succeeds
 
   io.open_to_write("scan").add("c")
-  expect scan.fail_if_changed() fails io.Error { reason: :changed, .. }
+  expect scan.fail_if_metadata_changed() fails io.Error { reason: :changed, .. }
 
   io.open_to_write("scan").resize(scan.raster.end() - 1)
-  expect scan.fail_if_changed() fails io.Error { reason: :changed, .. }
+  expect scan.fail_if_metadata_changed() fails io.Error { reason: :changed, .. }
   expect pixels(scan, scan.raster.extent.whole()) fails io.Error { reason: :changed, .. }
 }
 
@@ -58,7 +58,7 @@ test "a scan that's rewritten and given its old modification time is refused" {
   modified = scan.file.stat().modified
   io.open_to_write("scan").write_at(scan.raster.start, "ccc")
   file_details.set_times("scan", modified, modified)
-  expect scan.fail_if_changed() fails io.Error { reason: :changed, .. }
+  expect scan.fail_if_metadata_changed() fails io.Error { reason: :changed, .. }
 }
 
 // Opens a scan that arrives in pieces of this size, an hour apart.

@@ -64,7 +64,7 @@ pub fn compare(edit packed: Sheet, scan: Scan) -> Findings {
     findings.add(compare_strip(actual, decoded, near, classifier.within(part), part))
   }
 
-  scan.fail_if_changed()
+  scan.fail_if_metadata_changed()
   findings
 }
 

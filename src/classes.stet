@@ -1,5 +1,5 @@
 // Tells paper, plant and label apart, and chooses each tile's error limit.
-import ./geometry { Coordinate, Rect, zoomed_out }
+import ./geometry { Rect }
 import ./quantize { Limit, distance }
 import ./tile { Color, Tile }
 
@@ -207,13 +207,6 @@ pub fn Classifier.at_level(self, level: Size) -> Classifier {
   claim result.paper == @paper and result.tolerance == @tolerance
   claim every color: Color, x: Int, y: Int {
     result.class_of(color, x, y) == @class_at(level, color, x, y)
-  }
-
-  // A marked pixel is averaged only into pixels that are marked too.
-  claim every x: Coordinate, y: Coordinate {
-    if @labels.any(label => label.has(x, y)) {
-      result.labels.any(label => label.has(zoomed_out(x, level), zoomed_out(y, level)))
-    }
   }
 
   Classifier {

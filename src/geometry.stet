@@ -8,6 +8,7 @@ pub const tile_side = 64
 // The largest power of two at which a picture's size in bytes still fits a file offset.
 pub const max_side = 1 << 30
 pub const max_levels = 25
+pub const max_columns = max_side / tile_side
 
 // A strip is as wide as its picture, so this caps a command's memory.
 pub const max_width = 131_072
@@ -19,6 +20,11 @@ pub type Coordinate = Int where 0 <= it < max_side
 pub data Extent { width: Side, height: Side }
 
 pub data Rect { x: Coordinate, y: Coordinate, width: Side, height: Side }
+
+// This is how the command line and `info` spell an area.
+pub Rect is Shown {
+  fn text(self) -> Text { "{@x},{@y},{@width},{@height}" }
+}
 
 pub fn Extent.halved(self) -> Extent {
   Extent { width: (@width + 1) / 2, height: (@height + 1) / 2 }

@@ -1,4 +1,5 @@
 // Describes a sheet from its header and index, without reading any tile.
+import ./geometry { max_columns }
 import ./sheet { Header, Sheet }
 
 pub fn describe(take packed: Sheet) -> Text {
@@ -9,14 +10,8 @@ pub fn describe(take packed: Sheet) -> Text {
   var text = "{extent.width} x {extent.height} pixels in {packed.size.with_commas()} bytes\n"
   text.add("paper color {red},{green},{blue}, tolerance {classifier.tolerance}\n")
   text.add("limits: paper {limits.paper}, plant {limits.plant}, label {limits.label}\n")
-  for label in classifier.labels {
-    text.add("marked label {label.x},{label.y},{label.width},{label.height}\n")
-  }
-
-  for plant in classifier.plants {
-    text.add("marked plant {plant.x},{plant.y},{plant.width},{plant.height}\n")
-  }
-
+  for label in classifier.labels { text.add("marked label {label}\n") }
+  for plant in classifier.plants { text.add("marked plant {plant}\n") }
   if classifier.has_fringe() { text.add("fringe {classifier.fringe}\n") }
   text.add(table_row("zoom", [
     "width", "height", "blank tiles", "plant tiles", "label tiles", "bytes",
@@ -35,10 +30,11 @@ fn describe_level(edit packed: Sheet, level: Size) -> Text {
   var blank = 0, plant = 0, label = 0, bytes = 0
   for row in 0..extent.rows() {
     for column, entry in packed.entries(level, row) {
+      // No count is more than the tiles so far, so none overflows.
       invariant blank >= 0
         and plant >= 0
         and label >= 0
-        and blank + plant + label <= row * (1 << 24) + column
+        and blank + plant + label <= row * max_columns + column
 
       bytes = bytes.checked_add(entry.size) else fail sheet.Problem.damaged
       if entry.contents.is_blank() {

@@ -51,7 +51,7 @@ pub fn Pack.limits(self) -> Limits {
 pub data Area { rect: Rect }
 
 pub Area is Shown {
-  fn text(self) -> Text { "{@rect.x},{@rect.y},{@rect.width},{@rect.height}" }
+  fn text(self) -> Text { "{@rect}" }
 }
 
 pub Area is FromText {

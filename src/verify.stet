@@ -15,11 +15,10 @@ import ./tile { channels }
 // What a pixel is counted as: its class, or fringe if it's paper that's near solid plant.
 type Group = paper | plant | label | fringe
 
-table group_of(class: Class, is_near: Bool) -> Group {
-  :paper | false => :paper
-  :paper | true  => :fringe
-  :plant | _     => :plant
-  :label | _     => :label
+table group_of(class: Class) -> Group {
+  :paper => :paper
+  :plant => :plant
+  :label => :label
 }
 
 fn Group.limit(self, limits: Limits) -> Limit {
@@ -174,7 +173,9 @@ fn compare_row(
       error = max(error, distance(color[channel], decoded[3 * x + channel]))
     }
 
-    group = Int(group_of(classifier.class_of(color, x, y), near is some(flags) and flags[x]))
+    class = classifier.class_of(color, x, y)
+    is_fringe = class is :paper and near is some(flags) and flags[x]
+    group = Int(if is_fringe { Group.fringe } else { group_of(class) })
     findings.pixels[group] += 1
     findings.worst[group] = max(findings.worst[group], error)
   }

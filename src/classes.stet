@@ -44,8 +44,8 @@ table loosest_limit(level: Size) -> Limit {
   else => 0
 }
 
-// The most that NOTES.md lets any pixel be off by at a zoom. It's apart from the table, so that one
-// slip can't change both.
+// The most that README.md lets any pixel be off by at a zoom. It's apart from the table, so that
+// one slip can't change both.
 pub spec fn promised_at(zoom: Int) -> Int { [255, 6, 3, 1].get(zoom) else 0 }
 
 inline fn differs(color: Color, paper: Color, tolerance: u8) -> Bool {

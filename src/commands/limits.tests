@@ -11,7 +11,7 @@ fn plain_class(picture: Picture, x: Int, y: Int, tolerance: Int) -> Int {
   if red > blue + 10 or green > blue + 10 { 1 } else { 2 }
 }
 
-// The most that any pixel may be off by at a zoom, by the words of NOTES.md.
+// The most that any pixel may be off by at a zoom, by the words of README.md.
 fn zoom_limit(zoom: Int) -> Int { [255, 6, 3, 1].get(zoom) else 0 }
 
 // Checks this zoom, and all that are further out.

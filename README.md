@@ -145,7 +145,7 @@ The tables that compress the tiles aren't proved. They're checked on every build
 - A scan from standard input gives the same sheet, report or refusal as from a named file, wherever the pipe pauses.
 - A scan that changes while it's being packed or verified is refused, if it's named or given whole with `<`. The tests change the scan before each file operation in turn. It's proved only that `pack`'s check comes after the last read of a pixel, and before the index is written.
 - Ctrl-C, SIGTERM and SIGHUP leave the whole output or no file, except on a slow disk, as the next section says. A pack that fails or loses power leaves the old sheet or the new one.
-- No command that's understood writes to its own input, even through a link, `<`, `>>` or `2>>`, but for the cases in the next section. It's proved only that each input is compared with another file before it's opened, and with standard error before the command prints a message, unless it's a socket or a character device, such as a terminal, on standard input.
+- No command that's understood writes to its own input, even through a link, `<`, `>>` or `2>>`, but for the cases in the next section. It's proved only that each input is compared with another file before it's opened, with the output before `pack` or `extract` saves it, and with standard error before the command prints a message, unless it's a socket or a character device, such as a terminal, on standard input.
 
 ## Rare limits
 

@@ -66,8 +66,10 @@ fn refuse_if_stderr(input: Input) {
 }
 
 fn refuse_to_overwrite(input: Input, output: Output) {
+  spec source = if input is :file(path) { path } else { stdin_path }
+  spec target = if output is :file(path) { path } else { stdout_path }
   claim if succeeds {
-    io.is_same_file(input.path(), output.path()) returned false
+    io.is_same_file(source, target) returned false
       or (input is :stdin and is_stdin_two_way returned true)
   }
 

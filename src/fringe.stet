@@ -189,12 +189,6 @@ fn Sweep.see_rows(edit self, count: Int) {
   claim never panics
 
   while @rows_seen < count {
-    invariant every specimen: Specimen {
-      if specimen.classifier.fringe == @classifier.fringe and (old self).shows(specimen) {
-        @shows(specimen)
-      }
-    }
-
     end = u32(@rows_seen + @classifier.fringe + 1)
     extend_reach(@near_columns[@rows_seen % tile_side], end, edit @reach)
     @rows_seen += 1

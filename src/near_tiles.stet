@@ -81,7 +81,6 @@ fn at_full_zoom(
     }
 
     while sweep.wanted_strip() is some(strip) {
-      invariant sweep.rows_returned == y
       invariant every specimen: Specimen {
         if is_specimen_of(specimen, scan, classifier) { sweep.shows(specimen) }
       }

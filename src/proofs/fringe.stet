@@ -100,7 +100,10 @@ proof fn reached_is_near(specimen: Specimen, x: Int, y: Int, rows: Int) {
       is_reached(specimen, x, y, rows) and specimen.is_near(x, y)
     }
   } by {
+    // The square reaches down this column.
     prove specimen.is_plant(right, bottom) and is_beside(specimen, x, bottom)
+
+    // Its nearest pixel is solid, and within the distance.
     prove specimen.is_solid(x.clamp(right - 2, right), y.clamp(bottom - 2, bottom))
   }
 }
